@@ -1,0 +1,96 @@
+// The height of the land, and the fixed supply of sand that dunes are made from. Heights are in
+// millimeters, and are kept for a grid of posts.
+import ./geometry { Spot, map_depth, map_width, spot }
+import ./town
+
+pub const post_spacing = 40
+pub const columns = map_width / post_spacing + 1
+pub const rows = map_depth / post_spacing + 1
+const post_count = columns * rows
+
+// One unit of sand raises one post by a millimeter.
+pub const sand_supply = 900_000
+pub const tallest_dune = 1900
+pub const dune_radius = 270
+
+pub type DuneHeight = Int where 0 <= it <= tallest_dune
+
+pub fn post_spot(post: Size) -> Spot {
+  spot(post % columns * post_spacing, post / columns * post_spacing)
+}
+
+pub type Terrain {
+  bare: List<Int>,
+  pub readonly dunes: List<DuneHeight>,
+  pub readonly spare_sand: Size,
+} where bare.size == post_count and dunes.size == post_count
+  // Sand is only ever moved.
+  claim @dunes.sum() + @spare_sand == sand_supply
+
+// A beach with no dunes.
+pub fn Terrain.new() -> Terrain {
+  Terrain {
+    bare: List.filled_by(post_count, post => town.bare_height(post_spot(post))),
+    dunes: List.filled(post_count, 0),
+    spare_sand: sand_supply,
+  }
+}
+
+pub fn Terrain.post_height(self, post: Int) -> Int { @bare[post] + @dunes[post] }
+
+// Blends the four posts around the spot.
+pub fn Terrain.height(self, at: Spot) -> Int {
+  corner = at.y / post_spacing * columns + at.x / post_spacing
+  (east, south) = (at.x % post_spacing, at.y % post_spacing)
+  upper = blend(@post_height(corner), @post_height(corner + 1), east)
+  lower = blend(@post_height(corner + columns), @post_height(corner + columns + 1), east)
+  blend(upper, lower, south)
+}
+
+fn blend(from: Int, to: Int, along: Int) -> Int { from + (to - from) * along / post_spacing }
+
+// Builds a little more of a mound, for as long as there's sand to spare.
+pub fn Terrain.pile(edit self, center: Spot) {
+  for post in posts_around(center) {
+    at = post_spot(post)
+
+    // A dune slopes down to nothing at the water and the paths.
+    room = town.open_sand_around(at) * 10
+    missing = min(mound(center, at), room) - @dunes[post]
+    if missing > 0 { @set_dune(post, @dunes[post] + missing.ceil_div(7)) }
+  }
+}
+
+// Takes a little off the dunes, and keeps that sand for later.
+pub fn Terrain.rake(edit self, center: Spot) {
+  for post in posts_around(center) {
+    @set_dune(post, max(@dunes[post] - mound(center, post_spot(post)).ceil_div(12), 0))
+  }
+}
+
+// Brings one post to a height, or as near to it as the spare sand allows.
+fn Terrain.set_dune(edit self, post: Size, wanted: DuneHeight) {
+  moved = min(wanted - @dunes[post], @spare_sand)
+  @dunes[post] += moved
+  @spare_sand -= moved
+}
+
+// The height of a finished, bell-shaped mound.
+fn mound(center: Spot, at: Spot) -> Int {
+  whole = dune_radius * dune_radius
+  nearness = max(whole - center.distance_squared(at), 0)
+  tallest_dune * nearness / whole * nearness / whole
+}
+
+fn posts_around(center: Spot) -> List<Size> {
+  first = spot(center.x - dune_radius, center.y - dune_radius)
+  last = spot(center.x + dune_radius, center.y + dune_radius)
+  var posts = List<Size>()
+  for row in first.y / post_spacing..=last.y / post_spacing {
+    for column in first.x / post_spacing..=last.x / post_spacing {
+      posts.push(row * columns + column)
+    }
+  }
+
+  posts
+}
