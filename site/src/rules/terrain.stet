@@ -20,7 +20,7 @@ pub fn post_spot(post: Size) -> Spot {
 }
 
 pub type Terrain {
-  bare: List<Int>,
+  bare: List<u16>,
   pub readonly dunes: List<DuneHeight>,
   pub readonly spare_sand: Size,
 } where bare.size == post_count and dunes.size == post_count
@@ -30,13 +30,13 @@ pub type Terrain {
 // A beach with no dunes.
 pub fn Terrain.new() -> Terrain {
   Terrain {
-    bare: List.filled_by(post_count, post => town.bare_height(post_spot(post))),
+    bare: List.filled_by(post_count, post => u16(town.bare_height(post_spot(post)))),
     dunes: List.filled(post_count, 0),
     spare_sand: sand_supply,
   }
 }
 
-pub fn Terrain.post_height(self, post: Int) -> Int { @bare[post] + @dunes[post] }
+pub fn Terrain.post_height(self, post: Int) -> Int { Int(@bare[post]) + @dunes[post] }
 
 // Blends the four posts around the spot.
 pub fn Terrain.height(self, at: Spot) -> Int {

@@ -1,10 +1,6 @@
-const middle = spot(3600, 2400)
+import ./fixtures { with_mound }
 
-fn with_mound(center: Spot) -> Terrain {
-  var terrain = Terrain()
-  for _ in 0..60 { terrain.pile(center) }
-  terrain
-}
+const middle = spot(3600, 2400)
 
 test "piling raises a mound where it's asked for, and nowhere else" {
   (flat, piled) = (Terrain(), with_mound(middle))
