@@ -1,0 +1,41 @@
+import ./fixtures { lamp_at, with_mound }
+import ./geometry { inland, spot }
+
+const nest = spot(3000, 2200)
+const post = spot(3000, 3000)
+
+test "on a dark beach the sea is the brightest horizon, whatever the moon" (moon: Moon) {
+  seen = seen_from(nest, Terrain(), [], moon)
+  expect seen.heading == seaward and seen.lure is none
+}
+
+test "a lamp outshines the sea, and is named as the lure" {
+  seen = seen_from(nest, Terrain(), [lamp_at(post)], :full)
+  expect turn_between(inland, seen.heading).abs() <= 15
+  expect seen.lure == :garden
+  expect seen.sectors.find_where(sector => sector.glare > 0) == 6
+}
+
+test "of two lamps in view, the nearer is the lure" {
+  near = lamp_at(spot(3300, 2800), source: :terrace)
+  expect seen_from(nest, Terrain(), [lamp_at(post), near], :full).lure == :terrace
+  expect seen_from(nest, Terrain(), [near, lamp_at(post)], :full).lure == :terrace
+}
+
+test "a far lamp loses to a full moon, and wins on a moonless night" {
+  far = [lamp_at(spot(4700, 3000))]
+  expect seen_from(nest, Terrain(), far, :full).lure is none
+  expect seen_from(nest, Terrain(), far, :dark).lure == :garden
+}
+
+test "a hooded lamp, or one behind a dune, leaves no trace in the panorama" {
+  (flat, dune) = (Terrain(), with_mound(spot(3000, 2600)))
+  expect seen_from(nest, flat, [lamp_at(post, inland)], :dark) == seen_from(nest, flat, [], :dark)
+  expect seen_from(nest, dune, [lamp_at(post)], :dark) == seen_from(nest, dune, [], :dark)
+}
+
+test "a tall, dark shape turns a hatchling aside, even from the sea" {
+  seen = seen_from(nest, with_mound(spot(3000, 1970)), [], :full)
+  expect seen.sectors[18].darkness > 70
+  expect turn_between(seaward, seen.heading).abs() >= 45 and seen.lure is none
+}
