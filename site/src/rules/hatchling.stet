@@ -1,0 +1,138 @@
+// One turtle's crawl from its nest.
+import ./beach { Beach }
+import ./geometry { Bearing, Spot, bearing, turn_between }
+import ./lamps { Lamp, Source }
+import ./panorama { Panorama }
+import ./sight
+import ./town
+
+pub const most_yolk = 520
+const stride = 13
+const sharpest_turn = 35
+
+// A hatchling can't rise by more millimeters than this in one stride, so a wall stops it.
+const steepest_climb = 220
+
+// On average, it takes this many tries to get out of a footprint.
+const tries_to_escape = 6
+
+pub type Yolk = Int where 0 <= it <= most_yolk
+pub type Status = crawling | swimming | waiting
+
+// `veer` is how many degrees this turtle tends to stray from the heading that it chooses, which
+// spreads a nest's tracks into a fan. `lure` is the lamp that it followed on its latest crawl, and
+// `lures` has one entry for each crawl on which it followed any.
+pub type Hatchling {
+  pub readonly at: Spot,
+  pub readonly heading: Bearing,
+  pub readonly yolk: Yolk,
+  pub readonly status: Status = :crawling,
+  pub readonly lure: Source? = none,
+  lures: List<Source> = [],
+  veer: Int,
+  luck: u32,
+}
+
+// The seed settles all that differs between one hatchling and the next.
+pub fn Hatchling.new(at: Spot, seed: u32) -> Hatchling {
+  claim result.status == :crawling and result.at == at
+
+  var luck = seed *% 2_654_435_761
+  heading = roll(edit luck, 360)
+  yolk = most_yolk - roll(edit luck, 160)
+  veer = roll(edit luck, 25) + roll(edit luck, 25) - 24
+  Hatchling { at, heading, yolk, veer, luck }
+}
+
+// The yolk that a crawl takes, if it rises by this many millimeters.
+pub fn yolk_cost(rise: Int) -> Int {
+  claim if rise <= 0 { result == 2 } else { result > 2 }
+
+  2 + max(rise, 0).ceil_div(10)
+}
+
+pub proof fn steeper_never_costs_less(gentle: Int, steep: Int) {
+  require gentle <= steep
+  claim yolk_cost(gentle) <= yolk_cost(steep)
+}
+
+// Looks around, turns, and tries one stride.
+pub fn Hatchling.crawled(self, beach: Beach, lamps: [Lamp]) -> Hatchling {
+  // A turtle that's swimming or waiting is done with crawling for good.
+  claim if @status != :crawling { result == self }
+
+  // Yolk is never gained, and no turtle goes on crawling without spending some.
+  claim result.yolk <= @yolk
+  claim if result.status == :crawling { result.yolk < @yolk }
+
+  // Each move is paid for in full, by how far it rose.
+  claim if result.at != @at {
+    @yolk - result.yolk == yolk_cost(beach.level(result.at) - beach.level(@at))
+  }
+
+  var next = self
+  if @status == :crawling {
+    next.steer(beach.panorama(@at, lamps))
+    next.push_on(beach)
+  }
+
+  next
+}
+
+// Adding a lamp that's hidden from a hatchling, or taking one away, changes nothing about its
+// crawl.
+pub proof fn hidden_lamps_have_no_influence(
+  turtle: Hatchling,
+  beach: Beach,
+  with_it: [Lamp],
+  without_it: [Lamp],
+  hidden: Size,
+) {
+  require hidden < with_it.size and sight.is_hidden(with_it[hidden], turtle.at, beach.terrain)
+  require without_it == with_it[..hidden] + with_it[hidden + 1..]
+  claim turtle.crawled(beach, with_it) == turtle.crawled(beach, without_it)
+}
+
+// The lamp that it followed for longest.
+pub fn Hatchling.misled_by(self) -> Source? {
+  if @lures.is_empty() { return none }
+  Source.all.max_by(source => @lures.count(lure => lure == source))
+}
+
+fn Hatchling.steer(edit self, seen: Panorama) {
+  wanted = bearing(seen.heading + @veer + roll(edit @luck, 41) - 20)
+  @heading = bearing(@heading + turn_between(@heading, wanted).clamp(-sharpest_turn, sharpest_turn))
+  @lure = seen.lure
+  if seen.lure is some(source) { @lures.push(source) }
+}
+
+// A stride that slips back costs as much as one that succeeds.
+fn Hatchling.push_on(edit self, beach: Beach) {
+  ahead = @at.moved(@heading, stride)
+  rise = beach.level(ahead) - beach.level(@at)
+  cost = yolk_cost(rise)
+  if cost > @yolk {
+    @status = :waiting
+    return
+  }
+
+  @yolk -= cost
+  is_climbing_out = beach.is_in_footprint(@at) and not beach.is_in_footprint(ahead)
+  slips = rise > steepest_climb or (is_climbing_out and roll(edit @luck, tries_to_escape) > 0)
+  if slips { return }
+
+  @at = ahead
+  if town.is_sea(ahead) {
+    @status = :swimming
+  } else if ahead.y >= town.street_y {
+    @status = :waiting
+  }
+}
+
+fn roll(edit luck: u32, sides: Int) -> Int {
+  require sides > 0
+  claim 0 <= result < sides
+
+  luck = luck *% 1_664_525 +% 1_013_904_223
+  Int(luck >> 16) % sides
+}

@@ -1,0 +1,67 @@
+import ./beach { Footprint }
+import ./fixtures { lamp_at, smooth_beach, with_mound }
+import ./geometry { inland, seaward, spot }
+
+const nest = spot(3000, 2200)
+const post = spot(3000, 3250)
+
+fn journey(beach: Beach, lamps: [Lamp], seed: u32) -> Hatchling {
+  var turtle = Hatchling(nest, seed)
+  while turtle.status == :crawling { turtle = turtle.crawled(beach, lamps) }
+  turtle
+}
+
+fn after_stride(beach: Beach, from: Spot, heading: Bearing, yolk: Yolk = 100) -> Hatchling {
+  var turtle = Hatchling { ..Hatchling(from, 1), heading, yolk }
+  turtle.push_on(beach)
+  turtle
+}
+
+test "on a dark beach a hatchling reaches the sea" {
+  turtle = journey(smooth_beach(), [], each(1, 2, 3, 4))
+  expect turtle.status == :swimming and town.is_sea(turtle.at) and turtle.misled_by() is none
+}
+
+test "a bare lamp leads it to the street, where it waits for rescue" {
+  turtle = journey(smooth_beach(), [lamp_at(post)], each(1, 2, 3, 4))
+  expect turtle.status == :waiting and turtle.misled_by() == :garden
+  expect turtle.at.is_within(300, post) and turtle.at.y < town.street_y + stride
+}
+
+test "a lamp that stays hidden makes no difference to a whole journey" {
+  beach = smooth_beach()
+  expect journey(beach, [lamp_at(post, inland)], 1) == journey(beach, [], 1)
+}
+
+test "a stride costs more up the beach than down it, and more again up a dune" {
+  dune = Beach { ..smooth_beach(), terrain: with_mound(spot(3000, 2350)) }
+  expect after_stride(smooth_beach(), nest, seaward).yolk == 98
+  expect after_stride(smooth_beach(), nest, inland).yolk == 97
+  expect after_stride(dune, nest, inland).yolk < 88
+}
+
+test "a hatchling that can't pay for a stride waits where it is" {
+  turtle = after_stride(smooth_beach(), nest, inland, yolk: 2)
+  expect turtle.status == :waiting and turtle.at == nest and turtle.yolk == 2
+  expect after_stride(smooth_beach(), nest, inland, yolk: 3).status == :crawling
+}
+
+test "a wall can't be climbed" {
+  beside_hut = spot(6160, 2120)
+  expect after_stride(smooth_beach(), beside_hut, 0, yolk: 500).at == beside_hut
+}
+
+test "struggling through footprints uses up yolk" {
+  trail = List.filled_by(60, k => Footprint { at: spot(2400 + k * 20, 1900), toward: 0 })
+  trodden = Beach { ..smooth_beach(), footprints: trail }
+  seeds: List<u32> = [1, 2, 3, 4, 5, 6]
+  lost = seeds.sum(seed => journey(smooth_beach(), [], seed).yolk - journey(trodden, [], seed).yolk)
+
+  // Without any slips, the climb out would cost each of them just five more units.
+  expect lost > 15 * seeds.size
+}
+
+test "the lamp that was followed longest takes the blame" {
+  turtle = Hatchling { ..Hatchling(nest, 1), lures: [:pier, :hotel, :hotel, :flashlight] }
+  expect turtle.misled_by() == :hotel
+}
