@@ -1,0 +1,99 @@
+// One night's nests, and every turtle that has come out of them.
+import ./beach { Beach }
+import ./geometry { Spot }
+import ./hatchling { Hatchling }
+import ./lamps { Lamp, Source }
+
+// Hatchlings take turns, so that only a few of them look around on any one tick.
+pub const ticks_per_crawl = 6
+const ticks_per_hatching = 4
+
+// `due` is the tick at which it erupts, and `eggs` are those that haven't hatched yet.
+pub data Nest { at: Spot, due: Size, eggs: Size }
+
+// The mark that one stride leaves in the sand, and the lamp that it was heading for, if any.
+pub data Track { from: Spot, to: Spot, lure: Source? }
+
+pub data Tally { crawling: Int = 0, swimming: Int = 0, waiting: Int = 0 }
+
+pub type Colony {
+  pub readonly nests: List<Nest>,
+  pub readonly turtles: List<Hatchling> = [],
+  pub readonly tracks: List<Track> = [],
+  pub readonly laid: Int,
+}
+  // Every egg is still in its nest, or has become exactly one turtle.
+  claim @nests.sum(nest => nest.eggs) + @turtles.size == @laid
+
+pub fn Colony.new(take nests: List<Nest>) -> Colony {
+  laid = nests.sum(nest => nest.eggs)
+  Colony { nests, laid }
+}
+
+// Lets the next turtle out of each nest that's erupting.
+pub fn Colony.hatch(edit self, tick: Size) {
+  claim @laid == old @laid and @turtles.size >= old @turtles.size
+  claim every k, turtle in old @turtles { @turtles[k] == turtle }
+
+  if tick % ticks_per_hatching != 0 { return }
+  for k in 0..@nests.size {
+    nest = @nests[k]
+    if tick < nest.due or nest.eggs == 0 { continue }
+    @turtles.push(Hatchling(nest.at, u32.wrap(nest.at.x * 1000 + nest.eggs)))
+    @nests[k].eggs -= 1
+  }
+}
+
+// Moves each turtle whose turn it is.
+pub fn Colony.crawl(edit self, tick: Size, beach: Beach, lamps: [Lamp]) {
+  claim @laid == old @laid and @turtles.size == old @turtles.size
+  claim every k, turtle in old @turtles {
+    @turtles[k]
+      == if ticks_since_turn(k, tick) == 0 { turtle.crawled(beach, lamps) } else { turtle }
+  }
+
+  for k in 0..@turtles.size {
+    if ticks_since_turn(k, tick) != 0 { continue }
+    from = @turtles[k].at
+    moved = @turtles[k].crawled(beach, lamps)
+    if moved.at != from { @tracks.push(Track { from, to: moved.at, lure: moved.lure }) }
+    @turtles[k] = moved
+  }
+}
+
+pub fn ticks_since_turn(turtle: Size, tick: Size) -> Int { (tick + turtle) % ticks_per_crawl }
+
+pub fn Colony.tally(self) -> Tally {
+  claim result.crawling == @turtles.count(turtle => turtle.status == :crawling)
+  claim result.swimming == @turtles.count(turtle => turtle.status == :swimming)
+  claim result.waiting == @turtles.count(turtle => turtle.status == :waiting)
+
+  // No hatched turtle is left out, and none is counted twice.
+  claim result.crawling + result.swimming + result.waiting == @laid - @nests.sum(nest => nest.eggs)
+
+  var tally = Tally {}
+  for turtle in @turtles {
+    match turtle.status {
+      :crawling => tally.crawling += 1
+      :swimming => tally.swimming += 1
+      :waiting => tally.waiting += 1
+    }
+  }
+
+  tally
+}
+
+pub fn Colony.is_settled(self) -> Bool { @turtles.size == @laid and @tally().crawling == 0 }
+
+// `source` is none for turtles that wore themselves out without following any lamp.
+pub data Blame { source: Source?, stranded: Int }
+
+// Why turtles are waiting for rescue, with the worst cause first.
+pub fn Colony.blame(self) -> List<Blame> {
+  var counts = Map<Source?, Int>()
+  for turtle in @turtles {
+    if turtle.status == :waiting { counts.get_or_insert(turtle.misled_by(), 0) += 1 }
+  }
+
+  counts.map((source, stranded) => Blame { source, stranded }).sorted_by(blame => -blame.stranded)
+}

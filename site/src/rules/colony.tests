@@ -1,0 +1,42 @@
+import ./fixtures { lamp_at, smooth_beach }
+import ./geometry { spot }
+
+fn after_ticks(ticks: Size, lamps: [Lamp]) -> Colony {
+  beach = smooth_beach()
+  var colony = Colony([
+    Nest { at: spot(1700, 2200), due: 0, eggs: 2 },
+    Nest { at: spot(3500, 1900), due: 100, eggs: 5 },
+    Nest { at: spot(5300, 2300), due: 200, eggs: 3 },
+  ])
+  for tick in 0..ticks {
+    colony.hatch(tick)
+    colony.crawl(tick, beach, lamps)
+  }
+
+  colony
+}
+
+test "a nest stays shut until it's due, and then empties" {
+  expect after_ticks(100, []).nests.map(nest => nest.eggs) == [0, 5, 3]
+  expect after_ticks(130, []).nests.map(nest => nest.eggs) == [0, 0, 3]
+  expect after_ticks(130, []).tally() == Tally { crawling: 7 }
+  expect not after_ticks(0, []).is_settled() and not after_ticks(250, []).is_settled()
+}
+
+test "on a dark beach they all swim, and nothing is blamed" {
+  colony = after_ticks(1200, [])
+  expect colony.tally() == Tally { swimming: 10 } and colony.is_settled()
+  expect colony.blame().is_empty() and colony.tracks.all(track => track.lure is none)
+}
+
+test "each lamp is blamed for the nest beside it, and the tracks say the same" {
+  lamps = [lamp_at(spot(1700, 3250), source: :bakery), lamp_at(spot(5300, 3250), source: :corner)]
+  colony = after_ticks(1200, lamps)
+  expect colony.tally() == Tally { swimming: 5, waiting: 5 }
+  expect colony.blame()
+    == [Blame { source: :corner, stranded: 3 }, Blame { source: :bakery, stranded: 2 }]
+
+  in_town = colony.tracks.filter(track => track.to.y > 2800)
+  expect in_town.size > 100
+  expect in_town.all(track => track.lure == if track.to.x < 3500 { :bakery } else { :corner })
+}
