@@ -68,6 +68,11 @@ pub fn Terrain.rake(edit self, center: Spot) {
   }
 }
 
+// A day's wind takes a third off every dune, and the sand can be used again.
+pub fn Terrain.erode(edit self) {
+  for post in 0..post_count { @set_dune(post, @dunes[post] * 2 / 3) }
+}
+
 // Brings one post to a height, or as near to it as the spare sand allows.
 fn Terrain.set_dune(edit self, post: Size, wanted: DuneHeight) {
   moved = min(wanted - @dunes[post], @spare_sand)

@@ -65,7 +65,7 @@ pub fn Walker.flashlight(self, terrain: Terrain) -> Lamp? {
     source: :flashlight,
     at: @at,
     height: u16(terrain.height(@at) + 1200),
-    power: 45,
+    power: 110,
     hood: @heading,
   }
 }

@@ -1,0 +1,99 @@
+// One night on the beach, from dusk to sunrise, and all that the player can do in it.
+import random { Rng }
+import ./beach { Beach }
+import ./colony { Colony }
+import ./evening
+import ./geometry { Bearing, Spot, spot }
+import ./lamps { Lamp, Source }
+import ./panorama { Moon }
+import ./terrain { Terrain }
+import ./walker { Walker }
+
+pub const rake_radius = 170
+const hoods_turned_by_wind = 3
+
+const moons: List<Moon> = [:full, :gibbous, :half, :crescent, :dark, :crescent, :half, :gibbous]
+
+// `sunrise` is the tick at which the sun came up, once it has.
+pub type Night {
+  pub readonly number: Size,
+  pub readonly beach: Beach,
+  pub readonly lamps: List<Lamp>,
+  pub readonly colony: Colony,
+  pub readonly walkers: List<Walker>,
+  pub readonly tick: Size = 0,
+  pub readonly sunrise: Size? = none,
+}
+
+pub fn Night.first() -> Night {
+  var terrain = Terrain()
+  for x in [200, 420, 640, 1640, 1800, 5480, 6500, 6750, 7000] {
+    for _ in 0..4 { terrain.pile(spot(x, 2640 + x % 130)) }
+  }
+
+  at_dusk(1, terrain, lamps.at_first)
+}
+
+// During the day the wind wears down the dunes, and swings a few hoods toward the beach.
+pub fn Night.next(self) -> Night {
+  var terrain = @beach.terrain, town_lamps = @lamps, rng = random.stream(@number, 1)
+  terrain.erode()
+  hooded = @lamps.filter(lamp => lamp.hood is not none).map(lamp => lamp.source)
+  for source in rng.sample(hooded, hoods_turned_by_wind) {
+    aim(edit town_lamps, source, rng.between(200, 340))
+  }
+
+  if @number == 1 { town_lamps.push(lamps.kiosk_sign) }
+  at_dusk(@number + 1, terrain, town_lamps)
+}
+
+fn at_dusk(number: Size, take terrain: Terrain, take town_lamps: List<Lamp>) -> Night {
+  var rng = random.new(number)
+  moon = moons[(number - 1) % moons.size]
+  Night {
+    number,
+    beach: Beach { terrain, footprints: evening.footprints(edit rng), moon },
+    lamps: town_lamps,
+    colony: Colony(evening.nests(edit rng)),
+    walkers: evening.walkers(edit rng),
+  }
+}
+
+// The sun waits for the last hatchling to stop crawling, and for the last person to get home.
+pub fn Night.step(edit self) {
+  @tick += 1
+  if @sunrise is not none { return }
+  for edit walker in @walkers {
+    if walker.walk(@tick, @lamps, @beach.terrain) is some(footprint) {
+      @beach.footprints.push(footprint)
+    }
+  }
+
+  @colony.hatch(@tick)
+  @colony.crawl(@tick, @beach, @all_lights())
+  if @colony.is_settled() and @walkers.all(walker => walker.is_home()) { @sunrise = @tick }
+}
+
+pub fn Night.flashlights(self) -> List<Lamp> {
+  @walkers.filter_map(walker => walker.flashlight(@beach.terrain))
+}
+
+pub fn Night.all_lights(self) -> List<Lamp> { @lamps + @flashlights() }
+
+pub fn Night.turn_hood(edit self, source: Source, toward: Bearing) {
+  aim(edit @lamps, source, toward)
+}
+
+fn aim(edit town_lamps: List<Lamp>, source: Source, toward: Bearing) {
+  for edit lamp in town_lamps {
+    if lamp.source == source and lamp.hood is not none { lamp.hood = toward }
+  }
+}
+
+pub fn Night.pile(edit self, at: Spot) { @beach.terrain.pile(at) }
+
+// Lowers the dunes, and smooths over any footprints.
+pub fn Night.rake(edit self, at: Spot) {
+  @beach.terrain.rake(at)
+  @beach.footprints.retain(footprint => not footprint.at.is_within(rake_radius, at))
+}

@@ -1,0 +1,89 @@
+import ./colony { Nest, Tally }
+import ./way_home
+
+fn at_sunrise(take night: Night) -> Night {
+  for _ in 0..150 * evening.ticks_per_second { night.step() }
+  expect night.sunrise is not none
+  night
+}
+
+// Aims every hood along the paths, and builds a ridge in front of each neon sign.
+fn shade_well(edit night: Night) {
+  aims: List<(Source, Bearing)> = [
+    (:pier, 140), (:boardwalk, 140), (:bakery, 115), (:market, 136),
+    (:garden, 115), (:terrace, 65), (:corner, 320), (:bar, 30),
+  ]
+  for (source, toward) in aims { night.turn_hood(source, toward) }
+  for sign in night.lamps.filter(lamp => lamp.hood is none) {
+    for x in -640..=640 by 12 { night.pile(spot(sign.at.x + x, 2800)) }
+  }
+}
+
+test "left alone, the town strands many hatchlings, and blames its lamps" {
+  colony = at_sunrise(Night.first()).colony
+  tally = colony.tally()
+  expect tally.crawling == 0 and tally.swimming + tally.waiting == colony.laid
+  expect tally.waiting > colony.laid / 2
+  expect colony.blame().sum(blame => blame.stranded) == tally.waiting
+  expect colony.blame()[0].source is not none
+}
+
+test "with care, every hatchling swims and nobody needs a flashlight" {
+  var night = Night.first()
+  shade_well(edit night)
+  expect way_home.dark_checkpoints(night.lamps, night.beach.terrain).is_empty()
+
+  morning = at_sunrise(night)
+  expect morning.colony.tally() == Tally { swimming: morning.colony.laid }
+  expect not morning.walkers.any(walker => walker.needed_flashlight)
+}
+
+test "even the moonless night can be won, with the sand that there is" {
+  var night = Night.first().next().next().next().next()
+  expect night.beach.moon == :dark
+  shade_well(edit night)
+
+  morning = at_sunrise(night)
+  expect morning.colony.tally().swimming * 10 >= morning.colony.laid * 9
+  expect not morning.walkers.any(walker => walker.needed_flashlight)
+}
+
+test "turning every hood inland brings out flashlights" {
+  var night = Night.first()
+  for source in Source.all { night.turn_hood(source, 90) }
+
+  morning = at_sunrise(night)
+  expect morning.walkers.count(walker => walker.needed_flashlight) >= 6
+}
+
+test "a flashlight that sweeps over an erupting nest lures its hatchlings" {
+  night = Night {
+    ..Night.first(),
+    lamps: [],
+    colony: Colony([Nest { at: spot(3600, 2400), due: 100, eggs: 5 }]),
+    walkers: [Walker(spot(2400, 3120), [spot(5000, 3120)], 0)],
+  }
+
+  expect at_sunrise(night).colony.tracks.any(track => track.lure == :flashlight)
+}
+
+test "a neon sign can't be given a hood" {
+  var night = Night.first()
+  night.turn_hood(:hotel, 90)
+  expect night.lamps == lamps.at_first
+}
+
+test "the rake smooths just the footprints that it reaches" {
+  var night = Night.first()
+  (near, far) = (night.beach.footprints[0].at, night.beach.footprints[10].at)
+  night.rake(near)
+  expect not night.beach.is_in_footprint(near) and night.beach.is_in_footprint(far)
+}
+
+test "the next night has less moon, lower dunes, a new sign and three hoods astray" {
+  (first, second) = (Night.first(), Night.first().next())
+  expect second.number == 2 and second.beach.moon == :gibbous
+  expect second.beach.terrain.spare_sand > first.beach.terrain.spare_sand
+  expect second.lamps.last() == lamps.kiosk_sign and second.next().lamps.size == second.lamps.size
+  expect first.lamps.count(lamp => not second.lamps.has(lamp)) == 3
+}
