@@ -1,0 +1,31 @@
+import test_tabs { css, open_tab, wait }
+import ./page_steps { brightness, color, look, open_beach }
+import ./rules/geometry { spot }
+
+with test_tabs
+
+test "without WebGPU, the page says what it needs" {
+  expect open_tab("/").is_visible("This page needs a browser that has WebGPU.")
+}
+
+test "the moon hangs over a bright horizon, a blue sea, the sand and the gardens" {
+  set_time_limit(3m)
+  tab = open_beach()
+  wait(16s)
+  look(tab)
+  expect not tab.is_visible("This page needs a browser that has WebGPU.")
+  expect brightness(tab, spot(4100, 370)) > 600
+  expect brightness(tab, spot(3000, 590)) > 2 * brightness(tab, spot(3000, 50))
+
+  (sea, sand) = (color(tab, spot(2600, 950)), color(tab, spot(6900, 1700)))
+  expect sea.b > sea.g > sea.r and sand.r > sea.r
+}
+
+test "the picture comes back after the GPU is lost" {
+  set_time_limit(3m)
+  tab = open_beach()
+  tab.lose_gpu(missing_for: 1s)
+  wait(3s)
+  look(tab)
+  expect brightness(tab, spot(4100, 370)) > 600
+}

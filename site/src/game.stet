@@ -1,0 +1,6 @@
+// The night that's being played.
+import ./rules/night { Night }
+
+pub var tonight = Night.first()
+
+pub fn tick() { @tonight.step() }

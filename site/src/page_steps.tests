@@ -1,0 +1,36 @@
+// Steps that the tests of the page share. Drawing is slow without a real GPU, so it's only turned
+// on for a look.
+import test_tabs { BrowserTab, TestColor, css, open_blank_tab, wait }
+import ./rules/geometry { Spot, spot }
+
+// The window has the map's shape, so that all of the map shows.
+const centimeters_per_pixel = 8
+
+pub fn open_beach() -> BrowserTab {
+  tab = open_blank_tab()
+  tab.add_gpu()
+  tab.resize(7200 / centimeters_per_pixel, 4000 / centimeters_per_pixel)
+  tab.set_gpu_drawing(false)
+  tab.set_frame_rate(5)
+  tab.visit("/")
+  wait(200ms)
+  tab
+}
+
+// Draws one frame, which takes a fifth of a second.
+pub fn look(tab: BrowserTab) {
+  tab.set_gpu_drawing(true)
+  wait(200ms)
+  tab.set_gpu_drawing(false)
+}
+
+fn in_pixels(centimeters: Int) -> F64 { F64(centimeters) / F64(centimeters_per_pixel) }
+
+pub fn color(tab: BrowserTab, at: Spot) -> TestColor {
+  tab.color_at(css("canvas"), in_pixels(at.x), in_pixels(at.y))
+}
+
+pub fn brightness(tab: BrowserTab, at: Spot) -> Int {
+  seen = color(tab, at)
+  Int(seen.r) + seen.g + seen.b
+}
