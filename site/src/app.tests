@@ -1,5 +1,5 @@
 import test_tabs { css, open_tab, wait }
-import ./page_steps { brightness, color, look, open_beach }
+import ./page_steps { brightness, color, look, open_beach, warmth }
 import ./rules/geometry { spot }
 
 with test_tabs
@@ -28,4 +28,18 @@ test "the picture comes back after the GPU is lost" {
   wait(3s)
   look(tab)
   expect brightness(tab, spot(4100, 370)) > 600
+}
+
+test "a lamp lights the sand in its beam, and not behind its hood or a building" {
+  set_time_limit(3m)
+  tab = open_beach()
+  look(tab)
+
+  // The bar's lamp has a bright bulb, and a dark hood on its northeast side.
+  expect brightness(tab, spot(5860, 2000)) > 700 and brightness(tab, spot(5885, 1972)) < 300
+  expect warmth(tab, spot(5550, 2150)) > 50 and warmth(tab, spot(5900, 1650)) < 0
+
+  // The hotel's sign is pink, and the hotel keeps it off the garden behind.
+  pink = color(tab, spot(4220, 3150))
+  expect pink.r > pink.b > pink.g and color(tab, spot(4220, 3970)).r < 60
 }

@@ -34,3 +34,9 @@ pub fn brightness(tab: BrowserTab, at: Spot) -> Int {
   seen = color(tab, at)
   Int(seen.r) + seen.g + seen.b
 }
+
+// Moonlit sand is blue, and any lamp warms it.
+pub fn warmth(tab: BrowserTab, at: Spot) -> Int {
+  seen = color(tab, at)
+  Int(seen.r) - seen.b
+}

@@ -10,7 +10,7 @@ const gardens_begin = F32(promenade.bottom) / 100
 pub fn color_at(at: Vec2, stage: Stage) -> Rgb {
   if at.y < sand_ends { return sand(at, stage) }
   surface = if at.y < gardens_begin { paving(at, stage.blur) } else { garden(at) }
-  surface * stage.light_on(at, Vec2.zero())
+  surface * stage.light_on(at)
 }
 
 fn sand(at: Vec2, stage: Stage) -> Rgb {

@@ -1,28 +1,45 @@
 // Draws a night, from the ground up.
 import browser
-import graphics { Frame, RenderPass }
+import graphics { Frame, RenderPass, Texture }
 import shading { Camera2d, Rgb, Vec2, black, exp, transparent }
+import ../rules/lamps { Lamp }
 import ../rules/night { Night }
 import ../rules/terrain { Terrain }
 import ./ground
+import ./lamplight
+import ./lampposts
 import ./relief { Relief }
 import ./sea
 import ./sky { Sky, horizon }
 import ./stage { Stage }
 
-// It keeps on the GPU whatever seldom changes. `terrain` is what the relief was last drawn from.
-pub type Painter { relief: Relief, terrain: Terrain? = none }
+// It keeps on the GPU whatever seldom changes. `terrain` and `lamps` are what the relief and the
+// lamplight were last drawn from.
+pub type Painter {
+  relief: Relief,
+  lamplight: Texture,
+  terrain: Terrain? = none,
+  lamps: List<Lamp> = [],
+}
 
-pub fn Painter.new() -> Painter { Painter { relief: Relief() } }
+pub fn Painter.new() -> Painter {
+  Painter { relief: Relief(), lamplight: graphics.create_writable_texture(720, 400) }
+}
 
 pub fn Painter.draw(edit self, canvas: HTMLCanvasElement, night: Night, camera: Camera2d) {
   @catch_up(night)
 
   var frame = Frame.new(canvas)
-  stage = Stage { sky: Sky.over(night), relief: @relief, blur: camera.size.y / F32(frame.height) }
+  stage = Stage {
+    sky: Sky.over(night),
+    relief: @relief,
+    lamplight: lamplight.with_flashlights(edit frame, @lamplight, night.flashlights(), @relief),
+    blur: camera.size.y / F32(frame.height),
+  }
+
   scene = frame.render_to_texture(frame.width, frame.height, transparent, (edit pass) => {
     pass.camera = camera
-    @draw_scene(edit pass, stage)
+    @draw_scene(edit pass, night, stage)
   })
 
   frame.render_to_screen(black, (edit pass) => pass.fill(pixel => {
@@ -31,14 +48,21 @@ pub fn Painter.draw(edit self, canvas: HTMLCanvasElement, night: Night, camera: 
 }
 
 fn Painter.catch_up(edit self, night: Night) {
-  if @terrain != night.beach.terrain {
+  has_sand_moved = @terrain != night.beach.terrain
+  if has_sand_moved {
     @terrain = night.beach.terrain
     @relief.redraw(night.beach.terrain)
   }
+
+  if has_sand_moved or @lamps != night.lamps {
+    @lamps = night.lamps
+    lamplight.bake(@lamplight, @lamps, @relief)
+  }
 }
 
-fn Painter.draw_scene(self, edit pass: RenderPass, stage: Stage) {
+fn Painter.draw_scene(self, edit pass: RenderPass, night: Night, stage: Stage) {
   pass.fill(pixel => backdrop(pixel.position_2d(), stage))
+  lampposts.draw(edit pass, night.lamps, stage)
 }
 
 fn backdrop(at: Vec2, stage: Stage) -> Rgb {

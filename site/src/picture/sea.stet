@@ -17,8 +17,12 @@ pub fn over_sand(sand: Rgb, at: Vec2, stage: Stage) -> Rgb {
 
   // Plankton make the surf glow faintly at night.
   foam_color = sky.by_hour(rgb(0.16, 0.42, 0.58), rgb(0.5, 0.45, 0.6), rgb(2, 1.8, 1.6))
-  surface = water + glitter(at, sky) * smoothstep(0, 4, depth)
-  sand.mix(surface.mix(foam_color, foam(at, depth, sky.time)), coverage(-depth, stage.blur))
+  lamplight = stage.lamplight_on(at) * smoothstep(horizon, horizon + 3, at.y)
+  surface = water + glitter(at, sky) * smoothstep(0, 4, depth) + lamplight * glints(at, sky.time)
+  sand.mix(
+    surface.mix(foam_color + lamplight, foam(at, depth, sky.time)),
+    coverage(-depth, stage.blur),
+  )
 }
 
 // How far up the sand the latest wave has run.
@@ -49,6 +53,11 @@ fn glitter(at: Vec2, sky: Sky) -> Rgb {
   sparkle = smoothstep(0, 0.2, facets - mix(0.8, 0.3, path))
   color = (rgb(0.9, 1.05, 1.1) * (0.04 + sky.moon)).mix(rgb(4, 2.3, 0.8), sky.sunrise)
   color * (sparkle * (0.12 + path) + path * 0.05)
+}
+
+// How much lamplight the wavelets throw back.
+fn glints(at: Vec2, time: F32) -> F32 {
+  0.1 + 0.35 * smoothstep(0.5, 0.85, noise(in_perspective(at) * 2 + vec2(0, time)))
 }
 
 fn foam(at: Vec2, depth: F32, time: F32) -> F32 {

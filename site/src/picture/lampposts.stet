@@ -1,0 +1,52 @@
+// The lamps themselves: a bulb in a hood, or a neon sign.
+import gpu
+import graphics { RenderPass }
+import shading { Quad, Rgba, Vec2, exp, rgb, sin, smoothstep, transparent, vec2, white }
+import ../rules/lamps { Lamp }
+import ./lamplight { Beam }
+import ./shapes { box, coverage, paint }
+import ./stage { Stage }
+
+const hood_radius: F32 = 0.62
+const halo_radius: F32 = 4
+
+pub fn draw(edit pass: RenderPass, lamps: [Lamp], stage: Stage) {
+  pass.draw_quads(
+    gpu.Buffer.of(lamps.map(Beam.of)),
+    :premultiplied,
+    beam => Quad.square(beam.at, halo_radius),
+    (pixel, beam) => {
+      at = pixel.position_2d() - beam.at
+      fitting = if beam.has_hood() {
+        hooded_bulb(at, beam, stage)
+      } else {
+        neon_sign(at, beam, stage)
+      }
+
+      fitting + halo(at, beam) * ((1 - fitting.a) * (1 - stage.sky.sunrise))
+    },
+  )
+}
+
+fn hooded_bulb(at: Vec2, beam: Beam, stage: Stage) -> Rgba {
+  radius = at.length()
+  rim = smoothstep(hood_radius - 0.16, hood_radius - 0.1, radius)
+  metal = rgb(0.015, 0.06, 0.06).mix(rgb(0.8, 0.52, 0.2), rim)
+  shell = coverage(radius - hood_radius, stage.blur) * (1 - beam.opening(beam.at + at))
+  bulb = (beam.color * 5 + 1.2).mix(white, stage.sky.sunrise)
+  paint(paint(transparent, metal, shell), bulb, coverage(radius - 0.22, stage.blur))
+}
+
+fn neon_sign(at: Vec2, beam: Beam, stage: Stage) -> Rgba {
+  board = box(at, vec2(1.1, 0.22)) - 0.16
+  squiggle = max((at.y - sin(at.x * 9) * 0.13).abs() - 0.055, at.x.abs() - 0.95)
+  tubes = coverage(min(squiggle, (board + 0.04).abs() - 0.025), stage.blur)
+  neon = (beam.color * 8 + 0.3).mix(beam.color, stage.sky.sunrise)
+  paint(paint(transparent, beam.color * 0.08, coverage(board, stage.blur)), neon, tubes)
+}
+
+// The glow of the salt air. It has no alpha, since it only adds light.
+fn halo(at: Vec2, beam: Beam) -> Rgba {
+  haze = exp(-at.length() * 1.3) * smoothstep(halo_radius, 2, at.length())
+  (beam.color * (haze * (0.08 + 1.6 * beam.opening(beam.at + at)))).with_alpha(0)
+}
