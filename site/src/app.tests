@@ -43,3 +43,15 @@ test "a lamp lights the sand in its beam, and not behind its hood or a building"
   pink = color(tab, spot(4220, 3150))
   expect pink.r > pink.b > pink.g and color(tab, spot(4220, 3970)).r < 60
 }
+
+test "the town has a pier, a rooftop pool, an awning and palms" {
+  set_time_limit(3m)
+  tab = open_beach()
+  look(tab)
+  expect brightness(tab, spot(1170, 2500)) < brightness(tab, spot(1220, 2500)) - 50
+
+  (pool, palm) = (color(tab, spot(4000, 3600)), color(tab, spot(2830, 3860)))
+  expect pool.b > 150 and pool.r < 80
+  expect palm.g > palm.r
+  expect brightness(tab, spot(2660, 3400)) > 2 * brightness(tab, spot(2660, 3720))
+}

@@ -1,13 +1,16 @@
 // Draws a night, from the ground up.
 import browser
+import gpu
 import graphics { Frame, RenderPass, Texture }
 import shading { Camera2d, Rgb, Vec2, black, exp, transparent }
 import ../rules/lamps { Lamp }
 import ../rules/night { Night }
 import ../rules/terrain { Terrain }
+import ./buildings
 import ./ground
 import ./lamplight
 import ./lampposts
+import ./plants
 import ./relief { Relief }
 import ./sea
 import ./sky { Sky, horizon }
@@ -17,13 +20,13 @@ import ./stage { Stage }
 // lamplight were last drawn from.
 pub type Painter {
   relief: Relief,
-  lamplight: Texture,
+  lamplight: Texture, seed_bed: gpu.Buffer<Vec2>,
   terrain: Terrain? = none,
   lamps: List<Lamp> = [],
 }
 
 pub fn Painter.new() -> Painter {
-  Painter { relief: Relief(), lamplight: graphics.create_writable_texture(720, 400) }
+  Painter { relief: Relief(), lamplight: graphics.create_writable_texture(720, 400), seed_bed: plants.seed_bed() }
 }
 
 pub fn Painter.draw(edit self, canvas: HTMLCanvasElement, night: Night, camera: Camera2d) {
@@ -62,6 +65,10 @@ fn Painter.catch_up(edit self, night: Night) {
 
 fn Painter.draw_scene(self, edit pass: RenderPass, night: Night, stage: Stage) {
   pass.fill(pixel => backdrop(pixel.position_2d(), stage))
+  buildings.draw_boardwalks(edit pass, stage)
+  plants.draw_sea_oats(edit pass, @seed_bed, stage)
+  buildings.draw_roofs(edit pass, stage)
+  plants.draw_palms(edit pass, stage)
   lampposts.draw(edit pass, night.lamps, stage)
 }
 

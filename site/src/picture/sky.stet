@@ -1,8 +1,9 @@
 // The sky, and the natural light that it gives. The beach is seen from above, as on a storybook
 // map, and the sea tilts away from it to a horizon.
-import shading { Rgb, Vec2, exp, floor, mix, noise, rgb, saturate, sin, smoothstep, sqrt, vec2 }
+import shading { Rgb, Vec2, clamp, exp, floor, mix, noise, rgb, saturate, sin, smoothstep, sqrt, vec2 }
 import ../rules/evening { ticks_per_second }
 import ../rules/night { Night }
+import ./relief { skyward }
 import ./shapes { coverage, rough_noise }
 
 pub const horizon: F32 = 6
@@ -26,12 +27,17 @@ pub fn Sky.by_hour(self, night: Rgb, twilight: Rgb, morning: Rgb) -> Rgb {
   night.mix(twilight, saturate(@daylight * 2.5)).mix(morning, smoothstep(0.4, 1, @daylight))
 }
 
-pub fn Sky.ambient(self) -> Rgb {
+// The light on a surface that rises by `slope` to the east and the south.
+pub fn Sky.light_on(self, slope: Vec2, unshaded: F32 = 1) -> Rgb {
+  @ambient() + @direct() * (clamp(1 - slope.dot(skyward) * 1.3, 0, 2) * unshaded)
+}
+
+fn Sky.ambient(self) -> Rgb {
   @by_hour(rgb(0.012, 0.032, 0.1), rgb(0.035, 0.045, 0.17), rgb(0.44, 0.42, 0.6))
 }
 
 // The light that comes straight from the moon or the sun, and so casts shadows.
-pub fn Sky.direct(self) -> Rgb {
+fn Sky.direct(self) -> Rgb {
   moonlight = rgb(0.025, 0.05, 0.1) * (0.4 + 0.6 * @moon)
   @by_hour(moonlight, rgb(0.06, 0.05, 0.11), rgb(1.25, 0.85, 0.5))
 }

@@ -1,7 +1,7 @@
 // What every shader is given, so that all things stand in the same light.
 import graphics { Texture }
 import shading { Rgb, Vec2, clamp }
-import ./relief { Relief, skyward }
+import ./relief { Relief }
 import ./shapes { map_size }
 import ./sky { Sky }
 
@@ -10,9 +10,7 @@ pub data Stage { sky: Sky, relief: Relief, lamplight: Texture, blur: F32 }
 
 // The light on a surface that rises by `slope` to the east and the south.
 pub fn Stage.light_on(self, at: Vec2, slope: Vec2 = Vec2.zero()) -> Rgb {
-  facing_sky = clamp(1 - slope.dot(skyward) * 1.3, 0, 2)
-  natural = @sky.ambient() + @sky.direct() * (facing_sky * @relief.unshaded(at))
-  natural + @lamplight_on(at, slope - @relief.slope(at))
+  @sky.light_on(slope, unshaded: @relief.unshaded(at)) + @lamplight_on(at, slope - @relief.slope(at))
 }
 
 // `bump` is a slope on top of the dunes' own. The lamps go out as the sun comes up.
