@@ -44,7 +44,7 @@ task play {
 
     graphics.resize_to_display(canvas, most_pixels: 3_000_000)
     camera = Camera(F64(canvas.client_width), F64(canvas.client_height))
-    painter.draw(canvas, game.tonight, camera.in_meters())
+    painter.draw(canvas, game.tonight, F32(unspent_ms / tick_ms), camera.in_meters())
   }
 }
 

@@ -1,5 +1,5 @@
 import test_tabs { css, open_tab, wait }
-import ./page_steps { brightness, color, look, open_beach, warmth }
+import ./page_steps { brightness, color, look, night_after, open_beach, warmth }
 import ./rules/geometry { spot }
 
 with test_tabs
@@ -9,7 +9,7 @@ test "without WebGPU, the page says what it needs" {
 }
 
 test "the moon hangs over a bright horizon, a blue sea, the sand and the gardens" {
-  set_time_limit(3m)
+  set_time_limit(5m)
   tab = open_beach()
   wait(16s)
   look(tab)
@@ -22,7 +22,7 @@ test "the moon hangs over a bright horizon, a blue sea, the sand and the gardens
 }
 
 test "the picture comes back after the GPU is lost" {
-  set_time_limit(3m)
+  set_time_limit(5m)
   tab = open_beach()
   tab.lose_gpu(missing_for: 1s)
   wait(3s)
@@ -31,7 +31,7 @@ test "the picture comes back after the GPU is lost" {
 }
 
 test "a lamp lights the sand in its beam, and not behind its hood or a building" {
-  set_time_limit(3m)
+  set_time_limit(5m)
   tab = open_beach()
   look(tab)
 
@@ -45,7 +45,7 @@ test "a lamp lights the sand in its beam, and not behind its hood or a building"
 }
 
 test "the town has a pier, a rooftop pool, an awning and palms" {
-  set_time_limit(3m)
+  set_time_limit(5m)
   tab = open_beach()
   look(tab)
   expect brightness(tab, spot(1170, 2500)) < brightness(tab, spot(1220, 2500)) - 50
@@ -54,4 +54,56 @@ test "the town has a pier, a rooftop pool, an awning and palms" {
   expect pool.b > 150 and pool.r < 80
   expect palm.g > palm.r
   expect brightness(tab, spot(2660, 3400)) > 2 * brightness(tab, spot(2660, 3720))
+}
+
+test "nests, crawlers, swimmers and the stranded are drawn where the rules have them" {
+  set_time_limit(5m)
+  tab = open_beach()
+
+  // Opening the page and looking at it take a frame each.
+  wait(90s - 400ms)
+  look(tab)
+  night = night_after(90)
+  turtles = night.colony.turtles
+
+  nest = night.colony.nests[0].at
+  expect brightness(tab, nest.moved(270, 42)) < brightness(tab, nest.moved(270, 140)) - 30
+
+  // Sand has plenty of blue in any light, and a shell has little. Those in a crowd or under a lamp
+  // may be covered.
+  crawlers = turtles.filter(
+    turtle => turtle.status == :crawling
+      and turtles.count(other => other.at.is_within(50, turtle.at)) == 1
+      and not night.lamps.any(lamp => lamp.at.is_within(200, turtle.at))
+  )
+  expect crawlers.size >= 8
+  for turtle in crawlers {
+    expect color(tab, turtle.at.moved(turtle.heading, -10)).b < 60
+  }
+
+  // Two nests have been lured west, so there are shells in the water beside the pier, and only
+  // there.
+  beside_the_pier = List.filled_by(60, k => spot(1220 + k % 6 * 24, 1070 + k / 6 * 16))
+  expect beside_the_pier.any(at => color(tab, at).b < 60)
+  expect not beside_the_pier.any(at => color(tab, at.moved(0, 600)).b < 60)
+
+  // The ring round a stranded turtle is redder than the lamplit paving.
+  stranded = turtles.filter(turtle => turtle.status == :waiting).map(turtle => turtle.at)
+  westmost = stranded.min_by(at => at.x) else panic("none is stranded")
+  expect warmth(tab, westmost.moved(180, 52)) > warmth(tab, westmost.moved(180, 85)) + 25
+}
+
+test "at sunrise, teal tracks run to the sea, and red ones to the terrace lamp" {
+  set_time_limit(5m)
+  tracks = night_after(150).colony.tracks
+  tab = open_beach()
+  wait(150s)
+  look(tab)
+  expect warmth(tab, spot(4100, 450)) > 10 and brightness(tab, spot(600, 1900)) > 550
+
+  to_the_sea = tracks.filter(track => track.from.y / 4 == 1700 / 4 and track.lure is none)
+  to_the_lamp = tracks.filter(track => track.from.y / 4 == 2552 / 4 and track.lure == :terrace)
+  expect to_the_sea.size >= 3 and to_the_lamp.size >= 3
+  expect to_the_sea.sum(track => warmth(tab, track.from)) < -10 * to_the_sea.size
+  expect to_the_lamp.sum(track => warmth(tab, track.from)) > 85 * to_the_lamp.size
 }

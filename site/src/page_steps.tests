@@ -1,7 +1,9 @@
 // Steps that the tests of the page share. Drawing is slow without a real GPU, so it's only turned
 // on for a look.
 import test_tabs { BrowserTab, TestColor, css, open_blank_tab, wait }
-import ./rules/geometry { Spot, spot }
+import ./rules/evening { ticks_per_second }
+import ./rules/geometry { Spot }
+import ./rules/night { Night }
 
 // The window has the map's shape, so that all of the map shows.
 const centimeters_per_pixel = 8
@@ -39,4 +41,11 @@ pub fn brightness(tab: BrowserTab, at: Spot) -> Int {
 pub fn warmth(tab: BrowserTab, at: Spot) -> Int {
   seen = color(tab, at)
   Int(seen.r) - seen.b
+}
+
+// A night always goes the same way if it's left alone, so this says where things should be drawn.
+pub fn night_after(seconds: Size) -> Night {
+  var night = Night.first()
+  for _ in 0..seconds * ticks_per_second { night.step() }
+  night
 }

@@ -43,6 +43,7 @@ pub fn draw_roofs(edit pass: RenderPass, stage: Stage) {
         :hotel => roof_terrace(at, roof.area, stage)
         :hut => striped_awning(at, roof.area, stage)
       }
+
       color.with_alpha(coverage(box(at, roof.area.reach + eaves), stage.blur))
     },
   )
@@ -65,7 +66,8 @@ fn tiled_roof(at: Vec2, area: Area, stage: Stage) -> Rgb {
   up = uphill(at, area)
   tile = vec2(at.cross(up) / 0.28, at.dot(up) / 0.42)
   clay = rgb(0.62, 0.2, 0.1).mix(rgb(0.2, 0.34, 0.46), smoothstep(0.5, 0.56, noise(area.center)))
-  texture = (0.8 + 0.3 * noise(tile.map(floor))) * (1 - 0.25 * fract(tile.y)) * (1 - 0.15 * cos(tile.x * 6.28))
+  texture = (0.8 + 0.3 * noise(tile.map(floor))) * (1 - 0.25 * fract(tile.y))
+    * (1 - 0.15 * cos(tile.x * 6.28))
   lit = clay * texture * roof_light(at, area, up * 0.6, stage)
 
   pane = (at - vec2(noise(area.center + 9) - 0.5, -1.3)).abs() - vec2(0.22, 0)
@@ -83,7 +85,8 @@ fn striped_awning(at: Vec2, area: Area, stage: Stage) -> Rgb {
 // The hotel has a lit pool on its roof, and a row of loungers.
 fn roof_terrace(at: Vec2, area: Area, stage: Stage) -> Rgb {
   pool = box(at - vec2(-2.2, -0.2), vec2(2.3, 0.7)) - 0.7
-  lounger = max(box(vec2(fract(at.x) - 0.5, at.y + 0.3), vec2(0.24, 0.75)), (at.x - 3.5).abs() - 1.5)
+  lounger =
+    max(box(vec2(fract(at.x) - 0.5, at.y + 0.3), vec2(0.24, 0.75)), (at.x - 3.5).abs() - 1.5)
   stonework = min(min(-box(at, area.reach), pool - 0.2), lounger)
   deck = rgb(0.36, 0.33, 0.33).mix(rgb(0.85, 0.82, 0.78), coverage(stonework, stage.blur))
 

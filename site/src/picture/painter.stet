@@ -15,26 +15,42 @@ import ./relief { Relief }
 import ./sea
 import ./sky { Sky, horizon }
 import ./stage { Stage }
+import ./tracks { Marks }
+import ./turtles
 
 // It keeps on the GPU whatever seldom changes. `terrain` and `lamps` are what the relief and the
 // lamplight were last drawn from.
 pub type Painter {
   relief: Relief,
-  lamplight: Texture, seed_bed: gpu.Buffer<Vec2>,
+  lamplight: Texture,
+  seed_bed: gpu.Buffer<Vec2>,
+  marks: Marks = Marks(),
+  night_number: Size = 0,
   terrain: Terrain? = none,
   lamps: List<Lamp> = [],
 }
 
 pub fn Painter.new() -> Painter {
-  Painter { relief: Relief(), lamplight: graphics.create_writable_texture(720, 400), seed_bed: plants.seed_bed() }
+  Painter {
+    relief: Relief(),
+    lamplight: graphics.create_writable_texture(720, 400),
+    seed_bed: plants.seed_bed(),
+  }
 }
 
-pub fn Painter.draw(edit self, canvas: HTMLCanvasElement, night: Night, camera: Camera2d) {
+// `part_tick` is how much of the next tick has gone by, which keeps motion smooth between ticks.
+pub fn Painter.draw(
+  edit self,
+  canvas: HTMLCanvasElement,
+  night: Night,
+  part_tick: F32,
+  camera: Camera2d,
+) {
   @catch_up(night)
 
   var frame = Frame.new(canvas)
   stage = Stage {
-    sky: Sky.over(night),
+    sky: Sky.over(night, part_tick),
     relief: @relief,
     lamplight: lamplight.with_flashlights(edit frame, @lamplight, night.flashlights(), @relief),
     blur: camera.size.y / F32(frame.height),
@@ -51,6 +67,9 @@ pub fn Painter.draw(edit self, canvas: HTMLCanvasElement, night: Night, camera: 
 }
 
 fn Painter.catch_up(edit self, night: Night) {
+  if @night_number != night.number { (@night_number, @marks) = (night.number, Marks()) }
+  @marks.catch_up(night.colony.tracks)
+
   has_sand_moved = @terrain != night.beach.terrain
   if has_sand_moved {
     @terrain = night.beach.terrain
@@ -65,8 +84,12 @@ fn Painter.catch_up(edit self, night: Night) {
 
 fn Painter.draw_scene(self, edit pass: RenderPass, night: Night, stage: Stage) {
   pass.fill(pixel => backdrop(pixel.position_2d(), stage))
+  turtles.draw_at_sea(edit pass, night.colony, stage)
   buildings.draw_boardwalks(edit pass, stage)
+  @marks.draw(edit pass, night.colony.tracks, stage)
+  turtles.draw_nests(edit pass, night.colony, stage)
   plants.draw_sea_oats(edit pass, @seed_bed, stage)
+  turtles.draw_ashore(edit pass, night.colony, stage)
   buildings.draw_roofs(edit pass, stage)
   plants.draw_palms(edit pass, stage)
   lampposts.draw(edit pass, night.lamps, stage)

@@ -8,19 +8,24 @@ import ./stage { Stage }
 
 // Every place where a tuft could grow.
 pub fn seed_bed() -> gpu.Buffer<Vec2> {
-  gpu.Buffer.filled_by(1700, k => vec2(random(2 * k) * map_size.x, 12 + random(2 * k + 1) * 18))
+  gpu.Buffer.filled_by(4500, k => vec2(random(2 * k) * map_size.x, 12 + random(2 * k + 1) * 18))
 }
 
 pub fn draw_sea_oats(edit pass: RenderPass, seeds: gpu.Buffer<Vec2>, stage: Stage) {
   pass.draw_quads(
     seeds,
     :alpha,
-    root => Quad.square(root, 0.6 * smoothstep(0, 0.25, stage.relief.dune(root) - 0.3 - noise(root * 9) * 0.7)),
+    root => Quad.square(
+      root,
+      0.6 * smoothstep(0, 0.25, stage.relief.dune(root) - 0.3 - noise(root * 9) * 0.7),
+    ),
     (pixel, root) => {
       leaf = Leaf.at(pixel.uv * 2 - 1, 11, root, stage.sky.time)
       color = rgb(0.08, 0.18, 0.07).mix(rgb(0.42, 0.48, 0.16), leaf.along)
       shape = leaf.aside.abs() - 0.075 * (1 - leaf.along)
-      (color * stage.light_on(root)).with_alpha(coverage(shape, stage.blur * 2) * smoothstep(1, 0.8, leaf.along))
+      (color * stage.light_on(root)).with_alpha(
+        coverage(shape, stage.blur * 2) * smoothstep(1, 0.8, leaf.along)
+      )
     },
   )
 }
@@ -31,14 +36,19 @@ const palms: List<Vec2> = [
 ]
 
 pub fn draw_palms(edit pass: RenderPass, stage: Stage) {
-  pass.draw_quads(gpu.Buffer.of(palms), :alpha, root => Quad.square(root, 2.3), (pixel, root) => {
-    leaf = Leaf.at(pixel.uv * 2 - 1, 9, root, stage.sky.time)
-    leaflets = 0.78 + 0.22 * sin((leaf.along - leaf.aside.abs()) * 60)
-    shape = leaf.aside.abs() - 0.62 * leaf.along * (1 - leaf.along) * leaflets
-    color = rgb(0.08, 0.26, 0.1).mix(rgb(0.34, 0.6, 0.18), leaf.along) * (1 + leaf.aside * 4)
-    light = stage.sky.light_on(Vec2.zero()) + stage.lamplight_on(vec2(root.x, 32)) * 0.2 + 0.04
-    (color * light).with_alpha(coverage(shape, stage.blur / 2))
-  })
+  pass.draw_quads(
+    gpu.Buffer.of(palms),
+    :alpha,
+    root => Quad.square(root, 2.3),
+    (pixel, root) => {
+      leaf = Leaf.at(pixel.uv * 2 - 1, 9, root, stage.sky.time)
+      leaflets = 0.78 + 0.22 * sin((leaf.along - leaf.aside.abs()) * 60)
+      shape = leaf.aside.abs() - 0.62 * leaf.along * (1 - leaf.along) * leaflets
+      color = rgb(0.08, 0.26, 0.1).mix(rgb(0.34, 0.6, 0.18), leaf.along) * (1 + leaf.aside * 4)
+      light = stage.sky.light_on(Vec2.zero()) + stage.lamplight_on(vec2(root.x, 32)) * 0.2 + 0.04
+      (color * light).with_alpha(coverage(shape, stage.blur / 2))
+    },
+  )
 }
 
 // A place on the nearest of a ring of leaves. `along` runs from 0 at its root to 1 at its tip, and

@@ -1,6 +1,8 @@
 // The sky, and the natural light that it gives. The beach is seen from above, as on a storybook
 // map, and the sea tilts away from it to a horizon.
-import shading { Rgb, Vec2, clamp, exp, floor, mix, noise, rgb, saturate, sin, smoothstep, sqrt, vec2 }
+import shading {
+  Rgb, Vec2, clamp, exp, floor, mix, noise, rgb, saturate, sin, smoothstep, sqrt, vec2,
+}
 import ../rules/evening { ticks_per_second }
 import ../rules/night { Night }
 import ./relief { skyward }
@@ -14,8 +16,8 @@ const moon_at = vec2(sun_x, 3.7)
 // `moon` is how much of the moon is lit.
 pub data Sky { time: F32, daylight: F32, sunrise: F32, moon: F32 }
 
-pub fn Sky.over(night: Night) -> Sky {
-  time = F32(night.tick) / F32(ticks_per_second)
+pub fn Sky.over(night: Night, part_tick: F32) -> Sky {
+  time = (F32(night.tick) + part_tick) / F32(ticks_per_second)
   since_sunrise = F32(night.tick - (night.sunrise else night.tick)) / F32(ticks_per_second)
   sunrise = smoothstep(0, 6, since_sunrise)
   dusk = 0.3 * smoothstep(16, 0, time)
@@ -33,17 +35,17 @@ pub fn Sky.light_on(self, slope: Vec2, unshaded: F32 = 1) -> Rgb {
 }
 
 fn Sky.ambient(self) -> Rgb {
-  @by_hour(rgb(0.012, 0.032, 0.1), rgb(0.035, 0.045, 0.17), rgb(0.44, 0.42, 0.6))
+  @by_hour(rgb(0.012, 0.032, 0.1), rgb(0.035, 0.045, 0.17), rgb(0.34, 0.33, 0.5))
 }
 
 // The light that comes straight from the moon or the sun, and so casts shadows.
 fn Sky.direct(self) -> Rgb {
   moonlight = rgb(0.025, 0.05, 0.1) * (0.4 + 0.6 * @moon)
-  @by_hour(moonlight, rgb(0.06, 0.05, 0.11), rgb(1.25, 0.85, 0.5))
+  @by_hour(moonlight, rgb(0.06, 0.05, 0.11), rgb(1.45, 0.88, 0.42))
 }
 
 pub fn Sky.at_horizon(self) -> Rgb {
-  @by_hour(rgb(0.1, 0.22, 0.38) * (0.4 + 0.6 * @moon), rgb(1, 0.33, 0.22), rgb(2.2, 1.1, 0.42))
+  @by_hour(rgb(0.1, 0.22, 0.38) * (0.4 + 0.6 * @moon), rgb(1, 0.33, 0.22), rgb(2.4, 0.9, 0.26))
 }
 
 pub fn Sky.overhead(self) -> Rgb {
@@ -78,5 +80,5 @@ fn Sky.moon_disc(self, at: Vec2, blur: F32) -> Rgb {
 
 fn Sky.sun_disc(self, at: Vec2, blur: F32) -> Rgb {
   distance = (at - vec2(sun_x, horizon + 1.8 - @sunrise * 2.6)).length()
-  rgb(7, 4, 1.3) * ((coverage(distance - 1.5, blur) + exp(-distance * 0.5) * 0.3) * @sunrise)
+  rgb(7, 2.2, 0.3) * ((coverage(distance - 1.5, blur) + exp(-distance * 0.5) * 0.3) * @sunrise)
 }

@@ -10,7 +10,8 @@ pub data Stage { sky: Sky, relief: Relief, lamplight: Texture, blur: F32 }
 
 // The light on a surface that rises by `slope` to the east and the south.
 pub fn Stage.light_on(self, at: Vec2, slope: Vec2 = Vec2.zero()) -> Rgb {
-  @sky.light_on(slope, unshaded: @relief.unshaded(at)) + @lamplight_on(at, slope - @relief.slope(at))
+  @sky.light_on(slope, unshaded: @relief.unshaded(at))
+    + @lamplight_on(at, slope - @relief.slope(at))
 }
 
 // `bump` is a slope on top of the dunes' own. The lamps go out as the sun comes up.

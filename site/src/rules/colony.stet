@@ -6,7 +6,7 @@ import ./lamps { Lamp, Source }
 
 // Hatchlings take turns, so that only a few of them look around on any one tick.
 pub const ticks_per_crawl = 6
-const ticks_per_hatching = 4
+const ticks_per_hatching = 13
 
 // `due` is the tick at which it erupts, and `eggs` are those that haven't hatched yet.
 pub data Nest { at: Spot, due: Size, eggs: Size }
@@ -16,12 +16,15 @@ pub data Track { from: Spot, to: Spot, lure: Source? }
 
 pub data Tally { crawling: Int = 0, swimming: Int = 0, waiting: Int = 0 }
 
+// `last_moved` has the tick of each turtle's latest stride.
 pub type Colony {
   pub readonly nests: List<Nest>,
   pub readonly turtles: List<Hatchling> = [],
+  pub readonly last_moved: List<Size> = [],
   pub readonly tracks: List<Track> = [],
   pub readonly laid: Int,
 }
+  claim @last_moved.size == @turtles.size
   // Every egg is still in its nest, or has become exactly one turtle.
   claim @nests.sum(nest => nest.eggs) + @turtles.size == @laid
 
@@ -40,6 +43,7 @@ pub fn Colony.hatch(edit self, tick: Size) {
     nest = @nests[k]
     if tick < nest.due or nest.eggs == 0 { continue }
     @turtles.push(Hatchling(nest.at, u32.wrap(nest.at.x * 1000 + nest.eggs)))
+    @last_moved.push(tick)
     @nests[k].eggs -= 1
   }
 }
@@ -56,7 +60,11 @@ pub fn Colony.crawl(edit self, tick: Size, beach: Beach, lamps: [Lamp]) {
     if ticks_since_turn(k, tick) != 0 { continue }
     from = @turtles[k].at
     moved = @turtles[k].crawled(beach, lamps)
-    if moved.at != from { @tracks.push(Track { from, to: moved.at, lure: moved.lure }) }
+    if moved.at != from {
+      @tracks.push(Track { from, to: moved.at, lure: moved.lure })
+      @last_moved[k] = tick
+    }
+
     @turtles[k] = moved
   }
 }

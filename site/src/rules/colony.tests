@@ -18,8 +18,8 @@ fn after_ticks(ticks: Size, lamps: [Lamp]) -> Colony {
 
 test "a nest stays shut until it's due, and then empties" {
   expect after_ticks(100, []).nests.map(nest => nest.eggs) == [0, 5, 3]
-  expect after_ticks(130, []).nests.map(nest => nest.eggs) == [0, 0, 3]
-  expect after_ticks(130, []).tally() == Tally { crawling: 7 }
+  expect after_ticks(170, []).nests.map(nest => nest.eggs) == [0, 0, 3]
+  expect after_ticks(170, []).tally() == Tally { crawling: 7 }
   expect not after_ticks(0, []).is_settled() and not after_ticks(250, []).is_settled()
 }
 

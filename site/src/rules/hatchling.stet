@@ -7,7 +7,7 @@ import ./sight
 import ./town
 
 pub const most_yolk = 520
-const stride = 13
+pub const stride = 13
 const sharpest_turn = 35
 
 // A hatchling can't rise by more millimeters than this in one stride, so a wall stops it.
@@ -39,8 +39,8 @@ pub fn Hatchling.new(at: Spot, seed: u32) -> Hatchling {
 
   var luck = seed *% 2_654_435_761
   heading = roll(edit luck, 360)
-  yolk = most_yolk - roll(edit luck, 160)
-  veer = roll(edit luck, 25) + roll(edit luck, 25) - 24
+  yolk = most_yolk - roll(edit luck, 110)
+  veer = roll(edit luck, 31) + roll(edit luck, 31) - 30
   Hatchling { at, heading, yolk, veer, luck }
 }
 
@@ -124,7 +124,8 @@ fn Hatchling.push_on(edit self, beach: Beach) {
   @at = ahead
   if town.is_sea(ahead) {
     @status = :swimming
-  } else if ahead.y >= town.street_y {
+  } else if ahead.y >= town.street_y + @veer * 3 {
+    // It's lost in town. Each one gets a little more or less far across the promenade.
     @status = :waiting
   }
 }

@@ -25,7 +25,7 @@ test "on a dark beach a hatchling reaches the sea" {
 test "a bare lamp leads it to the street, where it waits for rescue" {
   turtle = journey(smooth_beach(), [lamp_at(post)], each(1, 2, 3, 4))
   expect turtle.status == :waiting and turtle.misled_by() == :garden
-  expect turtle.at.is_within(300, post) and turtle.at.y < town.street_y + stride
+  expect turtle.at.is_within(300, post) and turtle.at.y < town.street_y + turtle.veer * 3 + stride
 }
 
 test "a lamp that stays hidden makes no difference to a whole journey" {

@@ -33,6 +33,13 @@ test "with care, every hatchling swims and nobody needs a flashlight" {
   shade_well(edit night)
   expect way_home.dark_checkpoints(night.lamps, night.beach.terrain).is_empty()
 
+  // A hatchling that goes along a fresh trail can wear itself out, so rake behind the people too.
+  for _ in 0..90 * evening.ticks_per_second {
+    night.step()
+    footprint = night.beach.footprints.last_where(print => print.at.y < 2200) else continue
+    night.rake(footprint.at)
+  }
+
   morning = at_sunrise(night)
   expect morning.colony.tally() == Tally { swimming: morning.colony.laid }
   expect not morning.walkers.any(walker => walker.needed_flashlight)

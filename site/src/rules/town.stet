@@ -48,7 +48,7 @@ pub fn shore_at(x: Easting) -> Southing { shoreline[x] }
 
 pub fn is_sea(at: Spot) -> Bool { at.y < shore_at(at.x) }
 
-// The middle of the promenade, where people walk. A hatchling that gets this far is lost in town.
+// The middle of the promenade, where people walk.
 pub const street_y = 3120
 
 // How far a spot is from the nearest water, path or street. It's 0 unless the spot is on open sand.
