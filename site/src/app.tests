@@ -107,3 +107,19 @@ test "at sunrise, teal tracks run to the sea, and red ones to the terrace lamp" 
   expect to_the_sea.sum(track => warmth(tab, track.from)) < -10 * to_the_sea.size
   expect to_the_lamp.sum(track => warmth(tab, track.from)) > 85 * to_the_lamp.size
 }
+
+test "people are drawn with their footprints" {
+  set_time_limit(5m)
+  tab = open_beach()
+  wait(36s - 400ms)
+  look(tab)
+  night = night_after(36)
+
+  // The twelfth person is still at the water's edge, in a turquoise shirt.
+  shoulders =
+    [180, 200, 220, 160, 140].map(toward => color(tab, night.walkers[11].at.moved(toward, 32)))
+  expect shoulders.any(shirt => Int(shirt.g) > Int(shirt.r) + 60 and shirt.r < 40)
+
+  footprint = night.beach.footprints[30].at
+  expect brightness(tab, footprint) < brightness(tab, footprint.moved(270, 70)) - 30
+}

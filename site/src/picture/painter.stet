@@ -10,6 +10,7 @@ import ./buildings
 import ./ground
 import ./lamplight
 import ./lampposts
+import ./people
 import ./plants
 import ./relief { Relief }
 import ./sea
@@ -86,10 +87,12 @@ fn Painter.draw_scene(self, edit pass: RenderPass, night: Night, stage: Stage) {
   pass.fill(pixel => backdrop(pixel.position_2d(), stage))
   turtles.draw_at_sea(edit pass, night.colony, stage)
   buildings.draw_boardwalks(edit pass, stage)
+  people.draw_footprints(edit pass, night.beach.footprints, stage)
   @marks.draw(edit pass, night.colony.tracks, stage)
   turtles.draw_nests(edit pass, night.colony, stage)
   plants.draw_sea_oats(edit pass, @seed_bed, stage)
   turtles.draw_ashore(edit pass, night.colony, stage)
+  people.draw(edit pass, night.walkers, stage)
   buildings.draw_roofs(edit pass, stage)
   plants.draw_palms(edit pass, stage)
   lampposts.draw(edit pass, night.lamps, stage)
