@@ -2,7 +2,7 @@
 import browser
 import gpu
 import graphics
-import ./camera { Camera }
+import ./controls
 import ./game
 import ./picture/painter { Painter }
 import ./rules/evening { ticks_per_second }
@@ -38,13 +38,14 @@ task play {
     unspent_ms += min(now - last_frame, longest_frame_ms)
     last_frame = now
     while unspent_ms >= tick_ms {
+      controls.work_the_sand()
       game.tick()
       unspent_ms -= tick_ms
     }
 
     graphics.resize_to_display(canvas, most_pixels: 3_000_000)
-    camera = Camera(F64(canvas.client_width), F64(canvas.client_height))
-    painter.draw(canvas, game.tonight, F32(unspent_ms / tick_ms), camera.in_meters())
+    controls.resize(F64(canvas.client_width), F64(canvas.client_height))
+    painter.draw(canvas, game.tonight, F32(unspent_ms / tick_ms), controls.viewport.in_meters())
   }
 }
 
@@ -54,6 +55,12 @@ view Page() {
       role="img"
       aria-label="A resort beach at night, with the sea above it and a lamplit town below."
       on.mount={@screen = element}
+      on.pointerdown={controls.press(event)}
+      on.pointermove={controls.move(event)}
+      on.pointerup={controls.lift(event)}
+      on.pointercancel={controls.cancel(event)}
+      on.pointerleave={controls.leave()}
+      on.wheel={controls.zoom(event)}
     ></canvas>
     if @has_gpu == false {
       <p class="no-gpu">"This page needs a browser that has WebGPU."</p>

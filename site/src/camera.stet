@@ -1,7 +1,9 @@
 // The part of the map that the window shows. The map always covers the window.
 import shading { Camera2d, vec2 }
-import extra/gestures { Placement }
-import ./rules/geometry { map_depth, map_width }
+import extra/gestures { Motion, Placement }
+import ./rules/geometry { Spot, map_depth, map_width, spot }
+
+const most_zoom = 6.0
 
 // The window is measured in CSS pixels, and the placement's scale is pixels per centimeter.
 pub type Camera { width: F64, height: F64, placement: Placement }
@@ -16,6 +18,24 @@ pub fn Camera.new(width: F64, height: F64) -> Camera {
 fn scale_to_cover(width: F64, height: F64) -> F64 {
   max(max(width, 1.0) / F64(map_width), height / F64(map_depth))
 }
+
+pub fn Camera.fits(self, width: F64, height: F64) -> Bool { width == @width and height == @height }
+
+// Pans and zooms, as far as the map's edges allow.
+pub fn Camera.follow(edit self, motion: Motion) {
+  least = scale_to_cover(@width, @height)
+  @placement.follow(motion, min_scale: least, max_scale: least * most_zoom)
+  @placement.x = min(max(@placement.x, @width - F64(map_width) * @placement.scale), 0.0)
+  @placement.y = min(max(@placement.y, @height - F64(map_depth) * @placement.scale), 0.0)
+}
+
+pub fn Camera.spot_under(self, x: F64, y: F64) -> Spot {
+  (east, south) = @placement.point_under(x, y)
+  spot(east.round().to_int_clamped(), south.round().to_int_clamped())
+}
+
+// How near to a thing, in centimeters, a press has to be. It's never less than a fingertip.
+pub fn Camera.reach(self) -> Int { (22.0 / @placement.scale).to_int_clamped(80, 300) }
 
 pub fn Camera.in_meters(self) -> Camera2d {
   pixels_per_meter = F32(@placement.scale * 100.0)

@@ -49,3 +49,14 @@ pub fn night_after(seconds: Size) -> Night {
   for _ in 0..seconds * ticks_per_second { night.step() }
   night
 }
+
+pub fn point_at(tab: BrowserTab, at: Spot) {
+  tab.point_at(css("canvas"), in_pixels(at.x), in_pixels(at.y))
+}
+
+pub fn drag(tab: BrowserTab, from: Spot, to: Spot) {
+  point_at(tab, from)
+  tab.pointer_down()
+  point_at(tab, to)
+  tab.pointer_up()
+}

@@ -74,6 +74,8 @@ pub fn Night.step(edit self) {
   if @colony.is_settled() and @walkers.all(walker => walker.is_home()) { @sunrise = @tick }
 }
 
+pub fn Night.lamp(self, source: Source) -> Lamp? { @lamps.first_where(lamp => lamp.source == source) }
+
 pub fn Night.flashlights(self) -> List<Lamp> {
   @walkers.filter_map(walker => walker.flashlight(@beach.terrain))
 }

@@ -1,0 +1,19 @@
+test "a tall window shows the middle of the map, from top to bottom" {
+  camera = Camera(400.0, 800.0)
+  expect camera.spot_under(0.0, 0.0) == spot(2600, 0)
+  expect camera.in_meters() == Camera2d { top_left: vec2(26, 0), size: vec2(20, 40) }
+}
+
+test "zooming keeps the spot under the pointer" {
+  var camera = Camera(720.0, 400.0)
+  camera.follow(Motion { x: 100.0, y: 300.0, scale: 2.0 })
+  expect camera.spot_under(100.0, 300.0) == spot(1000, 3000)
+  expect camera.spot_under(200.0, 300.0) == spot(1500, 3000)
+}
+
+test "the map can't be dragged or shrunk out of the window" {
+  var camera = Camera(720.0, 400.0)
+  (dx, dy) = (each(-900.0, 900.0), each(-900.0, 900.0))
+  camera.follow(Motion { x: 0.0, y: 0.0, dx, dy, scale: 0.5 })
+  expect camera == Camera(720.0, 400.0)
+}
