@@ -2,10 +2,14 @@
 import browser
 import gpu
 import graphics
+import widgets/tooltips
+import ./commands
 import ./controls
 import ./game
 import ./picture/painter { Painter }
 import ./rules/evening { ticks_per_second }
+import ./scoreboard { Scoreboard }
+import ./toolbar { Help, Toolbar }
 
 const tick_ms = 1000.0 / F64(ticks_per_second)
 
@@ -39,18 +43,20 @@ task play {
     last_frame = now
     while unspent_ms >= tick_ms {
       controls.work_the_sand()
-      game.tick()
+      if not commands.shows_help { game.tick() }
       unspent_ms -= tick_ms
     }
 
     graphics.resize_to_display(canvas, most_pixels: 3_000_000)
     controls.resize(F64(canvas.client_width), F64(canvas.client_height))
-    painter.draw(canvas, game.tonight, F32(unspent_ms / tick_ms), controls.viewport.in_meters())
+    is_still = game.pace == :paused or commands.shows_help
+    part_tick = if is_still { 0.0 } else { unspent_ms / tick_ms }
+    painter.draw(canvas, game.tonight, F32(part_tick), controls.viewport.in_meters())
   }
 }
 
 view Page() {
-  <main>
+  <main class="dark" on.keydown={commands.press(event)}>
     <canvas
       role="img"
       aria-label="A resort beach at night, with the sea above it and a lamplit town below."
@@ -62,6 +68,10 @@ view Page() {
       on.pointerleave={controls.leave()}
       on.wheel={controls.zoom(event)}
     ></canvas>
+    <Scoreboard/>
+    <Toolbar/>
+    <tooltips.Tooltips/>
+    if commands.shows_help { <Help/> }
     if @has_gpu == false {
       <p class="no-gpu">"This page needs a browser that has WebGPU."</p>
     }

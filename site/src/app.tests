@@ -66,6 +66,11 @@ test "nests, crawlers, swimmers and the stranded are drawn where the rules have 
   night = night_after(90)
   turtles = night.colony.turtles
 
+  tally = night.colony.tally()
+  expect tab.texts(css(".scoreboard dt"))[..3] == ["Crawling", "Swimming", "Awaiting rescue"]
+  expect tab.texts(css(".scoreboard dd"))[..3]
+    == ["{tally.crawling}", "{tally.swimming}", "{tally.waiting}"]
+
   nest = night.colony.nests[0].at
   expect brightness(tab, nest.moved(270, 42)) < brightness(tab, nest.moved(270, 140)) - 30
 

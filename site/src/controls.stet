@@ -16,6 +16,9 @@ const notch = 30
 pub var tool = Tool.hand
 pub var viewport = Camera(1.0, 1.0)
 
+// The lamp that the arrow keys turn.
+pub var picked: Source? = none
+
 var pointers = Pointers()
 var grip: Grip? = none
 var cursor: (F64, F64)? = none
@@ -23,6 +26,12 @@ var cursor: (F64, F64)? = none
 pub live pointed_at: Spot? = @cursor.map(((x, y)) => @viewport.spot_under(x, y))
 
 pub fn choose(chosen: Tool) { @tool = chosen }
+
+pub fn pick_next_lamp() {
+  hooded = game.tonight.hooded_lamps()
+  position = hooded.find_where(source => source == @picked) else -1
+  @picked = hooded[(position + 1) % hooded.size]
+}
 
 pub fn resize(width: F64, height: F64) {
   if not @viewport.fits(width, height) { @viewport = Camera(width, height) }
@@ -42,6 +51,7 @@ pub fn press(event: PointerEvent) {
     :sand
   }
 
+  if @grip is some(:hood(source)) { @picked = source }
   work_the_sand()
 }
 

@@ -1,5 +1,5 @@
 import test_tabs { css, wait }
-import ./page_steps { brightness, drag, look, open_beach, point_at }
+import ./page_steps { brightness, color, drag, hold, look, open_beach, point_at }
 import ./rules/geometry { spot }
 import ./rules/night { Night }
 
@@ -41,4 +41,43 @@ test "the wheel zooms in, and then a drag moves the map" {
   drag(tab, zoomed, dragged)
   look(tab)
   expect brightness(tab, dragged) < brightness(tab, zoomed) - 50
+}
+
+test "a dune takes sand, grows sea oats and casts a shadow, until it's raked away" {
+  set_time_limit(5m)
+  (crest, behind) = (spot(3200, 2640), spot(3230, 2440))
+  tab = open_beach()
+  tab.click("Pause")
+  expect tab.texts(css(".sand")) == ["Sand 63%"]
+
+  tab.click("Dune")
+  hold(tab, crest, 600ms)
+  look(tab)
+  shaded = brightness(tab, behind)
+  expect tab.texts(css(".sand")) == ["Sand 53%"]
+  slopes = List.filled_by(20, k => crest.moved(k * 18, 50))
+  expect slopes.any(at => color(tab, at).b < 70)
+
+  tab.click("Rake")
+  hold(tab, crest, 400ms)
+  look(tab)
+  expect brightness(tab, behind) > shaded + 80
+  expect not slopes.any(at => color(tab, at).b < 70)
+  expect tab.texts(css(".sand")) == ["Sand 63%"]
+}
+
+test "the keys turn a hood, and someone who's left in the dark shines a flashlight ahead" {
+  set_time_limit(5m)
+  tab = open_beach()
+  tab.press("l")
+  for _ in 0..17 { tab.press("right") }
+  wait(16s - 400ms)
+  look(tab)
+
+  var night = Night.first()
+  night.turn_hood(:pier, 270)
+  for _ in 0..16 * 30 { night.step() }
+  [flashlight] = night.flashlights() else panic("one person should be on the dark pier")
+  expect brightness(tab, flashlight.at.moved(90, 150))
+    > brightness(tab, flashlight.at.moved(270, 150)) + 120
 }

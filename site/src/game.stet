@@ -3,9 +3,22 @@ import ./rules/geometry { Spot, bearing }
 import ./rules/lamps { Source }
 import ./rules/night { Night }
 
-pub var tonight = Night.first()
+pub table Pace | steps_per_tick: Int {
+  paused       | 0
+  normal       | 1
+  fast         | 4
+}
 
-pub fn tick() { @tonight.step() }
+pub var tonight = Night.first()
+pub var pace = Pace.normal
+
+pub fn toggle_pace(chosen: Pace) {
+  @pace = if @pace == chosen { :normal } else { chosen }
+}
+
+pub fn tick() {
+  for _ in 0..@pace.steps_per_tick { @tonight.step() }
+}
 
 pub fn point_hood(source: Source, at: Spot) {
   lamp = @tonight.lamp(source) else return

@@ -60,3 +60,13 @@ pub fn drag(tab: BrowserTab, from: Spot, to: Spot) {
   point_at(tab, to)
   tab.pointer_up()
 }
+
+pub fn hold(tab: BrowserTab, at: Spot, time: Duration) {
+  point_at(tab, at)
+  tab.pointer_down()
+  wait(time)
+  tab.pointer_up()
+
+  // The pointer is moved to the sky, where it doesn't show in the picture.
+  point_at(tab, Spot { x: 3000, y: 500 })
+}

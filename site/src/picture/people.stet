@@ -12,16 +12,25 @@ data Print { at: Vec2, angle: F32 }
 
 pub fn draw_footprints(edit pass: RenderPass, footprints: [Footprint], stage: Stage) {
   prints = footprints.map(print => Print { at: meters(print.at), angle: radians(print.toward) })
-  pass.draw_quads(gpu.Buffer.of(prints), :alpha, print => Quad.square(print.at, 0.35), (pixel, print) => {
-    at = pixel.position_2d()
-    sole = (at - print.at).rotate(direction(-print.angle))
-    outline = min(oval(sole - vec2(0.06, 0), vec2(0.15, 0.11)), (sole + vec2(0.12, 0)).length() - 0.085)
-    light = stage.light_on(at, stage.relief.slope(at) + (at - print.at) * 6)
-    (rgb(0.36, 0.29, 0.23) * light).with_alpha(coverage(outline, stage.blur + 0.02))
-  })
+  pass.draw_quads(
+    gpu.Buffer.of(prints),
+    :alpha,
+    print => Quad.square(print.at, 0.35),
+    (pixel, print) => {
+      at = pixel.position_2d()
+      sole = (at - print.at).rotate(direction(-print.angle))
+      outline =
+        min(oval(sole - vec2(0.06, 0), vec2(0.15, 0.11)), (sole + vec2(0.12, 0)).length() - 0.085)
+      light = stage.light_on(at, stage.relief.slope(at) + (at - print.at) * 6)
+      (rgb(0.36, 0.29, 0.23) * light).with_alpha(coverage(outline, stage.blur + 0.02))
+    },
+  )
 }
 
-const shirts: List<Rgb> = [srgb(0xff6b5e), srgb(0x36c5d9), srgb(0xffd23f), srgb(0xb98cff), srgb(0xf5f5f0)]
+const shirts: List<Rgb> = [
+  srgb(0xff6b5e), srgb(0x36c5d9), srgb(0xffd23f), srgb(0xb98cff), srgb(0xf5f5f0),
+]
+
 const hats: List<Rgb> = [srgb(0xf0dca0), srgb(0x3a2418), srgb(0xa8552a)]
 const skins: List<Rgb> = [srgb(0xf1c6a5), srgb(0x8d5a3b), srgb(0xc68e63), srgb(0x63402b)]
 
@@ -65,7 +74,11 @@ fn Person.color_at(self, at: Vec2, stage: Stage) -> Rgba {
   var color = black.with_alpha(0.4 * smoothstep(0.8, 0.2, at.length()))
   color = paint(color, rgb(0.06, 0.08, 0.16) * light, coverage(leg, blur))
   color = paint(color, @skin * light, coverage(arm, blur))
-  color = paint(color, @shirt * light, coverage(line(side, Vec2.zero(), vec2(-swing * 0.04, 0.26)) - 0.2, blur))
+  color = paint(
+    color,
+    @shirt * light,
+    coverage(line(side, Vec2.zero(), vec2(-swing * 0.04, 0.26)) - 0.2, blur),
+  )
   crown = (at - vec2(0.04, 0)).length()
   paint(color, @hat * light * (1.1 - crown * 2), coverage(crown - 0.21, blur))
 }

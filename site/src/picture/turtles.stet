@@ -55,11 +55,19 @@ fn Mound.color_at(self, at: Vec2, stage: Stage) -> Rgba {
 data Figure { at: Vec2, angle: F32, size: F32, stroke: F32, opacity: F32 = 1, status: Status }
 
 pub fn draw_at_sea(edit pass: RenderPass, colony: Colony, stage: Stage) {
-  draw_figures(edit pass, figures_of(colony, stage).filter(figure => figure.status == :swimming), stage)
+  draw_figures(
+    edit pass,
+    figures_of(colony, stage).filter(figure => figure.status == :swimming),
+    stage,
+  )
 }
 
 pub fn draw_ashore(edit pass: RenderPass, colony: Colony, stage: Stage) {
-  draw_figures(edit pass, figures_of(colony, stage).filter(figure => figure.status != :swimming), stage)
+  draw_figures(
+    edit pass,
+    figures_of(colony, stage).filter(figure => figure.status != :swimming),
+    stage,
+  )
 }
 
 fn figures_of(colony: Colony, stage: Stage) -> List<Figure> {

@@ -38,8 +38,7 @@ pub fn Night.first() -> Night {
 pub fn Night.next(self) -> Night {
   var terrain = @beach.terrain, town_lamps = @lamps, rng = random.stream(@number, 1)
   terrain.erode()
-  hooded = @lamps.filter(lamp => lamp.hood is not none).map(lamp => lamp.source)
-  for source in rng.sample(hooded, hoods_turned_by_wind) {
+  for source in rng.sample(@hooded_lamps(), hoods_turned_by_wind) {
     aim(edit town_lamps, source, rng.between(200, 340))
   }
 
@@ -74,7 +73,13 @@ pub fn Night.step(edit self) {
   if @colony.is_settled() and @walkers.all(walker => walker.is_home()) { @sunrise = @tick }
 }
 
-pub fn Night.lamp(self, source: Source) -> Lamp? { @lamps.first_where(lamp => lamp.source == source) }
+pub fn Night.lamp(self, source: Source) -> Lamp? {
+  @lamps.first_where(lamp => lamp.source == source)
+}
+
+pub fn Night.hooded_lamps(self) -> List<Source> {
+  @lamps.filter(lamp => lamp.hood is not none).map(lamp => lamp.source)
+}
 
 pub fn Night.flashlights(self) -> List<Lamp> {
   @walkers.filter_map(walker => walker.flashlight(@beach.terrain))

@@ -1,0 +1,32 @@
+// The words and figures along the top of the window.
+import ./game
+import ./rules/evening { ticks_per_second }
+import ./rules/night { Night }
+
+pub view Scoreboard() {
+  live tally = game.tonight.colony.tally()
+  live walkers = game.tonight.walkers.size
+  live home = game.tonight.walkers.count(walker => walker.is_home())
+
+  <header class="scoreboard">
+    <hgroup>
+      <h1>"The Brightest Horizon"</h1>
+      <p>
+        "Night {game.tonight.number} · {game.tonight.beach.moon.title} · {what_comes_next(game.tonight)}"
+      </p>
+    </hgroup>
+    <dl>
+      <div><dt>"Crawling"</dt><dd>"{@tally.crawling}"</dd></div>
+      <div class="swimming"><dt>"Swimming"</dt><dd>"{@tally.swimming}"</dd></div>
+      <div class="waiting"><dt>"Awaiting rescue"</dt><dd>"{@tally.waiting}"</dd></div>
+      <div class="people"><dt>"People home"</dt><dd>"{@home}/{@walkers}"</dd></div>
+    </dl>
+  </header>
+}
+
+fn what_comes_next(night: Night) -> Text {
+  if night.sunrise is not none { return "Sunrise" }
+  nest =
+    night.colony.nests.first_where(nest => nest.due > night.tick) else return "The last nest is out"
+  "Next nest in {(nest.due - night.tick).ceil_div(ticks_per_second)} s"
+}

@@ -1,0 +1,35 @@
+import test_tabs { css, open_tab, wait }
+import ./page_steps { open_beach }
+
+with test_tabs
+
+const subtitle = ".scoreboard p"
+
+test "the night can be paused and hurried, and it waits while the help is open" {
+  set_time_limit(5m)
+  tab = open_beach()
+  wait(3s)
+  expect tab.texts(css(subtitle)) == ["Night 1 · Full moon · Next nest in 15 s"]
+
+  tab.click("Pause")
+  wait(5s)
+  tab.press("f")
+  wait(2s)
+  expect tab.texts(css(subtitle)) == ["Night 1 · Full moon · Next nest in 7 s"]
+
+  tab.click("Help")
+  wait(5s)
+  expect tab.is_visible("Pick the next lamp")
+  tab.click("Back to the beach")
+  expect not tab.is_visible("Pick the next lamp")
+  expect tab.texts(css(subtitle)) == ["Night 1 · Full moon · Next nest in 7 s"]
+}
+
+test "a tool is chosen by its button or its key, and comes with advice" {
+  tab = open_tab("/")
+  expect tab.texts(css("[aria-pressed=true]")) == ["Look"]
+  tab.click("Dune")
+  expect tab.is_visible("Hold to raise a dune between a light and a nest.")
+  tab.press("3")
+  expect tab.texts(css("[aria-pressed=true]")) == ["Rake"]
+}
