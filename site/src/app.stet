@@ -47,11 +47,12 @@ task play {
       unspent_ms -= tick_ms
     }
 
+    game.update_outlook()
     graphics.resize_to_display(canvas, most_pixels: 3_000_000)
     controls.resize(F64(canvas.client_width), F64(canvas.client_height))
     is_still = game.pace == :paused or commands.shows_help
     part_tick = if is_still { 0.0 } else { unspent_ms / tick_ms }
-    painter.draw(canvas, game.tonight, F32(part_tick), controls.viewport.in_meters())
+    painter.draw(canvas, game.tonight, game.forecast, F32(part_tick), controls.viewport.in_meters())
   }
 }
 

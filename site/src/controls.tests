@@ -1,7 +1,8 @@
 import test_tabs { css, wait }
-import ./page_steps { brightness, color, drag, hold, look, open_beach, point_at }
+import ./page_steps { brightness, color, drag, hold, look, open_beach, point_at, warmth }
 import ./rules/geometry { spot }
 import ./rules/night { Night }
+import ./rules/outlook { Outlook }
 
 with test_tabs
 
@@ -80,4 +81,24 @@ test "the keys turn a hood, and someone who's left in the dark shines a flashlig
   [flashlight] = night.flashlights() else panic("one person should be on the dark pier")
   expect brightness(tab, flashlight.at.moved(90, 150))
     > brightness(tab, flashlight.at.moved(270, 150)) + 120
+}
+
+test "arrows warn of where a nest will go, and crosses of a dark path" {
+  set_time_limit(5m)
+  tab = open_beach()
+  expect tab.texts(css(".people dd")) == ["98%", "0/12"]
+  drag(tab, spot(1260, 860), spot(1260, 500))
+  look(tab)
+
+  var night = Night.first()
+  night.turn_hood(:pier, 270)
+  outlook = Outlook.of(night)
+  expect tab.texts(css(".people dd")) == ["{outlook.percent_lit()}%", "0/12"]
+    and outlook.percent_lit() < 95
+  expect warmth(tab, outlook.dark_spots[5]) > 80
+    and warmth(tab, outlook.dark_spots[5].moved(90, 35)) < 20
+  expect outlook.forecasts[0][3..9].all(track => {
+    (arrow, sand) = (color(tab, track.to.moved(100, 6)), color(tab, track.to.moved(0, 50)))
+    Int(arrow.r) - arrow.g > Int(sand.r) - sand.g + 10
+  })
 }

@@ -2,6 +2,7 @@
 import ./rules/geometry { Spot, bearing }
 import ./rules/lamps { Source }
 import ./rules/night { Night }
+import ./rules/outlook { Outlook }
 
 pub table Pace | steps_per_tick: Int {
   paused       | 0
@@ -11,6 +12,14 @@ pub table Pace | steps_per_tick: Int {
 
 pub var tonight = Night.first()
 pub var pace = Pace.normal
+pub var forecast = Outlook.of(@tonight)
+
+// The outlook takes some working out, so that's done at most once a frame, after a change.
+var has_changed = false
+
+pub fn update_outlook() {
+  if replace(edit @has_changed, false) { @forecast = Outlook.of(@tonight) }
+}
 
 pub fn toggle_pace(chosen: Pace) {
   @pace = if @pace == chosen { :normal } else { chosen }
@@ -23,13 +32,21 @@ pub fn tick() {
 pub fn point_hood(source: Source, at: Spot) {
   lamp = @tonight.lamp(source) else return
   @tonight.turn_hood(source, lamp.at.bearing_to(at))
+  @has_changed = true
 }
 
 pub fn nudge_hood(source: Source, degrees: Int) {
   aim = @tonight.lamp(source)?.hood else return
   @tonight.turn_hood(source, bearing(aim + degrees))
+  @has_changed = true
 }
 
-pub fn pile(at: Spot) { @tonight.pile(at) }
+pub fn pile(at: Spot) {
+  @tonight.pile(at)
+  @has_changed = true
+}
 
-pub fn rake(at: Spot) { @tonight.rake(at) }
+pub fn rake(at: Spot) {
+  @tonight.rake(at)
+  @has_changed = true
+}

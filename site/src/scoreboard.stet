@@ -19,6 +19,7 @@ pub view Scoreboard() {
       <div><dt>"Crawling"</dt><dd>"{@tally.crawling}"</dd></div>
       <div class="swimming"><dt>"Swimming"</dt><dd>"{@tally.swimming}"</dd></div>
       <div class="waiting"><dt>"Awaiting rescue"</dt><dd>"{@tally.waiting}"</dd></div>
+      <div class="people"><dt>"Paths lit"</dt><dd>"{game.forecast.percent_lit()}%"</dd></div>
       <div class="people"><dt>"People home"</dt><dd>"{@home}/{@walkers}"</dd></div>
     </dl>
   </header>

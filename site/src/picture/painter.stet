@@ -5,9 +5,11 @@ import graphics { Frame, RenderPass, Texture }
 import shading { Camera2d, Rgb, Vec2, black, exp, transparent }
 import ../rules/lamps { Lamp }
 import ../rules/night { Night }
+import ../rules/outlook { Outlook }
 import ../rules/terrain { Terrain }
 import ./buildings
 import ./ground
+import ./guides
 import ./lamplight
 import ./lampposts
 import ./people
@@ -44,6 +46,7 @@ pub fn Painter.draw(
   edit self,
   canvas: HTMLCanvasElement,
   night: Night,
+  outlook: Outlook,
   part_tick: F32,
   camera: Camera2d,
 ) {
@@ -59,7 +62,7 @@ pub fn Painter.draw(
 
   scene = frame.render_to_texture(frame.width, frame.height, transparent, (edit pass) => {
     pass.camera = camera
-    @draw_scene(edit pass, night, stage)
+    @draw_scene(edit pass, night, outlook, stage)
   })
 
   frame.render_to_screen(black, (edit pass) => pass.fill(pixel => {
@@ -83,7 +86,7 @@ fn Painter.catch_up(edit self, night: Night) {
   }
 }
 
-fn Painter.draw_scene(self, edit pass: RenderPass, night: Night, stage: Stage) {
+fn Painter.draw_scene(self, edit pass: RenderPass, night: Night, outlook: Outlook, stage: Stage) {
   pass.fill(pixel => backdrop(pixel.position_2d(), stage))
   turtles.draw_at_sea(edit pass, night.colony, stage)
   buildings.draw_boardwalks(edit pass, stage)
@@ -91,6 +94,8 @@ fn Painter.draw_scene(self, edit pass: RenderPass, night: Night, stage: Stage) {
   @marks.draw(edit pass, night.colony.tracks, stage)
   turtles.draw_nests(edit pass, night.colony, stage)
   plants.draw_sea_oats(edit pass, @seed_bed, stage)
+  guides.draw_forecasts(edit pass, outlook, night.colony.nests, stage)
+  guides.draw_dark_spots(edit pass, outlook, stage)
   turtles.draw_ashore(edit pass, night.colony, stage)
   people.draw(edit pass, night.walkers, stage)
   buildings.draw_roofs(edit pass, stage)

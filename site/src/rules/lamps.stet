@@ -27,13 +27,13 @@ fn street_lamp(source: Source, at: Spot, aim: Bearing) -> Lamp {
 }
 
 fn neon_sign(source: Source, at: Spot) -> Lamp {
-  Lamp { source, at, height: 2700, power: 70, hood: none }
+  Lamp { source, at, height: 2700, power: 95, hood: none }
 }
 
 // The lamps as the town has left them, with no thought for turtles.
 pub const at_first: List<Lamp> = [
   street_lamp(:pier, spot(1260, 860), 100),
-  street_lamp(:boardwalk, spot(1220, 1900), 40),
+  street_lamp(:boardwalk, spot(1220, 1900), 50),
   street_lamp(:bakery, spot(1330, 2990), 330),
   street_lamp(:market, spot(2330, 3250), 300),
   street_lamp(:garden, spot(3130, 2990), 320),

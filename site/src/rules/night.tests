@@ -10,7 +10,7 @@ fn at_sunrise(take night: Night) -> Night {
 // Aims every hood along the paths, and builds a ridge in front of each neon sign.
 fn shade_well(edit night: Night) {
   aims: List<(Source, Bearing)> = [
-    (:pier, 140), (:boardwalk, 140), (:bakery, 115), (:market, 136),
+    (:pier, 140), (:boardwalk, 140), (:bakery, 115), (:market, 140),
     (:garden, 115), (:terrace, 65), (:corner, 320), (:bar, 30),
   ]
   for (source, toward) in aims { night.turn_hood(source, toward) }

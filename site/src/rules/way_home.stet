@@ -9,8 +9,8 @@ import ./town { street_y }
 pub const pier_end = spot(1100, 1000)
 pub const bar_door = spot(6000, 2200)
 
-// A street lamp gives this much light at a little under twelve meters.
-const enough_light = 75
+// A street lamp gives this much light at ten meters.
+const enough_light = 100
 
 data Stretch { from: Spot, to: Spot }
 
