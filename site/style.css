@@ -9,6 +9,7 @@
 
 html, body { margin: 0; height: 100%; overflow: hidden; background: #0b1430; }
 canvas { position: fixed; inset: 0; width: 100%; height: 100%; touch-action: none; }
+canvas.over-lamp { cursor: grab; }
 .no-gpu { position: fixed; inset: 45% 1rem auto; text-align: center; }
 
 .glass {
@@ -19,7 +20,7 @@ canvas { position: fixed; inset: 0; width: 100%; height: 100%; touch-action: non
 }
 
 /* These lie over the map, and let the pointer through to it. */
-.scoreboard, .toolbar { position: fixed; color: #eef3ff; pointer-events: none; user-select: none; }
+.scoreboard, .toolbar, .caption { position: fixed; color: #eef3ff; pointer-events: none; user-select: none; }
 
 .scoreboard {
   inset: 0 0 auto;
@@ -28,7 +29,9 @@ canvas { position: fixed; inset: 0; width: 100%; height: 100%; touch-action: non
   justify-content: space-between;
   gap: 0.4rem 2rem;
   padding: 0.8rem 1.4rem 2rem;
-  background: linear-gradient(rgb(6 10 32 / 60%), transparent);
+  background:
+    radial-gradient(45% 100% at 0 0, rgb(6 10 32 / 65%), transparent),
+    radial-gradient(45% 100% at 100% 0, rgb(6 10 32 / 65%), transparent);
   text-shadow: 0 1px 4px rgb(6 10 32 / 80%);
 }
 
@@ -43,10 +46,21 @@ canvas { position: fixed; inset: 0; width: 100%; height: 100%; touch-action: non
 .people dd { color: #ffdc94; }
 
 .toolbar { inset: auto 0.5rem 0.6rem; display: grid; justify-items: center; gap: 0.3rem; }
-.toolbar p { margin: 0; padding: 0.1rem 0.8rem; border-radius: 1rem; background: rgb(9 16 38 / 75%); font-size: 0.85rem; text-align: center; }
 .toolbar .glass { display: flex; align-items: center; gap: 0.15rem; padding: 0.25rem; }
+.toolbar button { color: inherit; }
 .toolbar [aria-pressed="true"] { background: #ffdc94; color: #1c1630; }
 .sand { width: 5rem; color: #ffdc94; text-align: center; font-variant-numeric: tabular-nums; }
+
+.toolbar p, .caption {
+  margin: 0;
+  padding: 0.1rem 0.7rem;
+  border-radius: 1rem;
+  background: rgb(9 16 38 / 80%);
+  font-size: 0.85rem;
+  text-align: center;
+}
+
+.caption { translate: -50% calc(-100% - 4px); white-space: nowrap; }
 
 @media (max-width: 600px) {
   .scoreboard { padding-inline: 0.8rem; }

@@ -3,6 +3,7 @@ import browser
 import gpu
 import graphics
 import widgets/tooltips
+import ./captions { FocusCaption }
 import ./commands
 import ./controls
 import ./game
@@ -52,7 +53,14 @@ task play {
     controls.resize(F64(canvas.client_width), F64(canvas.client_height))
     is_still = game.pace == :paused or commands.shows_help
     part_tick = if is_still { 0.0 } else { unspent_ms / tick_ms }
-    painter.draw(canvas, game.tonight, game.forecast, F32(part_tick), controls.viewport.in_meters())
+    painter.draw(
+      canvas,
+      game.tonight,
+      game.forecast,
+      controls.in_focus,
+      F32(part_tick),
+      controls.viewport.in_meters(),
+    )
   }
 }
 
@@ -60,6 +68,7 @@ view Page() {
   <main class="dark" on.keydown={commands.press(event)}>
     <canvas
       role="img"
+      class.over-lamp={controls.in_focus is some(:lamp(_))}
       aria-label="A resort beach at night, with the sea above it and a lamplit town below."
       on.mount={@screen = element}
       on.pointerdown={controls.press(event)}
@@ -69,6 +78,7 @@ view Page() {
       on.pointerleave={controls.leave()}
       on.wheel={controls.zoom(event)}
     ></canvas>
+    <FocusCaption/>
     <Scoreboard/>
     <Toolbar/>
     <tooltips.Tooltips/>

@@ -34,6 +34,10 @@ pub fn Camera.spot_under(self, x: F64, y: F64) -> Spot {
   spot(east.round().to_int_clamped(), south.round().to_int_clamped())
 }
 
+pub fn Camera.in_window(self, at: Spot) -> (F64, F64) {
+  (@placement.x + F64(at.x) * @placement.scale, @placement.y + F64(at.y) * @placement.scale)
+}
+
 // How near to a thing, in centimeters, a press has to be. It's never less than a fingertip.
 pub fn Camera.reach(self) -> Int { (22.0 / @placement.scale).to_int_clamped(80, 300) }
 

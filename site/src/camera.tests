@@ -1,6 +1,7 @@
 test "a tall window shows the middle of the map, from top to bottom" {
   camera = Camera(400.0, 800.0)
   expect camera.spot_under(0.0, 0.0) == spot(2600, 0)
+  expect camera.in_window(spot(3600, 2000)) == (200.0, 400.0)
   expect camera.in_meters() == Camera2d { top_left: vec2(26, 0), size: vec2(20, 40) }
 }
 

@@ -2,8 +2,13 @@
 import extra/gestures { Pointers }
 import ./camera { Camera }
 import ./game
+import ./picture/focus { Focus }
 import ./rules/geometry { Spot }
+import ./rules/hatchling { Yolk }
 import ./rules/lamps { Lamp, Source }
+import ./rules/night { rake_radius }
+import ./rules/terrain { dune_radius }
+import ./rules/town
 
 pub type Tool = hand | shovel | rake
 
@@ -23,7 +28,12 @@ var pointers = Pointers()
 var grip: Grip? = none
 var cursor: (F64, F64)? = none
 
-pub live pointed_at: Spot? = @cursor.map(((x, y)) => @viewport.spot_under(x, y))
+// The hatchling whose panorama is shown for as long as it crawls.
+var followed: Int? = none
+
+live pointed_at: Spot? = @cursor.map(((x, y)) => @viewport.spot_under(x, y))
+
+pub live in_focus = find_focus()
 
 pub fn choose(chosen: Tool) { @tool = chosen }
 
@@ -31,6 +41,7 @@ pub fn pick_next_lamp() {
   hooded = game.tonight.hooded_lamps()
   position = hooded.find_where(source => source == @picked) else -1
   @picked = hooded[(position + 1) % hooded.size]
+  (@cursor, @followed) = (none, none)
 }
 
 pub fn resize(width: F64, height: F64) {
@@ -51,12 +62,11 @@ pub fn press(event: PointerEvent) {
     :sand
   }
 
-  if @grip is some(:hood(source)) { @picked = source }
   work_the_sand()
 }
 
 pub fn move(event: PointerEvent) {
-  @cursor = (event.x, event.y)
+  (@cursor, @picked) = ((event.x, event.y), none)
   motion = @pointers.move(event) else return
   match @grip {
     some(:hood(source)) => game.point_hood(source, @viewport.spot_under(event.x, event.y))
@@ -68,6 +78,7 @@ pub fn move(event: PointerEvent) {
 pub fn lift(event: PointerEvent) {
   was_tap = @pointers.lift(event)
   if was_tap and @grip is some(:hood(source)) { game.nudge_hood(source, notch) }
+  if was_tap and @grip == :map { @followed = crawler_under_pointer() }
   let_go(event)
 }
 
@@ -102,4 +113,40 @@ pub fn work_the_sand() {
 fn lamp_under_pointer() -> Lamp? {
   at = try @pointed_at
   game.tonight.lamps.first_where(lamp => lamp.at.is_within(@viewport.reach(), at))
+}
+
+fn crawler_under_pointer() -> Int? {
+  at = try @pointed_at
+  turtles = game.tonight.colony.turtles
+  in_reach = turtles.filter(
+    turtle => turtle.status == :crawling and turtle.at.is_within(@viewport.reach(), at)
+  )
+  turtles.find(try in_reach.min_by(turtle => turtle.at.distance_squared(at)))
+}
+
+fn find_focus() -> Focus? {
+  if @grip is some(:hood(source)) { return :lamp(try game.tonight.lamp(source)) }
+  if @picked is some(source) { return :lamp(try game.tonight.lamp(source)) }
+  if @grip is none and lamp_under_pointer() is some(lamp) { return :lamp(lamp) }
+  match @tool {
+    :shovel => :brush(try @pointed_at, dune_radius)
+    :rake => :brush(try @pointed_at, rake_radius)
+    :hand => find_lookout()
+  }
+}
+
+fn find_lookout() -> Focus? {
+  if @followed is some(k)
+      and game.tonight.colony.turtles.get(k) is some(turtle)
+      and turtle.status == :crawling {
+    return lookout(turtle.at, turtle.yolk)
+  }
+
+  at = try @pointed_at
+  if town.open_sand_around(at) == 0 or game.tonight.sunrise is not none { return none }
+  lookout(at, none)
+}
+
+fn lookout(at: Spot, yolk: Yolk?) -> Focus {
+  :lookout(at, game.tonight.beach.panorama(at, game.tonight.all_lights()), yolk)
 }

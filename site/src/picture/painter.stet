@@ -8,6 +8,7 @@ import ../rules/night { Night }
 import ../rules/outlook { Outlook }
 import ../rules/terrain { Terrain }
 import ./buildings
+import ./focus { Focus }
 import ./ground
 import ./guides
 import ./lamplight
@@ -47,6 +48,7 @@ pub fn Painter.draw(
   canvas: HTMLCanvasElement,
   night: Night,
   outlook: Outlook,
+  in_focus: Focus?,
   part_tick: F32,
   camera: Camera2d,
 ) {
@@ -63,6 +65,7 @@ pub fn Painter.draw(
   scene = frame.render_to_texture(frame.width, frame.height, transparent, (edit pass) => {
     pass.camera = camera
     @draw_scene(edit pass, night, outlook, stage)
+    if in_focus is some(thing) { thing.draw(edit pass, stage.blur) }
   })
 
   frame.render_to_screen(black, (edit pass) => pass.fill(pixel => {

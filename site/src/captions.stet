@@ -1,0 +1,35 @@
+// Words that are pinned to places on the map.
+import ./controls
+import ./picture/focus { Focus }
+import ./rules/geometry { Spot, seaward }
+import ./rules/lamps { Source }
+
+pub view FocusCaption() {
+  if controls.in_focus is some(thing) and describe(thing) is some(words) {
+    <Caption above={thing.at().moved(seaward, thing.radius())}>{words}</Caption>
+  }
+}
+
+pub view Caption(above: Spot, children: view()) {
+  (x, y) = controls.viewport.in_window(above)
+
+  <p class="caption" style.left="{x}px" style.top="{y}px">children()</p>
+}
+
+fn describe(thing: Focus) -> Text? {
+  match thing {
+    :lamp(lamp) if lamp.hood is none => "{lamp.source.title} · no hood, so hide it with a dune"
+    :lamp(lamp) => "{lamp.source.title} · drag to turn"
+    :brush(_, _) => none
+    :lookout(_, seen, some(yolk)) => "Heading for {goal(seen.lure)} · yolk {yolk}"
+    :lookout(_, seen, none) => "A hatchling here would head for {goal(seen.lure)}"
+  }
+}
+
+fn goal(lure: Source?) -> Text {
+  match lure {
+    none => "the open sky"
+    some(:flashlight) => "a flashlight"
+    some(source) => "the {source.title.lower_ascii()}"
+  }
+}

@@ -1,0 +1,38 @@
+import test_tabs { css, wait }
+import ./page_steps { brightness, look, night_after, open_beach, point_at, warmth }
+import ./rules/geometry { spot }
+
+with test_tabs
+
+test "pointing at the sand shows the panorama from there, and pointing at a light names it" {
+  set_time_limit(5m)
+  here = spot(3130, 2400)
+  tab = open_beach()
+  point_at(tab, here)
+  look(tab)
+  expect tab.texts(css(".caption")) == ["A hatchling here would head for the garden lamp"]
+
+  // The ring is blue toward the sea and ablaze toward the lamp, over the dark shape of the town.
+  expect warmth(tab, here.moved(270, 260)) < -70
+  expect brightness(tab, here.moved(90, 270)) > 650 and brightness(tab, here.moved(90, 200)) < 120
+
+  point_at(tab, spot(4220, 3280))
+  expect tab.texts(css(".caption")) == ["Hotel sign · no hood, so hide it with a dune"]
+  tab.press("l")
+  tab.press("l")
+  expect tab.texts(css(".caption")) == ["Boardwalk lamp · drag to turn"]
+}
+
+test "a hatchling that's tapped is followed, and its yolk is shown as it's spent" {
+  set_time_limit(5m)
+  (early, later) = (night_after(24).colony.turtles[0], night_after(26).colony.turtles[0])
+  tab = open_beach()
+  wait(24s - 200ms)
+  point_at(tab, early.at)
+  tab.pointer_down()
+  tab.pointer_up()
+  expect tab.texts(css(".caption")) == ["Heading for the garden lamp · yolk {early.yolk}"]
+
+  wait(2s)
+  expect tab.texts(css(".caption")) == ["Heading for the garden lamp · yolk {later.yolk}"]
+}
