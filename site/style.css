@@ -62,7 +62,34 @@ canvas.over-lamp { cursor: grab; }
 
 .caption { translate: -50% calc(-100% - 4px); white-space: nowrap; }
 
+/* The report lies over the sea, where it hides no tracks, and waits for the sun. */
+.report {
+  position: fixed;
+  top: 0.8rem;
+  right: 47%;
+  width: 24rem;
+  padding: 0.7rem 1rem;
+  color: #eef3ff;
+  font-size: 0.8rem;
+  animation: appear 1.5s 3s backwards;
+}
+
+@keyframes appear { from { opacity: 0; } }
+
+.report header, .report footer { display: flex; align-items: center; justify-content: space-between; }
+.report h2 { margin: 0; font: 500 1.3rem/1.3 var(--font-heading); }
+.report p { margin: 0; }
+.report ul { display: flex; flex-wrap: wrap; gap: 0 0.9rem; margin: 0.3rem 0 0.5rem; padding: 0; list-style: none; }
+.report li { margin: 0; }
+.stars { color: #ffdc94; font-size: 1.2rem; }
+.swatch { display: inline-block; width: 0.65rem; height: 0.65rem; margin-right: 0.35rem; border-radius: 50%; outline: 1px solid rgb(255 255 255 / 50%); }
+
+@media (max-width: 1300px) {
+  .report { top: 4.4rem; right: auto; left: 1.2rem; }
+}
+
 @media (max-width: 600px) {
+  .report { inset: 6.6rem 0.6rem auto; width: auto; }
   .scoreboard { padding-inline: 0.8rem; }
   .scoreboard h1, .scoreboard dd { font-size: 1.15rem; }
   .scoreboard dl { flex: 1 0 100%; justify-content: space-between; gap: 0.3rem; }

@@ -8,6 +8,7 @@ import ./commands
 import ./controls
 import ./game
 import ./picture/painter { Painter }
+import ./report { Report }
 import ./rules/evening { ticks_per_second }
 import ./scoreboard { Scoreboard }
 import ./toolbar { Help, Toolbar }
@@ -80,6 +81,7 @@ view Page() {
     ></canvas>
     <FocusCaption/>
     <Scoreboard/>
+    if game.tonight.sunrise is not none { <Report/> }
     <Toolbar/>
     <tooltips.Tooltips/>
     if commands.shows_help { <Help/> }

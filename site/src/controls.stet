@@ -15,6 +15,9 @@ pub type Tool = hand | shovel | rake
 // What the press that's under way has hold of.
 type Grip = hood(Source) | sand | map
 
+// Which turtle of which night.
+data Tag { night: Size, turtle: Size }
+
 // A tap turns a hood by this many degrees.
 const notch = 30
 
@@ -29,7 +32,7 @@ var grip: Grip? = none
 var cursor: (F64, F64)? = none
 
 // The hatchling whose panorama is shown for as long as it crawls.
-var followed: Int? = none
+var followed: Tag? = none
 
 live pointed_at: Spot? = @cursor.map(((x, y)) => @viewport.spot_under(x, y))
 
@@ -115,13 +118,14 @@ fn lamp_under_pointer() -> Lamp? {
   game.tonight.lamps.first_where(lamp => lamp.at.is_within(@viewport.reach(), at))
 }
 
-fn crawler_under_pointer() -> Int? {
+fn crawler_under_pointer() -> Tag? {
   at = try @pointed_at
   turtles = game.tonight.colony.turtles
   in_reach = turtles.filter(
     turtle => turtle.status == :crawling and turtle.at.is_within(@viewport.reach(), at)
   )
-  turtles.find(try in_reach.min_by(turtle => turtle.at.distance_squared(at)))
+  nearest = try in_reach.min_by(turtle => turtle.at.distance_squared(at))
+  Tag { night: game.tonight.number, turtle: try turtles.find(nearest) }
 }
 
 fn find_focus() -> Focus? {
@@ -136,8 +140,9 @@ fn find_focus() -> Focus? {
 }
 
 fn find_lookout() -> Focus? {
-  if @followed is some(k)
-      and game.tonight.colony.turtles.get(k) is some(turtle)
+  if @followed is some(tag)
+      and tag.night == game.tonight.number
+      and game.tonight.colony.turtles.get(tag.turtle) is some(turtle)
       and turtle.status == :crawling {
     return lookout(turtle.at, turtle.yolk)
   }

@@ -1,8 +1,11 @@
 // The night that's being played.
+import ./rules/evening { ticks_per_second }
 import ./rules/geometry { Spot, bearing }
 import ./rules/lamps { Source }
 import ./rules/night { Night }
 import ./rules/outlook { Outlook }
+
+const morning_seconds = 40
 
 pub table Pace | steps_per_tick: Int {
   paused       | 0
@@ -26,7 +29,23 @@ pub fn toggle_pace(chosen: Pace) {
 }
 
 pub fn tick() {
-  for _ in 0..@pace.steps_per_tick { @tonight.step() }
+  for _ in 0..@pace.steps_per_tick {
+    @tonight.step()
+
+    // The sunrise is worth seeing, even for someone who has hurried through the night.
+    if @tonight.sunrise == @tonight.tick { @pace = :normal }
+  }
+
+  if seconds_until_dusk() <= 0 { begin_next_night() }
+}
+
+pub fn seconds_until_dusk() -> Int {
+  morning_seconds - @tonight.ticks_since_sunrise() / ticks_per_second
+}
+
+pub fn begin_next_night() {
+  (@tonight, @pace) = (@tonight.next(), :normal)
+  @forecast = Outlook.of(@tonight)
 }
 
 pub fn point_hood(source: Source, at: Spot) {

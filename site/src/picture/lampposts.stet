@@ -1,24 +1,32 @@
 // The lamps themselves: a bulb in a hood, or a neon sign.
 import gpu
 import graphics { RenderPass }
-import shading { Quad, Rgba, Vec2, exp, rgb, sin, smoothstep, transparent, vec2, white }
+import shading { Quad, Rgb, Rgba, Vec2, exp, rgb, sin, smoothstep, transparent, srgb, vec2 }
 import ../rules/lamps { Lamp }
 import ./lamplight { Beam }
 import ./shapes { box, coverage, paint }
 import ./stage { Stage }
+import ./tracks
 
 const hood_radius: F32 = 0.62
 const halo_radius: F32 = 4
 
+// By day, a bulb has the color of the tracks that lead to it.
+data Post { beam: Beam, ink: Rgb }
+
 pub fn draw(edit pass: RenderPass, lamps: [Lamp], stage: Stage) {
   pass.draw_quads(
-    gpu.Buffer.of(lamps.map(Beam.of)),
+    gpu.Buffer.of(lamps.map(lamp => Post {
+      beam: Beam.of(lamp),
+      ink: srgb(tracks.ink(lamp.source)),
+    })),
     :premultiplied,
-    beam => Quad.square(beam.at, halo_radius),
-    (pixel, beam) => {
+    post => Quad.square(post.beam.at, halo_radius),
+    (pixel, post) => {
+      beam = post.beam
       at = pixel.position_2d() - beam.at
       fitting = if beam.has_hood() {
-        hooded_bulb(at, beam, stage)
+        hooded_bulb(at, beam, post.ink, stage)
       } else {
         neon_sign(at, beam, stage)
       }
@@ -28,13 +36,13 @@ pub fn draw(edit pass: RenderPass, lamps: [Lamp], stage: Stage) {
   )
 }
 
-fn hooded_bulb(at: Vec2, beam: Beam, stage: Stage) -> Rgba {
+fn hooded_bulb(at: Vec2, beam: Beam, ink: Rgb, stage: Stage) -> Rgba {
   radius = at.length()
   rim = smoothstep(hood_radius - 0.16, hood_radius - 0.1, radius)
   metal = rgb(0.015, 0.06, 0.06).mix(rgb(0.8, 0.52, 0.2), rim)
   shell = coverage(radius - hood_radius, stage.blur) * (1 - beam.opening(beam.at + at))
-  bulb = (beam.color * 5 + 1.2).mix(white, stage.sky.sunrise)
-  paint(paint(transparent, metal, shell), bulb, coverage(radius - 0.22, stage.blur))
+  bulb = (beam.color * 5 + 1.2).mix(ink * 1.5, stage.sky.sunrise)
+  paint(paint(transparent, metal, shell), bulb, coverage(radius - 0.26, stage.blur))
 }
 
 fn neon_sign(at: Vec2, beam: Beam, stage: Stage) -> Rgba {

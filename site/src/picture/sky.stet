@@ -18,7 +18,7 @@ pub data Sky { time: F32, daylight: F32, sunrise: F32, moon: F32 }
 
 pub fn Sky.over(night: Night, part_tick: F32) -> Sky {
   time = (F32(night.tick) + part_tick) / F32(ticks_per_second)
-  since_sunrise = F32(night.tick - (night.sunrise else night.tick)) / F32(ticks_per_second)
+  since_sunrise = F32(night.ticks_since_sunrise()) / F32(ticks_per_second)
   sunrise = smoothstep(0, 6, since_sunrise)
   dusk = 0.3 * smoothstep(16, 0, time)
   Sky { time, daylight: max(dusk, sunrise), sunrise, moon: F32(night.beach.moon.percent_lit) / 100 }

@@ -73,6 +73,8 @@ pub fn Night.step(edit self) {
   if @colony.is_settled() and @walkers.all(walker => walker.is_home()) { @sunrise = @tick }
 }
 
+pub fn Night.ticks_since_sunrise(self) -> Int { @tick - (@sunrise else @tick) }
+
 pub fn Night.lamp(self, source: Source) -> Lamp? {
   @lamps.first_where(lamp => lamp.source == source)
 }

@@ -1,0 +1,63 @@
+// What the morning finds: how the night went, and which lights were to blame.
+import ./captions { Caption }
+import ./game
+import ./picture/tracks { ink, seaward_ink }
+import ./rules/colony { Blame }
+import ./rules/geometry { inland }
+
+pub view Report() {
+  live causes = game.tonight.colony.blame()
+  live swimming = game.tonight.colony.tally().swimming
+  live hatched = game.tonight.colony.turtles.size
+  live in_the_dark = game.tonight.walkers.count(walker => walker.needed_flashlight)
+  live earned = stars(@swimming, @hatched, @in_the_dark)
+
+  for k, cause in @causes key k {
+    if cause.source is some(source) and game.tonight.lamp(source) is some(lamp) {
+      <Caption above={lamp.at.moved(inland, 330)}><Swatch cause={cause}/>{source.title}</Caption>
+    }
+  }
+  <section class="report glass" aria-label="The morning's count">
+    <header>
+      <h2>"{@swimming} of {@hatched} reached the sea"</h2>
+      <span class="stars" role="img" aria-label="{@earned} of 3 stars">
+        {"★".repeat(@earned) + "☆".repeat(3 - @earned)}
+      </span>
+    </header>
+    <p>{how_people_fared(@in_the_dark)}</p>
+    <ul>
+      for k, cause in @causes key k {
+        <li><Swatch cause={cause}/>"{culprit(cause)} stranded {cause.stranded}"</li>
+      }
+    </ul>
+    <footer>
+      <button class="primary small" on.click={game.begin_next_night()}>"Next night"</button>
+      <small>"Dusk in {game.seconds_until_dusk()} s"</small>
+    </footer>
+  </section>
+}
+
+// A dot in the color of the tracks.
+view Swatch(cause: Blame) {
+  color = cause.source.map(ink) else seaward_ink
+
+  <i
+    class="swatch"
+    style.background-color="rgb({color >> 16} {(color >> 8) & 255} {color & 255})"
+  ></i>
+}
+
+fn culprit(cause: Blame) -> Str { cause.source?.title else "Dunes and footprints" }
+
+fn how_people_fared(in_the_dark: Int) -> Text {
+  if in_the_dark == 0 { return "Everyone walked home by lamplight." }
+  people = in_the_dark.with_noun("person", "people")
+  "{people} needed a flashlight."
+}
+
+// One is for saving half of the hatchlings, and one for nine in ten. Once half are saved, another
+// is for leaving nobody in the dark.
+fn stars(swimming: Int, hatched: Int, in_the_dark: Int) -> Int {
+  if swimming * 2 < hatched { return 0 }
+  1 + (if swimming * 10 >= hatched * 9 { 1 } else { 0 }) + (if in_the_dark == 0 { 1 } else { 0 })
+}

@@ -1,0 +1,36 @@
+import test_tabs { css, wait }
+import ./page_steps { color, look, night_after, open_beach }
+import ./rules/geometry { spot }
+
+expect stars(49, 100, 0) == 0 and stars(50, 100, 1) == 1 and stars(89, 100, 0) == 2
+expect stars(90, 100, 1) == 2 and stars(90, 100, 0) == 3
+expect how_people_fared(1) == "1 person needed a flashlight."
+expect culprit(Blame { source: none, stranded: 2 }) == "Dunes and footprints"
+
+test "the morning counts the turtles and names the lamps, and then the next night begins"
+    with test_tabs {
+  set_time_limit(5m)
+  colony = night_after(150).colony
+  tab = open_beach()
+  tab.click("Fast forward")
+  expect not tab.is_visible("Next night")
+  wait(40s)
+
+  expect tab.texts(css(".report h2")) == ["{colony.tally().swimming} of 172 reached the sea"]
+  expect tab.texts(css(".report li"))
+    == colony.blame().map(cause => "{culprit(cause)} stranded {cause.stranded}")
+  expect tab.texts(css(".stars")) == ["☆☆☆"]
+    and tab.is_visible("Everyone walked home by lamplight.")
+  expect tab.texts(css(".caption")).has("Terrace lamp")
+
+  // The player can go on at once, or just wait.
+  if each(true, false) { tab.click("Next night") } else { wait(35s) }
+  expect tab.has_text(css(".scoreboard p"), "Night 2 · Gibbous moon")
+    and not tab.is_visible("Next night")
+  expect tab.texts(css(".scoreboard dd"))[..3] == ["0", "0", "0"]
+
+  // The ice cream stall has put up a green sign.
+  look(tab)
+  glow = color(tab, spot(2660, 3335))
+  expect Int(glow.g) > Int(glow.r) + 30
+}
