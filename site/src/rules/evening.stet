@@ -50,9 +50,10 @@ fn from_venue(exit: Spot, edit rng: Rng) -> List<Spot> {
   [standing, exit, spot(exit.x, street_y)]
 }
 
+// They cross the beach on a slant, through one of the gaps between the nests.
 fn from_the_water(edit rng: Rng) -> List<Spot> {
-  x = spot(rng.between(2200, 4900), 0).x
-  steps = x + rng.between(-800, 800)
+  (gap, slant) = (2225 + 850 * rng.below(4), rng.between(-350, 350))
+  (x, steps) = (gap - slant, gap + slant)
   [spot(x, town.shore_at(x) + 110), spot(steps, town.promenade.top), spot(steps, street_y)]
 }
 
