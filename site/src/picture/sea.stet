@@ -25,10 +25,11 @@ pub fn over_sand(sand: Rgb, at: Vec2, stage: Stage) -> Rgb {
   )
 }
 
-// How far up the sand the latest wave has run.
+// How far up the sand the latest wave has run. It barely passes the shore that the rules use,
+// or a stranded hatchling would seem to be in the water.
 fn swash(x: F32, time: F32) -> F32 {
   surge = sin(time * 0.88 + noise(vec2(x * 0.11, 3)) * 5)
-  0.15 + surge * 0.4 + noise(vec2(x * 0.9, time * 0.2)) * 0.25
+  surge * 0.32 + noise(vec2(x * 0.9, time * 0.2)) * 0.22 - 0.4
 }
 
 // A place on the water's surface, whose waves crowd together toward the horizon.

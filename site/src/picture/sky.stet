@@ -40,7 +40,7 @@ fn Sky.ambient(self) -> Rgb {
 
 // The light that comes straight from the moon or the sun, and so casts shadows.
 fn Sky.direct(self) -> Rgb {
-  moonlight = rgb(0.025, 0.05, 0.1) * (0.4 + 0.6 * @moon)
+  moonlight = rgb(0.03, 0.068, 0.155) * (0.4 + 0.6 * @moon)
   @by_hour(moonlight, rgb(0.06, 0.05, 0.11), rgb(1.45, 0.88, 0.42))
 }
 

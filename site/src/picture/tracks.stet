@@ -72,7 +72,7 @@ fn draw_batch(edit pass: RenderPass, batch: gpu.Buffer<Mark>, stage: Stage) {
 fn Mark.color_at(self, at: Vec2, stage: Stage) -> Rgba {
   flipper = line(vec2(at.x, at.y.abs()), vec2(0.025, 0.03), vec2(-0.03, 0.095)) - 0.014
   sunrise = stage.sky.sunrise
-  above_the_swash = smoothstep(0.2, 1.2, stage.relief.from_shore(@at))
+  above_the_swash = smoothstep(0, 0.5, stage.relief.from_shore(@at))
   strength = mix(0.32, 0.95, sunrise) * above_the_swash
   black.mix(@ink, sunrise).with_alpha(coverage(flipper, stage.blur) * strength)
 }

@@ -9,7 +9,7 @@ import shading {
 import ../rules/colony { Colony, ticks_per_crawl }
 import ../rules/evening { ticks_per_second }
 import ../rules/hatchling { Status, stride }
-import ./shapes { box, coverage, line, meters, oval, paint, radians }
+import ./shapes { box, coverage, meters, oval, paint, radians }
 import ./sky { horizon }
 import ./stage { Stage }
 
@@ -128,7 +128,7 @@ fn Figure.color_at(self, at: Vec2, stage: Stage) -> Rgba {
   edged = paint(
     @surround(at, stage),
     light * 0.3 + rgb(0.12, 0.2, 0.24),
-    coverage(min(shell, skin) - 0.06, blur),
+    coverage(min(shell, skin) - 0.045, blur),
   )
   limbs = paint(edged, rgb(0.05, 0.065, 0.05) * light, coverage(skin, blur))
   scutes = min((at.y.abs() - 0.17).abs(), sin(at.x * 9 + at.y.abs() * 4).abs() / 9)
@@ -141,10 +141,10 @@ fn Figure.color_at(self, at: Vec2, stage: Stage) -> Rgba {
 fn Figure.flippers(self, at: Vec2) -> F32 {
   sweep = if at.y < 0 and @status != :swimming { -@stroke } else { @stroke }
   side = vec2(at.x, at.y.abs())
-  elbow = vec2(0.42 + sweep * 0.16, 0.72)
-  upper = line(side, vec2(0.3, 0.35), elbow) - 0.12
-  lower = line(side, elbow, vec2(0.02 + sweep * 0.42, 1.08)) - 0.09
-  min(min(upper, lower), line(side, vec2(-0.55, 0.28), vec2(-0.85 - sweep * 0.06, 0.45)) - 0.1)
+  fore = (side - vec2(0.3, 0.32)).rotate(direction(sweep * 0.5 - 1.75))
+  blade = oval(vec2(fore.x - 0.4, fore.y - fore.x * fore.x * 0.55), vec2(0.46, 0.17))
+  hind = (side - vec2(-0.55, 0.25)).rotate(direction(-sweep * 0.25 - 2.6))
+  min(blade, oval(hind - vec2(0.2, 0), vec2(0.22, 0.12)))
 }
 
 // A crawler has a shadow, a swimmer stirs up glowing plankton, and one that's waiting is ringed for
