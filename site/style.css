@@ -84,13 +84,16 @@ canvas.over-lamp { cursor: grab; }
 .stars { color: #ffdc94; font-size: 1.2rem; }
 .swatch { display: inline-block; width: 0.65rem; height: 0.65rem; margin-right: 0.35rem; border-radius: 50%; outline: 1px solid rgb(255 255 255 / 50%); }
 
+dialog { width: min(40rem, 100vw - 2rem); max-width: none; background: #0f1834; }
+dl.shortcuts { display: block; columns: 14rem; column-gap: 2rem; }
+
 @media (max-width: 1300px) {
   .report { top: 4.4rem; right: auto; left: 1.2rem; }
 }
 
 @media (max-width: 600px) {
   .report { inset: 6.6rem 0.6rem auto; width: auto; }
-  .scoreboard { padding-inline: 0.8rem; }
+  .scoreboard { padding-inline: 0.8rem; background: linear-gradient(rgb(6 10 32 / 70%) 70%, transparent); }
   .scoreboard h1, .scoreboard dd { font-size: 1.15rem; }
   .scoreboard dl { flex: 1 0 100%; justify-content: space-between; gap: 0.3rem; }
   .scoreboard dt { font-size: 0.65rem; }

@@ -2,6 +2,7 @@
 import browser
 import gpu
 import graphics
+import widgets/toasts
 import widgets/tooltips
 import ./captions { FocusCaption }
 import ./commands
@@ -77,6 +78,7 @@ view Page() {
       on.pointerup={controls.lift(event)}
       on.pointercancel={controls.cancel(event)}
       on.pointerleave={controls.leave()}
+      on.contextmenu={event.prevent_default()}
       on.wheel={controls.zoom(event)}
     ></canvas>
     <FocusCaption/>
@@ -84,6 +86,7 @@ view Page() {
     if game.tonight.sunrise is not none { <Report/> }
     <Toolbar/>
     <tooltips.Tooltips/>
+    <toasts.ToastList/>
     if commands.shows_help { <Help/> }
     if @has_gpu == false {
       <p class="no-gpu">"This page needs a browser that has WebGPU."</p>

@@ -1,4 +1,5 @@
 // The night that's being played.
+import widgets/toasts
 import ./rules/evening { ticks_per_second }
 import ./rules/geometry { Spot, bearing }
 import ./rules/lamps { Source }
@@ -46,6 +47,7 @@ pub fn seconds_until_dusk() -> Int {
 pub fn begin_next_night() {
   (@tonight, @pace) = (@tonight.next(), :normal)
   @forecast = Outlook.of(@tonight)
+  toasts.show("The day's wind has swung some hoods round, and worn down the dunes.")
 }
 
 pub fn point_hood(source: Source, at: Spot) {

@@ -24,7 +24,13 @@ test "the morning counts the turtles and names the lamps, and then the next nigh
   expect tab.texts(css(".caption")).has("Terrace lamp")
 
   // The player can go on at once, or just wait.
-  if each(true, false) { tab.click("Next night") } else { wait(35s) }
+  if each(true, false) {
+    tab.click("Next night")
+    expect tab.has_text(css(".toast"), "wind has swung some hoods")
+  } else {
+    wait(35s)
+  }
+
   expect tab.has_text(css(".scoreboard p"), "Night 2 · Gibbous moon")
     and not tab.is_visible("Next night")
   expect tab.texts(css(".scoreboard dd"))[..3] == ["0", "0", "0"]

@@ -18,7 +18,14 @@ pub view Toolbar() {
   live spare_sand = game.tonight.beach.terrain.spare_sand
 
   <footer class="toolbar">
-    <p>{advice(controls.tool, @spare_sand > 0)}</p>
+    if game.tonight.sunrise is none {
+      <p>
+        <span>{advice(controls.tool, @spare_sand > 0)}</span>
+        if controls.tool == :hand {
+          <span class="narrow-only">" Drag the sand to see more."</span>
+        }
+      </p>
+    }
     <div class="glass">
       <ToolButton tool={:hand}><Icon name={icons.hand}/>"Look"</ToolButton>
       <ToolButton tool={:shovel}><Icon name={icons.shovel}/>"Dune"</ToolButton>

@@ -33,3 +33,13 @@ test "a tool is chosen by its button or its key, and comes with advice" {
   tab.press("3")
   expect tab.texts(css("[aria-pressed=true]")) == ["Rake"]
 }
+
+test "the toolbar and the scoreboard fit a phone" {
+  set_time_limit(5m)
+  tab = open_tab("/")
+  tab.resize(360, 740)
+  for part in [".toolbar .glass", ".scoreboard dl"] {
+    box = tab.bounding_box(css(part))
+    expect box.x >= 0.0 and box.x + box.width <= 360.0
+  }
+}
