@@ -1,5 +1,5 @@
 // The light that lamps throw on the ground. It follows the rules in rules/sight.stet, with softer
-// edges, so sand is lit just where a hatchling on it would see the lamp.
+// edges, so sand is only lit where a hatchling on it would see the lamp.
 import gpu
 import graphics { Frame, Texture }
 import shading { Rgb, Rgba, Vec2, clamp, cos, direction, rgb, smoothstep, transparent, vec2 }
@@ -37,17 +37,19 @@ pub fn Beam.opening(self, toward: Vec2) -> F32 {
   smoothstep(beam_edge - 0.012, beam_edge + 0.05, (toward - @at).normalize_or_zero().dot(@aim))
 }
 
+// Beyond this many meters, a beam is too faint to show.
+const farthest: F32 = 32
+
 // Its alpha is how much brighter the ground would be if it rose toward the south, which is enough
 // to pick out ripples and footprints later.
 fn Beam.light_on(self, at: Vec2, relief: Relief) -> Rgba {
-  opening = @opening(at)
-  if opening <= 0 { return transparent }
+  (opening, distance_squared) = (@opening(at), (@at - at).length_squared())
+  if opening <= 0 or distance_squared > farthest * farthest { return transparent }
 
   toward = (@at - at).normalize_or_zero()
   facing = clamp(1 - relief.slope(at).dot(toward) * 1.2, 0.3, 2)
 
   // Light is drawn fading faster than it really does, or the far beams would blur into one wash.
-  distance_squared = (@at - at).length_squared()
   falloff = 20 / (distance_squared + 11) / (1 + distance_squared / 110)
   light = @color * (opening * facing * falloff * @clearance(at, relief))
   light.with_alpha(-toward.y * (light.r + light.g + light.b))
