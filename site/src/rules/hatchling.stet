@@ -70,6 +70,11 @@ pub fn Hatchling.crawled(self, beach: Beach, lamps: [Lamp]) -> Hatchling {
     @yolk - result.yolk == yolk_cost(beach.level(result.at) - beach.level(@at))
   }
 
+  // It only swims if it's in the sea, and it isn't left crawling or waiting once it gets there.
+  claim if @status == :crawling and not town.is_sea(@at) {
+    (result.status == :swimming) == town.is_sea(result.at)
+  }
+
   var next = self
   if @status == :crawling {
     next.steer(beach.panorama(@at, lamps))

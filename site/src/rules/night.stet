@@ -24,6 +24,11 @@ pub type Night {
   pub readonly tick: Size = 0,
   pub readonly sunrise: Size? = none,
 }
+  // The morning's count is final, since no egg is left to hatch and no turtle is still crawling.
+  claim if @sunrise is not none {
+    @colony.turtles.size == @colony.laid
+      and @colony.turtles.count(turtle => turtle.status == :crawling) == 0
+  }
 
 pub fn Night.first() -> Night {
   var terrain = Terrain()
@@ -60,6 +65,13 @@ fn at_dusk(number: Size, take terrain: Terrain, take town_lamps: List<Lamp>) -> 
 
 // The sun waits for the last hatchling to stop crawling, and for the last person to get home.
 pub fn Night.step(edit self) {
+  claim @colony.laid == old @colony.laid and @colony.turtles.size >= old @colony.turtles.size
+
+  // Once a turtle is counted as swimming or waiting, it stays that way.
+  claim every k, turtle in old @colony.turtles {
+    turtle.status == :crawling or @colony.turtles[k] == turtle
+  }
+
   @tick += 1
   if @sunrise is not none { return }
   for edit walker in @walkers {

@@ -94,3 +94,23 @@ test "the next night has less moon, lower dunes, a new sign and three hoods astr
   expect second.lamps.last() == lamps.kiosk_sign and second.next().lamps.size == second.lamps.size
   expect first.lamps.count(lamp => not second.lamps.has(lamp)) == 3
 }
+
+type Move = turn(Source, Bearing) | pile(Spot) | rake(Spot) | watch(ticks: u8)
+
+test "whatever the player does, the sun rises and every stranding has a cause" (moves: List<Move>) {
+  set_time_limit(5m)
+  nests =
+    [spot(1300, 2900), spot(3600, 2300), spot(6100, 2400)].map(at => Nest { at, due: 0, eggs: 2 })
+  var night = Night { ..Night.first(), colony: Colony(nests), walkers: [] }
+  for move in moves {
+    match move {
+      :turn(source, toward) => night.turn_hood(source, toward)
+      :pile(at) => for _ in 0..10 { night.pile(at) }
+      :rake(at) => night.rake(at)
+      :watch(ticks) => for _ in 0..ticks { night.step() }
+    }
+  }
+
+  colony = at_sunrise(night).colony
+  expect colony.tally().swimming + colony.blame().sum(blame => blame.stranded) == 6
+}
