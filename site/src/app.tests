@@ -52,7 +52,7 @@ test "the town has a pier, a rooftop pool, an awning and palms" {
 
   (pool, palm) = (color(tab, spot(4000, 3600)), color(tab, spot(2830, 3860)))
   expect pool.b > 150 and pool.r < 80
-  expect palm.g > palm.r
+  expect palm.g > palm.r and Int(palm.g) > Int(color(tab, spot(3060, 3950)).g) + 15
   expect brightness(tab, spot(2660, 3400)) > 2 * brightness(tab, spot(2660, 3720))
 }
 
