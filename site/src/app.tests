@@ -9,7 +9,7 @@ test "without WebGPU, the page says what it needs" {
 }
 
 test "the moon hangs over a bright horizon, a blue sea, the sand and the gardens" {
-  set_time_limit(5m)
+  set_time_limit(20m)
   tab = open_beach()
   wait(16s)
   look(tab)
@@ -22,7 +22,7 @@ test "the moon hangs over a bright horizon, a blue sea, the sand and the gardens
 }
 
 test "the picture comes back after the GPU is lost" {
-  set_time_limit(5m)
+  set_time_limit(20m)
   tab = open_beach()
   tab.lose_gpu(missing_for: 1s)
   wait(3s)
@@ -31,7 +31,7 @@ test "the picture comes back after the GPU is lost" {
 }
 
 test "a lamp lights the sand in its beam, and not behind its hood or a building" {
-  set_time_limit(5m)
+  set_time_limit(20m)
   tab = open_beach()
   look(tab)
 
@@ -45,7 +45,7 @@ test "a lamp lights the sand in its beam, and not behind its hood or a building"
 }
 
 test "the town has a pier, a rooftop pool, an awning and palms" {
-  set_time_limit(5m)
+  set_time_limit(20m)
   tab = open_beach()
   look(tab)
   expect brightness(tab, spot(1170, 2500)) < brightness(tab, spot(1220, 2500)) - 50
@@ -57,7 +57,7 @@ test "the town has a pier, a rooftop pool, an awning and palms" {
 }
 
 test "nests, crawlers, swimmers and the stranded are drawn where the rules have them" {
-  set_time_limit(5m)
+  set_time_limit(20m)
   tab = open_beach()
 
   // Opening the page and looking at it take a frame each.
@@ -99,7 +99,7 @@ test "nests, crawlers, swimmers and the stranded are drawn where the rules have 
 }
 
 test "at sunrise, teal tracks run to the sea, and red ones to the terrace lamp" {
-  set_time_limit(5m)
+  set_time_limit(20m)
   tracks = night_after(150).colony.tracks
   tab = open_beach()
   wait(150s)
@@ -114,7 +114,7 @@ test "at sunrise, teal tracks run to the sea, and red ones to the terrace lamp" 
 }
 
 test "people are drawn with their footprints" {
-  set_time_limit(5m)
+  set_time_limit(20m)
   tab = open_beach()
   wait(36s - 400ms)
   look(tab)

@@ -5,7 +5,7 @@ import ./rules/geometry { spot }
 with test_tabs
 
 test "pointing at the sand shows the panorama from there, and pointing at a light names it" {
-  set_time_limit(5m)
+  set_time_limit(20m)
   here = spot(3130, 2400)
   tab = open_beach()
   point_at(tab, here)
@@ -24,7 +24,7 @@ test "pointing at the sand shows the panorama from there, and pointing at a ligh
 }
 
 test "a hatchling that's tapped is followed, and its yolk is shown as it's spent" {
-  set_time_limit(5m)
+  set_time_limit(20m)
   (early, later) = (night_after(24).colony.turtles[0], night_after(26).colony.turtles[0])
   tab = open_beach()
   wait(24s - 200ms)

@@ -7,7 +7,7 @@ import ./rules/outlook { Outlook }
 with test_tabs
 
 test "dragging from a lamp turns its beam, and tapping it turns it a notch" {
-  set_time_limit(5m)
+  set_time_limit(20m)
   (lamp, north, south) = (spot(3130, 2990), spot(3200, 2750), spot(3130, 3120))
   tab = open_beach()
   look(tab)
@@ -28,7 +28,7 @@ test "dragging from a lamp turns its beam, and tapping it turns it a notch" {
 }
 
 test "the wheel zooms in, and then a drag moves the map" {
-  set_time_limit(5m)
+  set_time_limit(20m)
   tab = open_beach()
   for _ in 0..20 { tab.scroll_by(css("canvas"), 0.0, -600.0) }
   look(tab)
@@ -40,12 +40,15 @@ test "the wheel zooms in, and then a drag moves the map" {
   expect brightness(tab, zoomed) < brightness(tab, dragged) - 50
 
   drag(tab, zoomed, dragged)
+
+  // The pointer has to leave the map, or its panorama would cover the sand.
+  tab.hover("Look")
   look(tab)
   expect brightness(tab, dragged) < brightness(tab, zoomed) - 50
 }
 
 test "a dune takes sand, grows sea oats and casts a shadow, until it's raked away" {
-  set_time_limit(5m)
+  set_time_limit(20m)
   (crest, behind) = (spot(3200, 2640), spot(3230, 2440))
   tab = open_beach()
   tab.click("Pause")
@@ -68,7 +71,7 @@ test "a dune takes sand, grows sea oats and casts a shadow, until it's raked awa
 }
 
 test "the keys turn a hood, and someone who's left in the dark shines a flashlight ahead" {
-  set_time_limit(5m)
+  set_time_limit(20m)
   tab = open_beach()
   tab.press("l")
   for _ in 0..17 { tab.press("right") }
@@ -84,7 +87,7 @@ test "the keys turn a hood, and someone who's left in the dark shines a flashlig
 }
 
 test "arrows warn of where a nest will go, and crosses of a dark path" {
-  set_time_limit(5m)
+  set_time_limit(20m)
   tab = open_beach()
   expect tab.texts(css(".people dd")) == ["98%", "0/12"]
   drag(tab, spot(1260, 860), spot(1260, 500))

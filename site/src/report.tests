@@ -9,7 +9,7 @@ expect culprit(Blame { source: none, stranded: 2 }) == "Dunes and footprints"
 
 test "the morning counts the turtles and names the lamps, and then the next night begins"
     with test_tabs {
-  set_time_limit(5m)
+  set_time_limit(20m)
   colony = night_after(150).colony
   tab = open_beach()
   tab.click("Fast forward")

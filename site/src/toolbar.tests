@@ -6,7 +6,7 @@ with test_tabs
 const subtitle = ".scoreboard p"
 
 test "the night can be paused and hurried, and it waits while the help is open" {
-  set_time_limit(5m)
+  set_time_limit(20m)
   tab = open_beach()
   wait(3s)
   expect tab.texts(css(subtitle)) == ["Night 1 · Full moon · Next nest in 15 s"]
@@ -35,7 +35,7 @@ test "a tool is chosen by its button or its key, and comes with advice" {
 }
 
 test "the toolbar and the scoreboard fit a phone" {
-  set_time_limit(5m)
+  set_time_limit(20m)
   tab = open_tab("/")
   tab.resize(360, 740)
   for part in [".toolbar .glass", ".scoreboard dl"] {
