@@ -29,6 +29,27 @@ pub type Night {
     @colony.turtles.size == @colony.laid
       and @colony.turtles.count(turtle => turtle.status == :crawling) == 0
   }
+  // Nobody is still out at sunrise.
+  claim if @sunrise is not none {
+    every walker in @walkers { walker.is_home() }
+  }
+  // Whatever the player does, a turtle that's counted as swimming or waiting stays that way.
+  claim every method {
+    @colony.laid == old @colony.laid
+      and @colony.turtles.size >= old @colony.turtles.size
+      and every k, turtle in old @colony.turtles {
+        turtle.status == :crawling or @colony.turtles[k] == turtle
+      }
+  }
+  // Nobody vanishes, or settles for another door.
+  claim every method {
+    @walkers.size == old @walkers.size
+      and every k, walker in old @walkers { @walkers[k].door() == walker.door() }
+  }
+  // Once the sun is up it stays up, and the turtles and their tracks are left as they were.
+  claim every method {
+    if old @sunrise is not none { @sunrise == old @sunrise and @colony == old @colony }
+  }
 
 pub fn Night.first() -> Night {
   var terrain = Terrain()
@@ -65,11 +86,14 @@ fn at_dusk(number: Size, take terrain: Terrain, take town_lamps: List<Lamp>) -> 
 
 // The sun waits for the last hatchling to stop crawling, and for the last person to get home.
 pub fn Night.step(edit self) {
-  claim @colony.laid == old @colony.laid and @colony.turtles.size >= old @colony.turtles.size
+  claim @tick == old @tick + 1
 
-  // Once a turtle is counted as swimming or waiting, it stays that way.
-  claim every k, turtle in old @colony.turtles {
-    turtle.status == :crawling or @colony.turtles[k] == turtle
+  // It waits no longer than that.
+  claim if old @sunrise is none
+      and @colony.turtles.size == @colony.laid
+      and (every turtle in @colony.turtles { turtle.status != :crawling })
+      and (every walker in @walkers { walker.is_home() }) {
+    @sunrise == @tick
   }
 
   @tick += 1

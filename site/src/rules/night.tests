@@ -74,6 +74,27 @@ test "a flashlight that sweeps over an erupting nest lures its hatchlings" {
   expect at_sunrise(night).colony.tracks.any(track => track.lure == :flashlight)
 }
 
+test "the sun waits for the last person, and rises as they reach their door" {
+  door = spot(2400, 3120)
+  var night = Night {
+    ..Night.first(),
+    colony: Colony([]),
+    walkers: [Walker(spot(2360, 3120), [door], 0), Walker(spot(2000, 3120), [door], 50)],
+  }
+
+  // The second sets off on the fiftieth tick, and four meters take a hundred ticks.
+  for _ in 0..148 { night.step() }
+  expect night.sunrise is none and night.walkers.map(walker => walker.is_home()) == [true, false]
+  night.step()
+  expect night.sunrise == 149 and night.walkers.all(walker => walker.at == door)
+}
+
+test "the sun waits for a nest that hasn't erupted, and for its last hatchling" {
+  nest = Nest { at: spot(3600, 1600), due: 300, eggs: 2 }
+  morning = at_sunrise(Night { ..Night.first(), colony: Colony([nest]), walkers: [] })
+  expect morning.colony.turtles.size == 2 and morning.sunrise == morning.colony.last_moved.max()
+}
+
 test "a neon sign can't be given a hood" {
   var night = Night.first()
   night.turn_hood(:hotel, 90)

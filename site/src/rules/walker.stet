@@ -28,10 +28,19 @@ pub fn Walker.new(at: Spot, take route: List<Spot>, leaves: Size) -> Walker {
   Walker { at, route, leaves }
 }
 
-pub fn Walker.is_home(self) -> Bool { @route.is_empty() }
+// Where the walk ends.
+pub spec fn Walker.door(self) -> Spot { @route.last() else @at }
+
+pub fn Walker.is_home(self) -> Bool {
+  claim if result { @at == @door() }
+
+  @route.is_empty()
+}
 
 // Walks for one tick, and returns the footprint that this leaves, if any.
 pub fn Walker.walk(edit self, tick: Size, lamps: [Lamp], terrain: Terrain) -> Footprint? {
+  claim @door() == old @door()
+
   if tick < @leaves { return none }
   @head_for(try @route.first())
 
