@@ -70,6 +70,20 @@ pub fn Hatchling.crawled(self, beach: Beach, lamps: [Lamp]) -> Hatchling {
     @yolk - result.yolk == yolk_cost(beach.level(result.at) - beach.level(@at))
   }
 
+  // A stride is paid for even if it slips, and a turtle that can't pay for it waits where it is.
+  spec ahead = @at.moved(result.heading, stride)
+  spec rise = beach.level(ahead) - beach.level(@at)
+  spec can_pay = yolk_cost(rise) <= @yolk
+  claim if @status == :crawling and can_pay { result.yolk == @yolk - yolk_cost(rise) }
+  claim if @status == :crawling and not can_pay { result.status == :waiting and result.at == @at }
+
+  // It goes one stride the way that it faces. Only a wall, or a footprint's rim, holds it back.
+  spec is_at_rim = beach.is_in_footprint(@at) and not beach.is_in_footprint(ahead)
+  claim result.at == @at or (result.at == ahead and rise <= steepest_climb)
+  claim if @status == :crawling and can_pay and rise <= steepest_climb and not is_at_rim {
+    result.at == ahead
+  }
+
   // It only swims if it's in the sea, and it isn't left crawling or waiting once it gets there.
   claim if @status == :crawling and not town.is_sea(@at) {
     (result.status == :swimming) == town.is_sea(result.at)

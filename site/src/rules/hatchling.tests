@@ -61,6 +61,25 @@ test "struggling through footprints uses up yolk" {
   expect lost > 15 * seeds.size
 }
 
+test "about one try in six gets out of a footprint, and each try is a climb" {
+  trodden = Beach { ..smooth_beach(), footprints: [Footprint { at: nest, toward: 0 }] }
+  tries = List.filled_by(600, seed => {
+    var turtle = Hatchling { ..Hatchling(spot(3010, 2200), u32(seed)), heading: 0, yolk: 100 }
+    turtle.push_on(trodden)
+    turtle
+  })
+
+  expect 75 < tries.count(turtle => turtle.at == spot(3023, 2200)) < 125
+  expect tries.all(turtle => turtle.yolk == 93)
+}
+
+test "a footprint is easy to fall into and to cross" {
+  trodden = Beach { ..smooth_beach(), footprints: [Footprint { at: nest, toward: 0 }] }
+  from = spot(3000, each(2225, 2212, 2199))
+  turtle = after_stride(trodden, from, seaward)
+  expect turtle.at == spot(3000, from.y - 13) and turtle.yolk == 98
+}
+
 test "the lamp that was followed longest takes the blame" {
   turtle = Hatchling { ..Hatchling(nest, 1), lures: [:pier, :hotel, :hotel, :flashlight] }
   expect turtle.misled_by() == :hotel

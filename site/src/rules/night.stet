@@ -46,6 +46,10 @@ pub type Night {
     @walkers.size == old @walkers.size
       and every k, walker in old @walkers { @walkers[k].door() == walker.door() }
   }
+  // Only the rake takes a footprint away.
+  claim every method except [rake] {
+    every footprint in old @beach.footprints { @beach.footprints.has(footprint) }
+  }
   // Once the sun is up it stays up, and the turtles and their tracks are left as they were.
   claim every method {
     if old @sunrise is not none { @sunrise == old @sunrise and @colony == old @colony }
@@ -88,7 +92,14 @@ fn at_dusk(number: Size, take terrain: Terrain, take town_lamps: List<Lamp>) -> 
 pub fn Night.step(edit self) {
   claim @tick == old @tick + 1
 
-  // It waits no longer than that.
+  // Every footprint that someone leaves is on the beach.
+  claim every k, walker in @walkers {
+    if walker.footprint_since(old @walkers[k]) is some(footprint) {
+      @beach.footprints.has(footprint)
+    }
+  }
+
+  // The sun rises as soon as there's nothing to wait for.
   claim if old @sunrise is none
       and @colony.turtles.size == @colony.laid
       and (every turtle in @colony.turtles { turtle.status != :crawling })
@@ -139,6 +150,9 @@ pub fn Night.pile(edit self, at: Spot) { @beach.terrain.pile(at) }
 
 // Lowers the dunes, and smooths over any footprints.
 pub fn Night.rake(edit self, at: Spot) {
+  claim @beach.footprints
+    == old @beach.footprints.filter(footprint => not footprint.at.is_within(rake_radius, at))
+
   @beach.terrain.rake(at)
   @beach.footprints.retain(footprint => not footprint.at.is_within(rake_radius, at))
 }

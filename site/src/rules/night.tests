@@ -1,4 +1,5 @@
 import ./colony { Nest, Tally }
+import ./fixtures { smooth_beach }
 import ./way_home
 
 fn at_sunrise(take night: Night) -> Night {
@@ -72,6 +73,37 @@ test "a flashlight that sweeps over an erupting nest lures its hatchlings" {
   }
 
   expect at_sunrise(night).colony.tracks.any(track => track.lure == :flashlight)
+}
+
+test "someone who crosses the beach leaves a footprint at each pace, from the water to the street" {
+  start = spot(3600, 1500)
+  morning = at_sunrise(Night {
+    ..Night.first(),
+    beach: smooth_beach(),
+    colony: Colony([]),
+    walkers: [Walker(start, [spot(3600, 3120)], 0)],
+  })
+
+  expect morning.beach.footprints.map(footprint => footprint.at.y - start.y)
+    == List.filled_by(33, pace => 44 * (pace + 1))
+}
+
+test "hatchlings struggle through the footprints that someone left earlier in the night" {
+  quiet = Night {
+    ..Night.first(),
+    beach: smooth_beach(),
+    lamps: [],
+    colony: Colony([Nest { at: spot(3600, 2200), due: 400, eggs: 10 }]),
+    walkers: [],
+  }
+
+  passer_by = Walker(spot(3000, 1900), [spot(4200, 1900)], 0)
+  (smooth, trodden) = (at_sunrise(quiet), at_sunrise(Night { ..quiet, walkers: [passer_by] }))
+  lost = smooth.colony.turtles.sum(turtle => turtle.yolk)
+    - trodden.colony.turtles.sum(turtle => turtle.yolk)
+
+  // Without any slips, the climb out would cost each of them just five more units.
+  expect lost > 15 * 10
 }
 
 test "the sun waits for the last person, and rises as they reach their door" {

@@ -40,6 +40,8 @@ pub fn Walker.is_home(self) -> Bool {
 // Walks for one tick, and returns the footprint that this leaves, if any.
 pub fn Walker.walk(edit self, tick: Size, lamps: [Lamp], terrain: Terrain) -> Footprint? {
   claim @door() == old @door()
+  claim @ticks_walked == old @ticks_walked + Int(tick >= @leaves and not old @is_home())
+  claim result == @footprint_since(old self)
 
   if tick < @leaves { return none }
   @head_for(try @route.first())
@@ -48,6 +50,11 @@ pub fn Walker.walk(edit self, tick: Size, lamps: [Lamp], terrain: Terrain) -> Fo
   @ticks_in_dark = if is_dark { @ticks_in_dark + 1 } else { 0 }
   if @ticks_in_dark > nerve { @needed_flashlight = true }
   @footprint()
+}
+
+// The footprint that a person has just left, given how they were a tick ago.
+pub spec fn Walker.footprint_since(self, before: Walker) -> Footprint? {
+  if @ticks_walked > before.ticks_walked { @footprint() } else { none }
 }
 
 fn Walker.head_for(edit self, corner: Spot) {

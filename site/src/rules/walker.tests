@@ -1,5 +1,5 @@
 import ./fixtures { lamp_at }
-import ./geometry { inland, spot }
+import ./geometry { Easting, Southing, inland, spot }
 
 const start = spot(2000, 3120)
 const door = spot(3600, 3120)
@@ -37,4 +37,16 @@ test "crossing the sand leaves a footprint at each pace, and needs no light" {
   (walker, footprints) = walked(spot(3600, 2000), 10 + 20 * ticks_per_pace, [])
   expect footprints.size == 20 and not walker.needed_flashlight
   expect footprints[0].at.x == 3613 and footprints[1].at.x == 3587
+}
+
+test "a pace leaves a footprint beside the person anywhere on the open sand" (
+  x: Easting,
+  y: Southing,
+  heading: Bearing,
+) {
+  at = spot(x, y)
+  footprint = Walker { ..Walker(at, [door], 0), heading, ticks_walked: ticks_per_pace }.footprint()
+  if town.open_sand_around(at) >= 40 { expect footprint is not none }
+  if town.open_sand_around(at) == 0 { expect footprint is none }
+  if footprint is some(left) { expect left.at.is_within(14, at) and left.toward == heading }
 }
