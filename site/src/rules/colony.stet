@@ -38,6 +38,12 @@ pub fn Colony.hatch(edit self, tick: Size) {
   claim @laid == old @laid and @turtles.size >= old @turtles.size
   claim every k, turtle in old @turtles { @turtles[k] == turtle }
 
+  // A turtle sets out from a nest that's due.
+  claim every k in old @turtles.size..@turtles.size {
+    @turtles[k].status == :crawling
+      and any nest in old @nests { nest.at == @turtles[k].at and nest.due <= tick }
+  }
+
   if tick % ticks_per_hatching != 0 { return }
   for k in 0..@nests.size {
     nest = @nests[k]
@@ -46,6 +52,12 @@ pub fn Colony.hatch(edit self, tick: Size) {
     @last_moved.push(tick)
     @nests[k].eggs -= 1
   }
+}
+
+pub spec fn Colony.after_hatching(self, tick: Size) -> Colony {
+  var colony = self
+  colony.hatch(tick)
+  colony
 }
 
 // Moves each turtle whose turn it is.

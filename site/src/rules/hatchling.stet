@@ -112,6 +112,16 @@ pub proof fn hidden_lamps_have_no_influence(
   claim turtle.crawled(beach, with_it) == turtle.crawled(beach, without_it)
 }
 
+// So it crawls as it would if the lamps in its view were the only ones.
+pub proof fn only_lamps_in_view_count(turtle: Hatchling, beach: Beach, lamps: [Lamp]) {
+  spec in_view = sight.in_view(lamps, turtle.at, beach.terrain)
+  claim turtle.crawled(beach, lamps) == turtle.crawled(beach, in_view)
+
+  filter_all(in_view, lamp => not sight.is_hidden(lamp, turtle.at, beach.terrain))
+  prove sight.in_view(in_view, turtle.at, beach.terrain) == in_view
+  prove beach.panorama(turtle.at, lamps) == beach.panorama(turtle.at, in_view)
+}
+
 // The lamp that it followed for longest.
 pub fn Hatchling.misled_by(self) -> Source? {
   if @lures.is_empty() { return none }

@@ -1,7 +1,7 @@
 // One night on the beach, from dusk to sunrise, and all that the player can do in it.
 import random { Rng }
 import ./beach { Beach }
-import ./colony { Colony }
+import ./colony { Colony, ticks_since_turn }
 import ./evening
 import ./geometry { Bearing, Spot, spot }
 import ./lamps { Lamp, Source }
@@ -92,6 +92,26 @@ fn at_dusk(number: Size, take terrain: Terrain, take town_lamps: List<Lamp>) -> 
 pub fn Night.step(edit self) {
   claim @tick == old @tick + 1
 
+  // A turtle, even one that has only just hatched, changes in just one way: on its turn, it crawls
+  // on this beach under these lights. So all that's proved of one crawl holds all night, such as
+  // that only the lamps in its view count.
+  spec hatched = (old @colony).after_hatching(old @tick + 1)
+  claim if old @sunrise is none {
+    @colony.turtles.size == hatched.turtles.size and every k, turtle in hatched.turtles {
+      @colony.turtles[k]
+        == if ticks_since_turn(k, @tick) == 0 {
+          turtle.crawled(@beach, @all_lights())
+        } else {
+          turtle
+        }
+    }
+  }
+
+  // The hoods and the dunes stay as the player left them.
+  claim @lamps == old @lamps
+    and @beach.terrain == old @beach.terrain
+    and @beach.moon == old @beach.moon
+
   // Every footprint that someone leaves is on the beach.
   claim every k, walker in @walkers {
     if walker.footprint_since(old @walkers[k]) is some(footprint) {
@@ -134,7 +154,11 @@ pub fn Night.flashlights(self) -> List<Lamp> {
   @walkers.filter_map(walker => walker.flashlight(@beach.terrain))
 }
 
-pub fn Night.all_lights(self) -> List<Lamp> { @lamps + @flashlights() }
+pub fn Night.all_lights(self) -> List<Lamp> {
+  claim result == @lamps + @walkers.filter_map(walker => walker.flashlight(@beach.terrain))
+
+  @lamps + @flashlights()
+}
 
 pub fn Night.turn_hood(edit self, source: Source, toward: Bearing) {
   aim(edit @lamps, source, toward)

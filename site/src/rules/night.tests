@@ -1,5 +1,6 @@
 import ./colony { Nest, Tally }
-import ./fixtures { smooth_beach }
+import ./fixtures { lamp_at, smooth_beach }
+import ./geometry { inland, seaward }
 import ./way_home
 
 fn at_sunrise(take night: Night) -> Night {
@@ -64,15 +65,35 @@ test "turning every hood inland brings out flashlights" {
   expect morning.walkers.count(walker => walker.needed_flashlight) >= 6
 }
 
+// One nest, on a night when the town's lamps are all out.
+fn blackout(take walkers: List<Walker>) -> Night {
+  colony = Colony([Nest { at: spot(3600, 2400), due: 100, eggs: 5 }])
+  Night { ..Night.first(), lamps: [], colony, walkers }
+}
+
 test "a flashlight that sweeps over an erupting nest lures its hatchlings" {
-  night = Night {
-    ..Night.first(),
-    lamps: [],
-    colony: Colony([Nest { at: spot(3600, 2400), due: 100, eggs: 5 }]),
-    walkers: [Walker(spot(2400, 3120), [spot(5000, 3120)], 0)],
+  night = blackout([Walker(spot(2400, 3120), [spot(5000, 3120)], 0)])
+  expect at_sunrise(night).colony.tracks.any(track => track.lure == :flashlight)
+}
+
+test "a flashlight that points away from the hatchlings makes no difference to them" {
+  var night = blackout([Walker(spot(3600, 3120), [spot(6000, 3120)], 0)])
+  for _ in 0..120 { night.step() }
+  expect night.flashlights().size == 1 and night.colony.tally().crawling > 0
+  expect at_sunrise(night).colony == at_sunrise(blackout([])).colony
+}
+
+test "a lamp lures the hatchlings until the player hides it, with its hood or with a dune" {
+  var night = Night { ..blackout([]), lamps: [lamp_at(spot(3600, 3250), seaward)] }
+  expect at_sunrise(night).colony.tally() == Tally { waiting: 5 }
+
+  if each(true, false) {
+    night.turn_hood(:garden, inland)
+  } else {
+    for x in 3000..=4200 by 10 { night.pile(spot(x, 2750)) }
   }
 
-  expect at_sunrise(night).colony.tracks.any(track => track.lure == :flashlight)
+  expect at_sunrise(night).colony == at_sunrise(Night { ..night, lamps: [] }).colony
 }
 
 test "someone who crosses the beach leaves a footprint at each pace, from the water to the street" {

@@ -76,6 +76,13 @@ fn Walker.footprint(self) -> Footprint? {
 }
 
 pub fn Walker.flashlight(self, terrain: Terrain) -> Lamp? {
+  claim (result is not none) == (@ticks_in_dark > nerve and not @is_home())
+
+  // It's in the person's hand, and is hooded so that it only shines ahead.
+  claim if result is some(lamp) {
+    lamp.source == :flashlight and lamp.at == @at and lamp.hood == @heading
+  }
+
   if @ticks_in_dark <= nerve or @is_home() { return none }
   Lamp {
     source: :flashlight,
