@@ -59,20 +59,23 @@ fn draw_batch(edit pass: RenderPass, batch: gpu.Buffer<Mark>, stage: Stage) {
   pass.draw_quads(
     batch,
     :alpha,
-    mark => Quad {
-      center: mark.at,
-      across: mark.forward * mark_reach,
-      down: mark.forward.perpendicular() * mark_reach,
-    },
+    mark => mark.quad(),
     (pixel, mark) => mark.color_at((pixel.uv * 2 - 1) * mark_reach, stage),
   )
 }
 
-// A pair of flipper marks makes an arrowhead that points the way that the turtle went.
+fn Mark.quad(self) -> Quad {
+  Quad { center: @at, across: @forward * mark_reach, down: @forward.perpendicular() * mark_reach }
+}
+
+// A pair of flipper marks makes an arrowhead that points along x, the way that the turtle went.
+fn flippers(at: Vec2) -> F32 {
+  line(vec2(at.x, at.y.abs()), vec2(0.025, 0.03), vec2(-0.03, 0.095)) - 0.014
+}
+
 fn Mark.color_at(self, at: Vec2, stage: Stage) -> Rgba {
-  flipper = line(vec2(at.x, at.y.abs()), vec2(0.025, 0.03), vec2(-0.03, 0.095)) - 0.014
   sunrise = stage.sky.sunrise
   above_the_swash = smoothstep(0, 0.5, stage.relief.from_shore(@at))
   strength = mix(0.32, 0.95, sunrise) * above_the_swash
-  black.mix(@ink, sunrise).with_alpha(coverage(flipper, stage.blur) * strength)
+  black.mix(@ink, sunrise).with_alpha(coverage(flippers(at), stage.blur) * strength)
 }

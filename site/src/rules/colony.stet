@@ -35,7 +35,7 @@ pub fn Colony.new(take nests: List<Nest>) -> Colony {
 
 // Lets the next turtle out of each nest that's erupting.
 pub fn Colony.hatch(edit self, tick: Size) {
-  claim @laid == old @laid and @turtles.size >= old @turtles.size
+  claim @laid == old @laid and @turtles.size >= old @turtles.size and @tracks == old @tracks
   claim every k, turtle in old @turtles { @turtles[k] == turtle }
 
   // A turtle sets out from a nest that's due.
@@ -68,7 +68,12 @@ pub fn Colony.crawl(edit self, tick: Size, beach: Beach, lamps: [Lamp]) {
       == if ticks_since_turn(k, tick) == 0 { turtle.crawled(beach, lamps) } else { turtle }
   }
 
+  // Each move leaves one track, and nothing else does.
+  claim @tracks == old @tracks + tracks_between(old @turtles, @turtles)
+
   for k in 0..@turtles.size {
+    invariant @tracks == old @tracks + tracks_between((old @turtles)[..k], @turtles[..k])
+
     if ticks_since_turn(k, tick) != 0 { continue }
     from = @turtles[k].at
     moved = @turtles[k].crawled(beach, lamps)
@@ -79,6 +84,17 @@ pub fn Colony.crawl(edit self, tick: Size, beach: Beach, lamps: [Lamp]) {
 
     @turtles[k] = moved
   }
+}
+
+// A track for each turtle that has moved, from where it was to where it is, with its latest lure.
+pub spec fn tracks_between(before: [Hatchling], after: [Hatchling]) -> [Track] {
+  require before.size == after.size
+
+  last = before.size - 1
+  if last < 0 { return [] }
+  earlier = tracks_between(before[..last], after[..last])
+  if after[last].at == before[last].at { return earlier }
+  earlier + [Track { from: before[last].at, to: after[last].at, lure: after[last].lure }]
 }
 
 pub fn ticks_since_turn(turtle: Size, tick: Size) -> Int { (tick + turtle) % ticks_per_crawl }

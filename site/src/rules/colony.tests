@@ -40,3 +40,36 @@ test "each lamp is blamed for the nest beside it, and the tracks say the same" {
   expect in_town.size > 100
   expect in_town.all(track => track.lure == if track.to.x < 3500 { :bakery } else { :corner })
 }
+
+test "a turtle's tracks run end to end, from its nest to where it stops" {
+  (beach, nest) = (smooth_beach(), spot(3500, 2200))
+  lamps: List<Lamp> = if each(true, false) { [lamp_at(spot(3500, 3250))] } else { [] }
+  var colony = Colony([Nest { at: nest, due: 0, eggs: 1 }])
+  for tick in 0..1200 {
+    colony.hatch(tick)
+    colony.crawl(tick, beach, lamps)
+  }
+
+  expect colony.is_settled() and colony.tracks.size > 50
+  expect colony.tracks.map(track => track.from) + [colony.turtles[0].at]
+    == [nest] + colony.tracks.map(track => track.to)
+}
+
+test "the fans of tracks point to the sea, or to the lamp that they name" {
+  (bakery, corner) = (spot(1700, 3250), spot(5300, 3250))
+  lamps = [lamp_at(bakery, source: :bakery), lamp_at(corner, source: :corner)]
+  lure: Source? = each(none, some(Source.bakery), some(Source.corner))
+  fan = after_ticks(1200, lamps).tracks.filter(track => track.lure == lure)
+  on_course = fan.count(track => {
+    goal = match lure {
+      some(:bakery) => bakery
+      some(_) => corner
+      none => spot(track.from.x, 0)
+    }
+
+    track.to.distance(goal) < track.from.distance(goal)
+  })
+
+  // A hatchling comes out facing any way, and may take three strides to turn round.
+  expect fan.size > 100 and on_course >= fan.size - 3 * 5
+}

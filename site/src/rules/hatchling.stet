@@ -17,6 +17,7 @@ const steepest_climb = 220
 const tries_to_escape = 6
 
 pub type Yolk = Int where 0 <= it <= most_yolk
+type Veer = Int where -30 <= it <= 30
 pub type Status = crawling | swimming | waiting
 
 // `veer` is how many degrees this turtle tends to stray from the heading that it chooses, which
@@ -29,13 +30,13 @@ pub type Hatchling {
   pub readonly status: Status = :crawling,
   pub readonly lure: Source? = none,
   lures: List<Source> = [],
-  veer: Int,
+  veer: Veer,
   luck: u32,
 }
 
 // The seed settles all that differs between one hatchling and the next.
 pub fn Hatchling.new(at: Spot, seed: u32) -> Hatchling {
-  claim result.status == :crawling and result.at == at
+  claim result.status == :crawling and result.at == at and result.lures.is_empty()
 
   var luck = seed *% 2_654_435_761
   heading = roll(edit luck, 360)
@@ -68,6 +69,21 @@ pub fn Hatchling.crawled(self, beach: Beach, lamps: [Lamp]) -> Hatchling {
   // Each move is paid for in full, by how far it rose.
   claim if result.at != @at {
     @yolk - result.yolk == yolk_cost(beach.level(result.at) - beach.level(@at))
+  }
+
+  // It turns toward the heading in its panorama, until it's within 50 degrees of that. One that has
+  // its back to it may turn either way.
+  spec seen = beach.panorama(@at, lamps)
+  spec astray = turn_between(@heading, seen.heading).abs()
+  claim turn_between(@heading, result.heading).abs() <= sharpest_turn
+  claim if @status == :crawling and astray < 130 {
+    turn_between(result.heading, seen.heading).abs() <= max(astray - sharpest_turn, 50)
+  }
+
+  // It follows the lure in that panorama, and remembers having done so.
+  claim if @status == :crawling {
+    result.lure == seen.lure
+      and result.lures == if seen.lure is some(source) { @lures + [source] } else { @lures }
   }
 
   // A stride is paid for even if it slips, and a turtle that can't pay for it waits where it is.

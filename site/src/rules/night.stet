@@ -1,7 +1,7 @@
 // One night on the beach, from dusk to sunrise, and all that the player can do in it.
 import random { Rng }
 import ./beach { Beach }
-import ./colony { Colony, ticks_since_turn }
+import ./colony { Colony, ticks_since_turn, tracks_between }
 import ./evening
 import ./geometry { Bearing, Spot, spot }
 import ./lamps { Lamp, Source }
@@ -54,6 +54,8 @@ pub type Night {
   claim every method {
     if old @sunrise is not none { @sunrise == old @sunrise and @colony == old @colony }
   }
+  // The player can't move a turtle or touch a track.
+  claim every method except [step] { @colony == old @colony }
 
 pub fn Night.first() -> Night {
   var terrain = Terrain()
@@ -105,6 +107,11 @@ pub fn Night.step(edit self) {
           turtle
         }
     }
+  }
+
+  // The new tracks are those of these crawls.
+  claim if old @sunrise is none {
+    @colony.tracks == old @colony.tracks + tracks_between(hatched.turtles, @colony.turtles)
   }
 
   // The hoods and the dunes stay as the player left them.
