@@ -20,7 +20,7 @@ pub table Moon | title: Str      | percent_lit: Int | sea_glow: Int {
 // `sky` is the natural light that gets past them. `glare` is its lamplight.
 pub data Sector { darkness: Int, sky: Int, glare: Int = 0 }
 
-// `lure` is the lamp that decided the heading, if one did.
+// `lure` is the lamp that did most to decide the heading, if lamps have led it astray.
 pub data Panorama { sectors: List<Sector>, heading: Bearing, lure: Source? }
 
 pub fn seen_from(at: Spot, terrain: Terrain, lamps: [Lamp], moon: Moon) -> Panorama {
@@ -40,7 +40,7 @@ fn with_lamps_in_view(at: Spot, terrain: Terrain, in_view: [Lamp], moon: Moon) -
   Panorama {
     sectors,
     heading,
-    lure: if is_misled { brightest_ahead(in_view, at, heading) } else { none },
+    lure: if is_misled { strongest_lure(in_view, at, heading) } else { none },
   }
 }
 
@@ -89,8 +89,13 @@ fn most_inviting(sectors: [Sector]) -> Int {
   best
 }
 
-fn brightest_ahead(in_view: [Lamp], at: Spot, heading: Bearing) -> Source? {
-  widest = (field_of_view + 1) * sector_degrees
-  ahead = in_view.filter(lamp => turn_between(heading, at.bearing_to(lamp.at)).abs() < widest)
-  ahead.max_by(lamp => lamp.brightness_at(at))?.source
+fn strongest_lure(in_view: [Lamp], at: Spot, heading: Bearing) -> Source? {
+  in_view.max_by(lamp => pull(lamp, at, heading))?.source
+}
+
+// A lamp's share in a heading's appeal, which is nothing if it's outside the field of view.
+fn pull(lamp: Lamp, at: Spot, heading: Bearing) -> Int {
+  toward = sector_of(at.bearing_to(lamp.at)) * sector_degrees
+  aside = turn_between(heading, toward).abs() / sector_degrees
+  lamp.brightness_at(at) * max(field_of_view + 1 - aside, 0)
 }

@@ -1,5 +1,6 @@
 import ./fixtures { lamp_at, with_mound }
 import ./geometry { inland, spot }
+import ./lamps
 
 const nest = spot(3000, 2200)
 const post = spot(3000, 3000)
@@ -38,4 +39,16 @@ test "a tall, dark shape turns a hatchling aside, even from the sea" {
   seen = seen_from(nest, with_mound(spot(3000, 1970)), [], :full)
   expect seen.sectors[18].darkness > 70
   expect turn_between(seaward, seen.heading).abs() >= 45 and seen.lure is none
+}
+
+test "the lure is the lamp that it heads for, and not a brighter one off to the side" {
+  // The hotel's sign looks brighter from here, but the hotel's dark bulk stands behind it.
+  (at, terrain) = (spot(4186, 2516), Terrain())
+  seen = seen_from(at, terrain, lamps.at_first, :full)
+  [terrace, hotel] =
+    lamps.at_first.filter(lamp => lamp.source is :terrace | :hotel) else panic("both are lit")
+  expect hotel.brightness_at(at) > terrace.brightness_at(at) and sight.can_see(hotel, at, terrain)
+  expect turn_between(seen.heading, at.bearing_to(terrace.at)).abs() < 8
+  expect turn_between(seen.heading, at.bearing_to(hotel.at)).abs() > 52
+  expect seen.lure == :terrace
 }
