@@ -73,7 +73,7 @@ pub fn Hatchling.crawled(self, beach: Beach, lamps: [Lamp]) -> Hatchling {
 
   // It turns toward the heading in its panorama, until it's within 50 degrees of that. One that has
   // its back to it may turn either way.
-  spec seen = beach.panorama(@at, lamps)
+  spec seen = panorama.seen_from(@at, beach.terrain, lamps, beach.moon)
   spec astray = turn_between(@heading, seen.heading).abs()
   claim turn_between(@heading, result.heading).abs() <= sharpest_turn
   claim if @status == :crawling and astray < 130 {

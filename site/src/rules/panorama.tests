@@ -52,3 +52,16 @@ test "the lure is the lamp that it heads for, and not a brighter one off to the 
   expect turn_between(seen.heading, at.bearing_to(hotel.at)).abs() > 52
   expect seen.lure == :terrace
 }
+
+test "a lamp that's close by draws a hatchling, from whichever side" {
+  toward = each(0..36) * 10
+  seen = seen_from(nest, Terrain(), [lamp_at(nest.moved(toward, 300))], :full)
+  expect turn_between(toward, seen.heading).abs() <= 7
+}
+
+test "a dune darkens the horizon on its own side, and is never crawled toward" {
+  side = each(0..sector_count)
+  seen = seen_from(nest, with_mound(nest.moved(side * 15, 230)), [], :full)
+  expect seen.sectors[side].darkness > 70 and seen.sectors[(side + 12) % 24].darkness < 60
+  expect turn_between(side * 15, seen.heading).abs() >= 45
+}
