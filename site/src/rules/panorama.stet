@@ -34,22 +34,55 @@ spec fn glare_in(sector: Int, lamp: Lamp, at: Spot) -> Int {
   if sector_of(at.bearing_to(lamp.at)) == sector { 10 * lamp.brightness_at(at) } else { 0 }
 }
 
+// How many sectors apart two are, the shorter way round.
+spec fn apart(one: Int, other: Int) -> Int {
+  min((one - other).abs(), sector_count - (one - other).abs())
+}
+
+// How much a sector counts toward a heading.
+spec fn weight(ahead: Int, sector: Int) -> Int { max(field_of_view + 1 - apart(ahead, sector), 0) }
+
+// A lamp's share in the attraction of a heading.
+spec fn share(lamp: Lamp, at: Spot, ahead: Int) -> Int {
+  weight(ahead, sector_of(at.bearing_to(lamp.at))) * lamp.brightness_at(at)
+}
+
+spec fn pulls_hardest(lamp: Lamp, in_view: [Lamp], at: Spot, heading: Bearing) -> Bool {
+  ahead = heading / sector_degrees
+  share(lamp, at, ahead) > 0
+    and every other in in_view { share(other, at, ahead) <= share(lamp, at, ahead) }
+}
+
 fn with_lamps_in_view(at: Spot, terrain: Terrain, in_view: [Lamp], moon: Moon) -> Panorama {
   claim result.heading % sector_degrees == 0
     and is_choice(result.sectors, result.heading / sector_degrees)
 
   // The land and the moon set each sector's darkness and sky, and the lamps set its glare.
+  spec unlit =
+    range_list(0, sector_count).map(k => unlit_sector(at, k * sector_degrees, terrain, moon))
   claim every k, sector in result.sectors {
-    unlit = unlit_sector(at, k * sector_degrees, terrain, moon)
-    sector.darkness == unlit.darkness
-      and sector.sky == unlit.sky
+    sector.darkness == unlit[k].darkness
+      and sector.sky == unlit[k].sky
       and sector.glare == in_view.sum(lamp => glare_in(k, lamp, at))
+  }
+
+  // There's a lure just when the lamps turn the heading by more than 30 degrees.
+  claim every natural in 0..sector_count {
+    if is_choice(unlit, natural) {
+      (result.lure is not none) == (apart(natural, result.heading / sector_degrees) > 2)
+    }
+  }
+
+  claim if result.lure is some(source) {
+    any lamp in in_view {
+      lamp.source == source and pulls_hardest(lamp, in_view, at, result.heading)
+    }
   }
 
   var sectors =
     List.filled_by(sector_count, k => unlit_sector(at, k * sector_degrees, terrain, moon))
   natural_heading = most_inviting(sectors) * sector_degrees
-  spec unlit = sectors
+  prove sectors == unlit
   for done, lamp in in_view {
     invariant sectors.size == sector_count and every k, sector in sectors {
       sector.darkness == unlit[k].darkness
@@ -61,6 +94,14 @@ fn with_lamps_in_view(at: Spot, terrain: Terrain, in_view: [Lamp], moon: Moon) -
   }
 
   heading = most_inviting(sectors) * sector_degrees
+  proof lamps_that_turn_it_pull_on_it(
+    unlit,
+    sectors,
+    in_view,
+    at,
+    natural_heading / sector_degrees,
+    heading / sector_degrees,
+  )
   is_misled = turn_between(natural_heading, heading).abs() > 2 * sector_degrees
   Panorama {
     sectors,
@@ -186,6 +227,8 @@ fn strongest_lure(in_view: [Lamp], at: Spot, heading: Bearing) -> Source? {
 
 // A lamp's share in a heading's appeal, which is nothing if it's outside the field of view.
 fn pull(lamp: Lamp, at: Spot, heading: Bearing) -> Int {
+  claim if heading % sector_degrees == 0 { result == share(lamp, at, heading / sector_degrees) }
+
   toward = sector_of(at.bearing_to(lamp.at)) * sector_degrees
   aside = turn_between(heading, toward).abs() / sector_degrees
   lamp.brightness_at(at) * max(field_of_view + 1 - aside, 0)

@@ -1,14 +1,6 @@
 // Light draws a hatchling, and tall, dark shapes turn it away.
 part of panorama
 
-// How many sectors apart two are, the shorter way round.
-spec fn apart(one: Int, other: Int) -> Int {
-  min((one - other).abs(), sector_count - (one - other).abs())
-}
-
-// How much a sector counts toward a heading.
-spec fn weight(ahead: Int, sector: Int) -> Int { max(field_of_view + 1 - apart(ahead, sector), 0) }
-
 spec fn differ_only_at(before: [Sector], after: [Sector], k: Int) -> Bool {
   before.size == sector_count
     and after.size == sector_count
@@ -101,4 +93,65 @@ pub proof fn a_lamp_never_repels(
   prove differ_only_at(before.sectors, after.sectors, k)
   prove after.sectors[k].glare >= before.sectors[k].glare
   light_draws_and_darkness_repels(before.sectors, after.sectors, k, was, now)
+}
+
+// If lamps change the heading, one of them lies in the new field of view.
+proof fn lamps_that_turn_it_pull_on_it(
+  unlit: [Sector],
+  lit: [Sector],
+  in_view: [Lamp],
+  at: Spot,
+  natural: Int,
+  ahead: Int,
+) {
+  require is_choice(unlit, natural), is_choice(lit, ahead)
+  require every k, sector in lit {
+    sector.darkness == unlit[k].darkness
+      and sector.sky == unlit[k].sky
+      and sector.glare == unlit[k].glare + in_view.sum(lamp => glare_in(k, lamp, at))
+  }
+
+  claim ahead == natural or any lamp in in_view { share(lamp, at, ahead) > 0 }
+
+  prove every k in 0..sector_count { net_light(lit, k) >= net_light(unlit, k) }
+  prove attraction(lit, natural) >= attraction(unlit, natural) by {
+    unfold attraction(lit, natural)
+    unfold attraction(unlit, natural)
+  }
+
+  if every lamp in in_view { share(lamp, at, ahead) <= 0 } {
+    prove every k in 0..sector_count {
+      if weight(ahead, k) > 0 { lit[k] == unlit[k] }
+    } by {
+      sum_bounds(in_view, lamp => glare_in(k, lamp, at), 0, 0)
+    }
+
+    prove attraction(lit, ahead) == attraction(unlit, ahead) by {
+      unfold attraction(lit, ahead)
+      unfold attraction(unlit, ahead)
+    }
+  }
+}
+
+// A lure is always a lamp that isn't hidden, and the one that adds most to the chosen heading.
+// There's one just when the heading is more than 30 degrees from what it would be with no lamps.
+pub proof fn the_lure_is_the_lamp_that_misleads(
+  at: Spot,
+  terrain: Terrain,
+  lamps: [Lamp],
+  moon: Moon,
+) {
+  spec seen = seen_from(at, terrain, lamps, moon)
+  spec natural = seen_from(at, terrain, [], moon)
+  claim (seen.lure is not none) == (turn_between(natural.heading, seen.heading).abs() > 30)
+  claim if seen.lure is some(source) {
+    any lamp in lamps {
+      lamp.source == source
+        and not sight.is_hidden(lamp, at, terrain)
+        and pulls_hardest(lamp, sight.in_view(lamps, at, terrain), at, seen.heading)
+    }
+  }
+
+  prove natural.sectors
+    == range_list(0, sector_count).map(k => unlit_sector(at, k * sector_degrees, terrain, moon))
 }
