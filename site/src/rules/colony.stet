@@ -126,10 +126,34 @@ pub data Blame { source: Source?, stranded: Int }
 
 // Why turtles are waiting for rescue, with the worst cause first.
 pub fn Colony.blame(self) -> List<Blame> {
+  claim result.sum(blame => blame.stranded) == @turtles.count(turtle => turtle.status == :waiting)
+
+  // Each cause is listed once, with just the turtles that it stranded.
+  claim every blame in result {
+    blame.stranded > 0 and blame.stranded == stranded_by(blame.source, @turtles)
+  }
+
+  claim every later in 0..result.size {
+    every earlier in 0..later {
+      result[earlier].source != result[later].source
+        and result[earlier].stranded >= result[later].stranded
+    }
+  }
+
   var counts = Map<Source?, Int>()
-  for turtle in @turtles {
+  for done, turtle in @turtles {
+    invariant counts.values().sum() == @turtles[..done].count(earlier => earlier.status == :waiting)
+    invariant every _, stranded in counts { stranded > 0 }
+    invariant every source: Source? {
+      (counts.get(source) else 0) == stranded_by(source, @turtles[..done])
+    }
+
     if turtle.status == :waiting { counts.get_or_insert(turtle.misled_by(), 0) += 1 }
   }
 
   counts.map((source, stranded) => Blame { source, stranded }).sorted_by(blame => -blame.stranded)
+}
+
+spec fn stranded_by(source: Source?, turtles: [Hatchling]) -> Int {
+  turtles.count(turtle => turtle.status == :waiting and turtle.misled_by() == source)
 }

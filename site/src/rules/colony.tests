@@ -1,3 +1,4 @@
+import ./beach { Footprint }
 import ./fixtures { lamp_at, smooth_beach }
 import ./geometry { spot }
 
@@ -72,4 +73,28 @@ test "the fans of tracks point to the sea, or to the lamp that they name" {
 
   // A hatchling comes out facing any way, and may take three strides to turn round.
   expect fan.size > 100 and on_course >= fan.size - 3 * 5
+}
+
+test "turtles that wear themselves out are blamed on no lamp, and swimmers on nothing at all" {
+  pitted = List.filled_by(400, k => Footprint {
+    at: spot(1300 + k % 20 * 40, 1500 + k / 20 * 40),
+    toward: 0,
+  })
+
+  beach = Beach { ..smooth_beach(), footprints: pitted }
+  var colony = Colony([
+    Nest { at: spot(1700, 2200), due: 0, eggs: 2 },
+    Nest { at: spot(5300, 2300), due: 0, eggs: 3 },
+  ])
+  for tick in 0..2000 {
+    // The eastern nest follows a lamp for a moment, and then finds the sea.
+    lamps: List<Lamp> = if tick < 60 { [lamp_at(spot(5300, 3250))] } else { [] }
+    colony.hatch(tick)
+    colony.crawl(tick, beach, lamps)
+  }
+
+  expect colony.turtles.count(
+    turtle => turtle.status == :swimming and turtle.misled_by() == :garden
+  ) == 3
+  expect colony.blame() == [Blame { source: none, stranded: 2 }]
 }

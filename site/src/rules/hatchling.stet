@@ -140,8 +140,20 @@ pub proof fn only_lamps_in_view_count(turtle: Hatchling, beach: Beach, lamps: [L
 
 // The lamp that it followed for longest.
 pub fn Hatchling.misled_by(self) -> Source? {
+  claim (result is none) == @lures.is_empty()
+  claim if result is some(blamed) {
+    every other: Source { @crawls_toward(other) <= @crawls_toward(blamed) }
+  }
+
+  // A lamp that it never followed isn't blamed.
+  claim if result is some(blamed) { @lures.has(blamed) }
+
   if @lures.is_empty() { return none }
   Source.all.max_by(source => @lures.count(lure => lure == source))
+}
+
+spec fn Hatchling.crawls_toward(self, source: Source) -> Int {
+  @lures.count(lure => lure == source)
 }
 
 fn Hatchling.steer(edit self, seen: Panorama) {

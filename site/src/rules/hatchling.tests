@@ -84,3 +84,20 @@ test "the lamp that was followed longest takes the blame" {
   turtle = Hatchling { ..Hatchling(nest, 1), lures: [:pier, :hotel, :hotel, :flashlight] }
   expect turtle.misled_by() == :hotel
 }
+
+test "of two lamps that were followed equally long, the first in the town's list takes the blame" {
+  turtle = Hatchling { ..Hatchling(nest, 1), lures: [:hotel, :pier, :pier, :hotel, :bar] }
+  expect turtle.misled_by() == :pier
+}
+
+test "a lamp that's followed for longer takes the blame from the first and the last" {
+  beach = smooth_beach()
+  var turtle = Hatchling(nest, 1)
+  for (source, crawls) in [(Source.pier, 5), (Source.hotel, 12), (Source.bar, 8)] {
+    for _ in 0..crawls {
+      turtle = turtle.crawled(beach, [lamp_at(post, source: source)])
+    }
+  }
+
+  expect turtle.lure == :bar and turtle.misled_by() == :hotel
+}
