@@ -48,6 +48,12 @@ pub fn Spot.moved(self, toward: Bearing, length: Int) -> Spot {
 pub fn Spot.part_way(self, to: Spot, part: Int, whole: Int) -> Spot {
   require whole > 0
 
+  // It's within a centimeter of the exact point, each way.
+  claim if 0 <= part <= whole {
+    ((result.x - @x) * whole - (to.x - @x) * part).abs() < whole
+      and ((result.y - @y) * whole - (to.y - @y) * part).abs() < whole
+  }
+
   spot(@x + (to.x - @x) * part / whole, @y + (to.y - @y) * part / whole)
 }
 

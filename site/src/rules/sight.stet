@@ -49,6 +49,8 @@ fn is_hooded(lamp: Lamp, from: Spot) -> Bool {
 
 // A line of sight is tested about once for each row or column of posts that it crosses.
 fn parts_between(from: Spot, to: Spot) -> Int {
+  claim result * post_spacing > max((to.x - from.x).abs(), (to.y - from.y).abs())
+
   max((to.x - from.x).abs(), (to.y - from.y).abs()) / post_spacing + 1
 }
 

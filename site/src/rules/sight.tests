@@ -1,5 +1,6 @@
+import math { tau }
 import ./fixtures { lamp_at, with_mound }
-import ./geometry { inland, seaward, spot }
+import ./geometry { Bearing, inland, seaward, spot }
 
 const nest = spot(3000, 2200)
 const post = spot(3000, 3000)
@@ -34,4 +35,49 @@ test "the light at a spot comes from the lamps in view, and fades with distance"
   expect light_at([open, shaded], spot(3000, 2000), Terrain()) == 100
   expect light_at([open, open], spot(3000, 2000), Terrain()) == 200
   expect light_at([open], spot(3000, 2500), Terrain()) == 314
+}
+
+test "a hood's beam is 65 degrees to each side, whichever way it's aimed" (aim: Bearing) {
+  lamp = lamp_at(spot(3600, 2000), aim)
+  for aside in -179..=180 {
+    radians = F64(aim + aside) * tau / 360.0
+    (east, south) = (radians.cos() * 900.0, radians.sin() * 900.0)
+    from = spot(3600 + east.to_int_clamped(-900, 900), 2000 + south.to_int_clamped(-900, 900))
+    expect is_hooded(lamp, from) == (aside.abs() > 65)
+  }
+}
+
+// The most millimeters by which the land rises above the line to a bulb, tried at every centimeter.
+fn worst_obstruction(lamp: Lamp, from: Spot, terrain: Terrain) -> F64 {
+  (east, south) = (lamp.at.x - from.x, lamp.at.y - from.y)
+  steps = max(east.abs(), south.abs())
+  eye = F64(terrain.height(from) + 30)
+  var worst = -1e9
+  for step in 1..steps {
+    ground = terrain.height(spot(from.x + east * step / steps, from.y + south * step / steps))
+    worst = max(worst, F64(ground) - eye - (F64(lamp.height) - eye) * F64(step) / F64(steps))
+  }
+
+  worst
+}
+
+test "testing the line every 40 cm agrees with testing it all along, unless it grazes a dune" {
+  var terrain = with_mound(spot(3000, 2600))
+  for x in 3500..4200 by 10 { terrain.pile(spot(x, 2300 + x % 700 / 2)) }
+  lamp = lamp_at(each(spot(3000, 3250), spot(4400, 2990), spot(1260, 860)))
+  var hidden = 0, seen = 0
+  for x in 2000..5000 by 97 {
+    for y in 1500..2950 by 89 {
+      obstruction = worst_obstruction(lamp, spot(x, y), terrain)
+      if obstruction > 100.0 {
+        expect not can_see(lamp, spot(x, y), terrain)
+        hidden += 1
+      } else if obstruction < -5.0 {
+        expect can_see(lamp, spot(x, y), terrain)
+        seen += 1
+      }
+    }
+  }
+
+  expect hidden > 30 and seen > 200
 }

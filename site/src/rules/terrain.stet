@@ -47,6 +47,30 @@ pub fn Terrain.height(self, at: Spot) -> Int {
   blend(upper, lower, south)
 }
 
+// A post counts by the area between the spot and the opposite post. Rounding adds less than 2 mm.
+pub proof fn height_is_the_blend_of_four_posts(terrain: Terrain, at: Spot) {
+  spec corner = at.y / post_spacing * columns + at.x / post_spacing
+  spec (a, b) = (terrain.post_height(corner), terrain.post_height(corner + 1))
+  spec (c, d) = (terrain.post_height(corner + columns), terrain.post_height(corner + columns + 1))
+  spec (x, y, side) = (at.x % post_spacing, at.y % post_spacing, post_spacing)
+  spec exact = (a * (side - x) + b * x) * (side - y) + (c * (side - x) + d * x) * y
+  claim (terrain.height(at) * side * side - exact).abs() < 2 * side * side
+
+  (upper, lower) = (blend(a, b, x), blend(c, d, x))
+  two_blends(a * (side - x) + b * x, c * (side - x) + d * x, upper, lower, y, terrain.height(at))
+}
+
+proof fn two_blends(north: Int, south: Int, upper: Int, lower: Int, y: Int, height: Int) {
+  require 0 <= y < post_spacing
+  require (upper * post_spacing - north).abs() < post_spacing,
+    (lower * post_spacing - south).abs() < post_spacing
+  require (height * post_spacing - upper * (post_spacing - y) - lower * y).abs() < post_spacing
+  claim (height * post_spacing * post_spacing - north * (post_spacing - y) - south * y).abs()
+    < 2 * post_spacing * post_spacing
+
+  cases y
+}
+
 fn blend(from: Int, to: Int, along: Int) -> Int { from + (to - from) * along / post_spacing }
 
 // Builds a little more of a mound, for as long as there's sand to spare.

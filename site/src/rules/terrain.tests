@@ -41,3 +41,13 @@ test "the tools work up to the map's corners" {
   for _ in 0..12 { terrain.rake(corner) }
   expect terrain.height(corner) == Terrain().height(corner)
 }
+
+test "at each post, the land is as high as the bare town and its dune" {
+  terrain = with_mound(middle)
+  for row in 0..rows - 1 {
+    for column in 0..columns - 1 {
+      at = spot(column * 40, row * 40)
+      expect terrain.height(at) == town.bare_height(at) + terrain.dunes[row * columns + column]
+    }
+  }
+}
