@@ -57,10 +57,12 @@ fn from_the_water(edit rng: Rng) -> List<Spot> {
   [spot(x, town.shore_at(x) + 110), spot(steps, town.promenade.top), spot(steps, street_y)]
 }
 
-// Two trails that wander along the beach, between the nests and the sea.
+// Two trails that wander along the beach, mostly between the nests and the sea. Where one strays
+// into the water, it has been washed away.
 pub fn footprints(edit rng: Rng) -> List<Footprint> {
-  trail(spot(rng.between(1300, 2600), 1640), edit rng)
+  trails = trail(spot(rng.between(1300, 2600), 1640), edit rng)
     + trail(spot(rng.between(2000, 3000), 1900), edit rng)
+  trails.filter(footprint => town.open_sand_around(footprint.at) > 0)
 }
 
 fn trail(start: Spot, edit rng: Rng) -> List<Footprint> {

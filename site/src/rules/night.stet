@@ -54,8 +54,10 @@ pub type Night {
   claim every method {
     if old @sunrise is not none { @sunrise == old @sunrise and @colony == old @colony }
   }
-  // The player can't move a turtle or touch a track.
-  claim every method except [step] { @colony == old @colony }
+  // The player can't move a turtle or a person, touch a track, or hurry the sun.
+  claim every method except [step] {
+    @colony == old @colony and @walkers == old @walkers and @sunrise == old @sunrise
+  }
 
 pub fn Night.first() -> Night {
   var terrain = Terrain()

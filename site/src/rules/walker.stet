@@ -23,6 +23,11 @@ pub type Walker {
   leaves: Size,
   ticks_in_dark: Size = 0,
 }
+  // The morning hears of every flashlight that was switched on.
+  claim if @ticks_in_dark > nerve { @needed_flashlight }
+  claim every method {
+    if old @needed_flashlight { @needed_flashlight }
+  }
 
 pub fn Walker.new(at: Spot, take route: List<Spot>, leaves: Size) -> Walker {
   Walker { at, route, leaves }
