@@ -1,5 +1,5 @@
 import test_tabs { css, wait }
-import ./page_steps { color, look, night_after, open_beach }
+import ./page_steps { color, drag, look, night_after, open_beach }
 import ./rules/geometry { spot }
 
 expect stars(49, 100, 0) == 0 and stars(50, 100, 1) == 1 and stars(89, 100, 0) == 2
@@ -39,4 +39,17 @@ test "the morning counts the turtles and names the lamps, and then the next nigh
   look(tab)
   glow = color(tab, spot(2660, 3335))
   expect Int(glow.g) > Int(glow.r) + 30
+}
+
+test "the morning counts the people who were left in the dark" with test_tabs {
+  set_time_limit(20m)
+  tab = open_beach()
+
+  // The pier's lamp is turned out to sea. Four people walk down the pier, and two more live at the
+  // west end of the promenade, which that lamp lit too.
+  drag(tab, spot(1260, 860), spot(1260, 500))
+  tab.click("Fast forward")
+  wait(40s)
+  expect tab.is_visible("6 people needed a flashlight.")
+  expect tab.texts(css(".people dd"))[1] == "12/12"
 }
