@@ -134,8 +134,6 @@ pub proof fn only_lamps_in_view_count(turtle: Hatchling, beach: Beach, lamps: [L
   claim turtle.crawled(beach, lamps) == turtle.crawled(beach, in_view)
 
   filter_all(in_view, lamp => not sight.is_hidden(lamp, turtle.at, beach.terrain))
-  prove sight.in_view(in_view, turtle.at, beach.terrain) == in_view
-  prove beach.panorama(turtle.at, lamps) == beach.panorama(turtle.at, in_view)
 }
 
 // The lamp that it followed for longest.

@@ -82,7 +82,6 @@ fn with_lamps_in_view(at: Spot, terrain: Terrain, in_view: [Lamp], moon: Moon) -
   var sectors =
     List.filled_by(sector_count, k => unlit_sector(at, k * sector_degrees, terrain, moon))
   natural_heading = most_inviting(sectors) * sector_degrees
-  prove sectors == unlit
   for done, lamp in in_view {
     invariant sectors.size == sector_count and every k, sector in sectors {
       sector.darkness == unlit[k].darkness
@@ -156,11 +155,6 @@ fn unlit_sector(at: Spot, toward: Bearing, terrain: Terrain, moon: Moon) -> Sect
   }
 
   percent_sea = max(100 - turn_between(seaward, toward).abs(), 0)
-  prove moon.sea_glow * percent_sea * (100 - darkness)
-      <= moon.sea_glow * 100 * (100 - darkness) by {
-    cases moon
-  }
-
   Sector { darkness, sky: moon.sea_glow * percent_sea * (100 - darkness) / 10_000 }
 }
 

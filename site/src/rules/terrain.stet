@@ -67,8 +67,6 @@ proof fn two_blends(north: Int, south: Int, upper: Int, lower: Int, y: Int, heig
   require (height * post_spacing - upper * (post_spacing - y) - lower * y).abs() < post_spacing
   claim (height * post_spacing * post_spacing - north * (post_spacing - y) - south * y).abs()
     < 2 * post_spacing * post_spacing
-
-  cases y
 }
 
 fn blend(from: Int, to: Int, along: Int) -> Int { from + (to - from) * along / post_spacing }

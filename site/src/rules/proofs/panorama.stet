@@ -15,7 +15,6 @@ proof fn one_sector_counts_by_weight(before: [Sector], after: [Sector], k: Int, 
 
   unfold attraction(before, ahead)
   unfold attraction(after, ahead)
-  cases ahead
 }
 
 // More light in one sector can only turn the heading toward it, and more darkness only away.
@@ -64,10 +63,7 @@ pub proof fn a_lone_light_or_shape_decides(sectors: [Sector], k: Int, rest: Sect
 
   even = sectors.with_item_at(k, rest)
   opposite = (k + sector_count / 2) % sector_count
-  prove every ahead in 0..sector_count { attraction(even, ahead) == 16 * net_light(even, k) } by {
-    unfold attraction(even, ahead)
-  }
-
+  prove every ahead in 0..sector_count { attraction(even, ahead) == 16 * net_light(even, k) }
   one_sector_counts_by_weight(even, sectors, k, choice)
   one_sector_counts_by_weight(even, sectors, k, k)
   one_sector_counts_by_weight(even, sectors, k, opposite)
@@ -113,9 +109,7 @@ proof fn lamps_that_turn_it_pull_on_it(
 
   claim ahead == natural or any lamp in in_view { share(lamp, at, ahead) > 0 }
 
-  prove every k in 0..sector_count { net_light(lit, k) >= net_light(unlit, k) }
   prove attraction(lit, natural) >= attraction(unlit, natural) by {
-    unfold attraction(lit, natural)
     unfold attraction(unlit, natural)
   }
 
