@@ -100,6 +100,11 @@ pub fn Hatchling.crawled(self, beach: Beach, lamps: [Lamp]) -> Hatchling {
     result.at == ahead
   }
 
+  // One that can pay is only given up for lost on the promenade or beyond it.
+  claim if @status == :crawling and can_pay and result.status == :waiting {
+    result.at.y > town.promenade.top
+  }
+
   // It only swims if it's in the sea, and it isn't left crawling or waiting once it gets there.
   claim if @status == :crawling and not town.is_sea(@at) {
     (result.status == :swimming) == town.is_sea(result.at)
