@@ -18,25 +18,33 @@ It's written in Stet, and needs a browser that has WebGPU.
 
 ## The rules that it keeps
 
-These are proved, for every call that returns.
+These are proved, for every call that returns. What's said of one crawl holds for the night that's played: a turtle only ever changes by crawling on its turn, on the night's own beach, under the town's lamps and the people's flashlights.
 
-- **A hatchling is never influenced by a lamp that's hidden from it.** Adding or removing such a lamp changes nothing about its crawl. A lamp is hidden if its hood is in the way, or if the land rises above the line to its bulb at any of the points, about 40 cm apart, where that line is tested. The hood's angle, those points' places and the land's height there are only tested.
-- **It picks the most inviting of 24 headings** in its panorama. That light invites and darkness repels is only tested, and so is the wobbly way in which it then steers.
+- **A hatchling is never influenced by a lamp that's hidden from it.** Adding or removing such a lamp changes nothing about its crawl. A lamp is hidden if its hood is in the way, or if the land rises above the line to its bulb at any of the points where that line is tested, which are at most about 40 cm apart east to west and north to south. A flashlight is a lamp whose hood faces the way that its owner walks. The hood's angle is only tested. A hidden lamp does still light people's way, so it can keep a flashlight off.
+- **Light draws a hatchling, and tall, dark shapes turn it away.** It picks the most inviting of 24 headings in its panorama, where glare comes from the lamps in view and darkness from the steepest skyline at seven distances. More light in one sector, such as one more lamp, can only turn that heading toward it, and more darkness only away. On a horizon that's otherwise even, it heads straight for a light, and puts a dark shape out of sight. How light fades with distance, and most of the shape of the sea's glow, are only tested.
+- **It turns toward that heading** by 35 degrees a crawl, until it's within 50 degrees. One that's 130 degrees off or more may turn either way. The wobble that spreads a nest into a fan is only tested.
 - **Each crawl spends whole units of yolk, and more uphill.** A move costs two units on the flat or downhill, more if it rises, and never less for being steeper. Yolk is never gained or overdrawn, and no hatchling goes on crawling without spending some.
-- **Every hatched turtle is counted once,** as crawling, swimming or waiting for rescue. The three counts add up to the eggs that have left their nests. A crawl from the sand makes a swimmer exactly when it ends in the sea, a turtle that's swimming or waiting stays so for the rest of the night, and none is still crawling at sunrise.
-- **Sand is only moved.** The dunes and the spare sand always add up to the same supply.
+- **It has to get through the footprints in its way.** Every footprint that a person leaves goes on the beach, and only the rake removes one before the next dusk. A footprint is lower than the sand around it, and a stride costs as much when it slips. Only a footprint's rim, or a rise of over 22 cm, stops a stride that's paid for. Where people leave footprints, how deep those are, and that five tries in six slip at the rim, are only tested.
+- **Every hatched turtle is counted once,** as crawling, swimming or waiting for rescue. The three counts add up to the eggs that have left their nests. A crawl from the sand makes a swimmer exactly when it ends in the sea, and a turtle only waits if it can't pay for its stride or has reached the promenade. One that's swimming or waiting stays so for the rest of the night, whatever the player does.
+- **Each move leaves one track,** from where the turtle was to where it is, marked with the lure that it saw. There's a lure just when lamps turn its heading by more than 30 degrees. The lure is a lamp in view that adds to that heading's appeal, and no other lamp adds more. That whole fans then point to the sea or to their lamp is only tested.
+- **The morning blames the light that each waiting turtle followed longest,** and no light if it followed none. Each cause is listed once, worst first, with just the turtles that it stranded, and the list adds up to the turtles that are waiting.
+- **The sun waits until everyone is home,** every egg has hatched and no turtle is crawling, and then it rises at once. Being home means standing at the end of one's route.
+- **Sand is only moved.** The dunes and the spare sand always add up to the same supply. The land's height between its posts is their blend, to within 2 mm.
 
-Everything else is only tested. That includes:
+The proofs take bearings, distances, the shoreline and the bare town's heights as the code works them out. Those are only tested, and so is everything else. That includes:
 
-- that hatchlings do reach the sea on a dark beach, and struggle in footprints;
-- that the sun comes up, and that the right lamp gets the blame;
+- that hatchlings do reach the sea on a dark beach;
+- that nests lie on the sand and do erupt, that people do get home, and so that the sun comes up;
 - that the first night can be won outright, and the moonless one with nine hatchlings in ten;
-- people, their flashlights, the forecasts and the stars;
-- all that's drawn or written on the page. The shaders work out lamplight for themselves, with softer edges and a quicker fade than the rules have. The tests look in the picture for each kind of thing, on a GPU that's simulated in software.
+- when people reach for a flashlight, what the player's tools and the day's wind do, the forecasts and the stars;
+- all that's drawn or written on the page, such as which way a track's arrowhead points. The shaders work out lamplight for themselves, with softer edges and a quicker fade than the rules have. The tests look in the picture for each kind of thing, on a GPU that's simulated in software.
+
+That nothing panics isn't proved. Any index or sum that the compiler can't show to be safe is checked at run time.
 
 ## Where the brief was silent
 
-- A hatchling waits for rescue when it can't pay for its next stride, or when it has strayed well onto the promenade. The blame goes to the light that it followed for longest.
+- A hatchling waits for rescue when it can't pay for its next stride, or when it has strayed well onto the promenade. The blame goes to the light that it followed for longest, or in a tie to the one that's listed first in lamps.stet. All flashlights count as one light.
+- When several lamps are ahead, a hatchling is following the one that pulls hardest on its heading, which needn't be the brightest.
 - Hoods, dunes and buildings block light. Plants, people and other turtles block nothing, and a nest rides up on a dune that's piled over it.
 - People will cross three dark meters of path before they reach for a flashlight. They need no light on the sand.
 - The sun waits until every hatchling has stopped crawling and everyone is home. The next dusk follows in 40 seconds.
@@ -45,7 +53,7 @@ Everything else is only tested. That includes:
 
 ## The code
 
-- site/src/rules has the world, whose state is all whole numbers. Start with night.stet, and then hatchling.stet.
+- site/src/rules has the world, whose state is all whole numbers. Start with night.stet, and then hatchling.stet. Claims stand beside the code that they're about, but the longer proofs about light are in its proofs/ folder.
 - site/src/picture has the shaders, which painter.stet puts in order. There are no images.
 - The rest of site/src is the page. game.stet holds the night, and controls.stet follows the pointer.
 
