@@ -33,6 +33,12 @@ test "a lamp that stays hidden makes no difference to a whole journey" {
   expect journey(beach, [lamp_at(post, inland)], 1) == journey(beach, [], 1)
 }
 
+test "a lamp that's only just behind the flank of a dune doesn't lure it" {
+  dune = Beach { ..smooth_beach(), terrain: with_mound(spot(3000, 2600)) }
+  turtle = Hatchling(spot(3260, 2200), 1)
+  expect turtle.crawled(dune, [lamp_at(post)]) == turtle.crawled(dune, [])
+}
+
 test "a stride costs more up the beach than down it, and more again up a dune" {
   dune = Beach { ..smooth_beach(), terrain: with_mound(spot(3000, 2350)) }
   expect after_stride(smooth_beach(), nest, seaward).yolk == 98

@@ -30,6 +30,10 @@ test "a building hides a lamp" {
   expect not can_see(lamp_at(spot(4200, 3960)), spot(4200, 2200), Terrain())
 }
 
+test "the corner of the beach bar hides the terrace lamp" {
+  expect not can_see(lamp_at(spot(5000, 2990)), spot(6279, 1894), Terrain())
+}
+
 test "the light at a spot comes from the lamps in view, and fades with distance" {
   (open, shaded) = (lamp_at(post), lamp_at(post, inland))
   expect light_at([open, shaded], spot(3000, 2000), Terrain()) == 100
