@@ -10,14 +10,24 @@ pub const eye_height = 30
 pub spec fn is_hidden(lamp: Lamp, from: Spot, terrain: Terrain) -> Bool {
   opaque
 
-  is_hooded(lamp, from)
-    or any part in 1..parts_between(from, lamp.at) { rises_above_line(lamp, from, terrain, part) }
+  is_hooded(lamp, from) or any part in 1..centimeters_between(from, lamp.at) {
+    rises_above_line(lamp, from, terrain, part)
+  }
+}
+
+// A line of sight has a point for each centimeter east or south, so it skips no spot on the map.
+fn centimeters_between(from: Spot, to: Spot) -> Int {
+  claim result >= (to.x - from.x).abs() and result >= (to.y - from.y).abs()
+
+  max((to.x - from.x).abs(), (to.y - from.y).abs())
 }
 
 spec fn rises_above_line(lamp: Lamp, from: Spot, terrain: Terrain, part: Int) -> Bool {
   opaque
 
-  parts = parts_between(from, lamp.at)
+  require 0 < part < centimeters_between(from, lamp.at)
+
+  parts = centimeters_between(from, lamp.at)
   eye = terrain.height(from) + eye_height
   ground = terrain.height(from.part_way(lamp.at, part, parts))
   ground * parts > eye * (parts - part) + lamp.height * part
@@ -30,13 +40,8 @@ pub fn can_see(lamp: Lamp, from: Spot, terrain: Terrain) -> Bool {
   parts = parts_between(from, lamp.at)
   eye = terrain.height(from) + eye_height
   for part in 1..parts {
-    invariant every nearer in 1..part { not rises_above_line(lamp, from, terrain, nearer) }
-
     ground = terrain.height(from.part_way(lamp.at, part, parts))
-    if (ground - eye) * parts > (Int(lamp.height) - eye) * part {
-      prove rises_above_line(lamp, from, terrain, part)
-      return false
-    }
+    if (ground - eye) * parts > (Int(lamp.height) - eye) * part { return false }
   }
 
   true

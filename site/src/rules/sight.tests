@@ -65,23 +65,36 @@ fn worst_obstruction(lamp: Lamp, from: Spot, terrain: Terrain) -> F64 {
   worst
 }
 
-test "testing the line every 40 cm agrees with testing it all along, unless it grazes a dune" {
+test "a lamp is hidden just when the land rises above its line, however slightly" {
   var terrain = with_mound(spot(3000, 2600))
   for x in 3500..4200 by 10 { terrain.pile(spot(x, 2300 + x % 700 / 2)) }
   lamp = lamp_at(each(spot(3000, 3250), spot(4400, 2990), spot(1260, 860)))
   var hidden = 0, seen = 0
-  for x in 2000..5000 by 97 {
+  for x in 2000..7000 by 97 {
     for y in 1500..2950 by 89 {
-      obstruction = worst_obstruction(lamp, spot(x, y), terrain)
-      if obstruction > 100.0 {
-        expect not can_see(lamp, spot(x, y), terrain)
-        hidden += 1
-      } else if obstruction < -5.0 {
-        expect can_see(lamp, spot(x, y), terrain)
-        seen += 1
-      }
+      is_obstructed = worst_obstruction(lamp, spot(x, y), terrain) > 1e-6
+      expect can_see(lamp, spot(x, y), terrain) == not is_obstructed
+      if is_obstructed { hidden += 1 } else { seen += 1 }
     }
   }
 
   expect hidden > 30 and seen > 200
+}
+
+test "a line of sight is exact between any two spots, over any dunes" (
+  from: Spot,
+  to: Spot,
+  beside: [i8; 4],
+) {
+  // Each dune lies near the line, where it may or may not be in the way.
+  var terrain = Terrain()
+  for k, offset in beside {
+    on_line = from.part_way(to, k + 1, 8)
+    for _ in 0..5 {
+      terrain.pile(spot(on_line.x + Int(offset) * 2, on_line.y + offset))
+    }
+  }
+
+  lamp = lamp_at(to)
+  expect can_see(lamp, from, terrain) == (worst_obstruction(lamp, from, terrain) < 1e-6)
 }
