@@ -20,7 +20,7 @@ It's written in Stet, and needs a browser that has WebGPU.
 
 These are proved, for every call that returns. What's said of one crawl holds for the night that's played: a turtle only ever changes by crawling on its turn, on the night's own beach, under the town's lamps and the people's flashlights.
 
-- **A hatchling is never influenced by a lamp that's hidden from it.** Adding or removing such a lamp changes nothing about its crawl. A lamp is hidden if its hood is in the way, or if the land rises above the line to its bulb at any of the points where that line is tested, which are at most about 40 cm apart east to west and north to south. A flashlight is a lamp whose hood faces the way that its owner walks. The hood's angle is only tested. A hidden lamp does still light people's way, so it can keep a flashlight off.
+- **A hatchling is never influenced by a lamp that's hidden from it.** Adding or removing such a lamp changes nothing about its crawl. A lamp is hidden if its hood is in the way, or if the land rises above the line to its bulb anywhere along it, to the centimeter. A flashlight is a lamp whose hood faces the way that its owner walks. The hood's angle is only tested. A hidden lamp does still light people's way, so it can keep a flashlight off.
 - **Light draws a hatchling, and tall, dark shapes turn it away.** It picks the most inviting of 24 headings in its panorama, where glare comes from the lamps in view and darkness from the steepest skyline at seven distances. More light in one sector, such as one more lamp, can only turn that heading toward it, and more darkness only away. On a horizon that's otherwise even, it heads straight for a light, and puts a dark shape out of sight. How light fades with distance, and most of the shape of the sea's glow, are only tested.
 - **It turns toward that heading** by 35 degrees a crawl, until it's within 50 degrees. One that's 130 degrees off or more may turn either way. The wobble that spreads a nest into a fan is only tested.
 - **Each crawl spends whole units of yolk, and more uphill.** A move costs two units on the flat or downhill, more if it rises, and never less for being steeper. Yolk is never gained or overdrawn, and no hatchling goes on crawling without spending some.
@@ -53,7 +53,7 @@ That nothing panics isn't proved. Any index or sum that the compiler can't show 
 
 ## The code
 
-- site/src/rules has the world, whose state is all whole numbers. Start with night.stet, and then hatchling.stet. Claims stand beside the code that they're about, but the longer proofs about light are in its proofs/ folder.
+- site/src/rules has the world, whose state is all whole numbers. Start with night.stet, and then hatchling.stet. Claims stand beside the code that they're about, but the longer proofs about light and sight are in its proofs/ folder.
 - site/src/picture has the shaders, which painter.stet puts in order. There are no images.
 - The rest of site/src is the page. game.stet holds the night, and controls.stet follows the pointer.
 

@@ -1,5 +1,5 @@
-// The light that lamps throw on the ground. It follows the rules in rules/sight.stet, with softer
-// edges, so sand is only lit where a hatchling on it would see the lamp.
+// The light that lamps throw on the ground. It approximates the rules in rules/sight.stet, with
+// softer edges, so lit sand is roughly where a hatchling would see the lamp.
 import gpu
 import graphics { Frame, Texture }
 import shading { Rgb, Rgba, Vec2, clamp, cos, direction, rgb, smoothstep, transparent, vec2 }

@@ -46,15 +46,46 @@ pub fn Spot.moved(self, toward: Bearing, length: Int) -> Spot {
 
 // The spot that's `part` out of `whole` of the way to another.
 pub fn Spot.part_way(self, to: Spot, part: Int, whole: Int) -> Spot {
-  require whole > 0
+  require 0 < whole <= map_width, 0 <= part <= whole
 
   // It's within a centimeter of the exact point, each way.
-  claim if 0 <= part <= whole {
-    ((result.x - @x) * whole - (to.x - @x) * part).abs() < whole
-      and ((result.y - @y) * whole - (to.y - @y) * part).abs() < whole
-  }
+  claim ((result.x - @x) * whole - (to.x - @x) * part).abs() < whole
+    and ((result.y - @y) * whole - (to.y - @y) * part).abs() < whole
 
   spot(@x + (to.x - @x) * part / whole, @y + (to.y - @y) * part / whole)
+}
+
+// It's in the rectangle that has these two corners.
+pub spec fn Spot.lies_between(self, one: Spot, other: Spot) -> Bool {
+  min(one.x, other.x) <= @x <= max(one.x, other.x)
+    and min(one.y, other.y) <= @y <= max(one.y, other.y)
+}
+
+pub proof fn part_way_goes_in_order(
+  from: Spot,
+  to: Spot,
+  first: Int,
+  part: Int,
+  last: Int,
+  whole: Int,
+) {
+  require 0 < whole <= map_width, 0 <= first <= part <= last <= whole
+  claim from.part_way(to, part, whole)
+    .lies_between(from.part_way(to, first, whole), from.part_way(to, last, whole))
+
+  shares_go_in_order(to.x - from.x, first, part, whole)
+  shares_go_in_order(to.x - from.x, part, last, whole)
+  shares_go_in_order(to.y - from.y, first, part, whole)
+  shares_go_in_order(to.y - from.y, part, last, whole)
+}
+
+proof fn shares_go_in_order(length: Int, less: Int, more: Int, whole: Int) {
+  require 0 <= less <= more, whole > 0
+  claim if length >= 0 {
+    length * less / whole <= length * more / whole
+  } else {
+    length * less / whole >= length * more / whole
+  }
 }
 
 pub fn Spot.distance_squared(self, to: Spot) -> Size {

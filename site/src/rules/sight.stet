@@ -3,6 +3,8 @@ import ./geometry { Spot, turn_between }
 import ./lamps { Lamp, half_beam }
 import ./terrain { Terrain, post_spacing }
 
+part proofs/sight
+
 // Millimeters from the sand to a hatchling's eye.
 pub const eye_height = 30
 
@@ -33,30 +35,59 @@ spec fn rises_above_line(lamp: Lamp, from: Spot, terrain: Terrain, part: Int) ->
   ground * parts > eye * (parts - part) + lamp.height * part
 }
 
+// Most of a line runs well above the land, so it's taken a stretch at a time. Only a stretch that
+// may graze the land is followed by the centimeter.
 pub fn can_see(lamp: Lamp, from: Spot, terrain: Terrain) -> Bool {
   claim result == not is_hidden(lamp, from, terrain)
 
   if is_hooded(lamp, from) { return false }
-  parts = parts_between(from, lamp.at)
+  parts = centimeters_between(from, lamp.at)
   eye = terrain.height(from) + eye_height
-  for part in 1..parts {
-    ground = terrain.height(from.part_way(lamp.at, part, parts))
-    if (ground - eye) * parts > (Int(lamp.height) - eye) * part { return false }
+  var first = 1
+  while first < parts {
+    invariant first >= 1
+    invariant every nearer in 1..min(first, parts) {
+      not rises_above_line(lamp, from, terrain, nearer)
+    }
+
+    last = min(first + post_spacing, parts) - 1
+    if is_blocked(lamp, from, terrain, eye, first, last) { return false }
+    first = last + 1
   }
 
   true
 }
 
+// Whether the land rises above the line at any of its points from `first` to `last`.
+fn is_blocked(lamp: Lamp, from: Spot, terrain: Terrain, eye: Int, first: Int, last: Int) -> Bool {
+  proved require 0 < first <= last < centimeters_between(from, lamp.at)
+  proved require eye == terrain.height(from) + eye_height
+  claim result == any part in first..=last { rises_above_line(lamp, from, terrain, part) }
+
+  (parts, climb) = (centimeters_between(from, lamp.at), Int(lamp.height) - eye)
+  ceiling =
+    terrain.ceiling(from.part_way(lamp.at, first, parts), from.part_way(lamp.at, last, parts))
+  if (ceiling - eye) * parts <= min(climb * first, climb * last) {
+    proof a_line_above_the_ceiling_is_clear(lamp, from, terrain, ceiling, first, last)
+    return false
+  }
+
+  for part in first..last + 1 {
+    invariant every nearer in first..part { not rises_above_line(lamp, from, terrain, nearer) }
+
+    ground = terrain.height(from.part_way(lamp.at, part, parts))
+    if (ground - eye) * parts > climb * part {
+      prove rises_above_line(lamp, from, terrain, part)
+      return true
+    }
+  }
+
+  false
+}
+
 fn is_hooded(lamp: Lamp, from: Spot) -> Bool {
   aim = lamp.hood else return false
   turn_between(aim, lamp.at.bearing_to(from)).abs() > half_beam
-}
-
-// A line of sight is tested about once for each row or column of posts that it crosses.
-fn parts_between(from: Spot, to: Spot) -> Int {
-  claim result * post_spacing > max((to.x - from.x).abs(), (to.y - from.y).abs())
-
-  max((to.x - from.x).abs(), (to.y - from.y).abs()) / post_spacing + 1
 }
 
 pub fn in_view(lamps: [Lamp], from: Spot, terrain: Terrain) -> List<Lamp> {

@@ -69,7 +69,55 @@ proof fn two_blends(north: Int, south: Int, upper: Int, lower: Int, y: Int, heig
     < 2 * post_spacing * post_spacing
 }
 
-fn blend(from: Int, to: Int, along: Int) -> Int { from + (to - from) * along / post_spacing }
+// A height that the land doesn't pass, anywhere in the rectangle that has these two corners.
+pub fn Terrain.ceiling(self, one: Spot, other: Spot) -> Int {
+  claim every at: Spot {
+    if at.lies_between(one, other) { @height(at) <= result }
+  }
+
+  (west, east) = (min(one.x, other.x) / post_spacing, max(one.x, other.x) / post_spacing + 1)
+  (north, south) = (min(one.y, other.y) / post_spacing, max(one.y, other.y) / post_spacing + 1)
+  var highest = 0
+  for row in north..south + 1 {
+    invariant every r in north..row {
+      every c in west..=east { @post_height(r * columns + c) <= highest }
+    }
+
+    for column in west..east + 1 {
+      invariant every r in north..row {
+        every c in west..=east { @post_height(r * columns + c) <= highest }
+      }
+
+      invariant every c in west..column { @post_height(row * columns + c) <= highest }
+
+      highest = max(highest, @post_height(row * columns + column))
+    }
+  }
+
+  prove every at: Spot {
+    if at.lies_between(one, other) { @height(at) <= highest }
+  } by {
+    below_its_posts(self, at, highest)
+  }
+
+  highest
+}
+
+proof fn below_its_posts(terrain: Terrain, at: Spot, highest: Int) {
+  spec (row, column) = (at.y / post_spacing, at.x / post_spacing)
+
+  require every r in row..=row + 1 {
+    every c in column..=column + 1 { terrain.post_height(r * columns + c) <= highest }
+  }
+
+  claim terrain.height(at) <= highest
+}
+
+fn blend(from: Int, to: Int, along: Int) -> Int {
+  claim if 0 <= along < post_spacing { result <= max(from, to) }
+
+  from + (to - from) * along / post_spacing
+}
 
 // Builds a little more of a mound, for as long as there's sand to spare.
 pub fn Terrain.pile(edit self, center: Spot) {
