@@ -131,6 +131,11 @@ pub proof fn hidden_lamps_have_no_influence(
   require hidden < with_it.size and sight.is_hidden(with_it[hidden], turtle.at, beach.terrain)
   require without_it == with_it[..hidden] + with_it[hidden + 1..]
   claim turtle.crawled(beach, with_it) == turtle.crawled(beach, without_it)
+
+  // The same lamps are in view, and so the panorama is the same.
+  prove sight.in_view(with_it, turtle.at, beach.terrain)
+    == sight.in_view(without_it, turtle.at, beach.terrain)
+  prove beach.panorama(turtle.at, with_it) == beach.panorama(turtle.at, without_it)
 }
 
 // So it crawls as it would if the lamps in its view were the only ones.

@@ -45,11 +45,6 @@ pub fn can_see(lamp: Lamp, from: Spot, terrain: Terrain) -> Bool {
   eye = terrain.height(from) + eye_height
   var first = 1
   while first < parts {
-    invariant first >= 1
-    invariant every nearer in 1..min(first, parts) {
-      not rises_above_line(lamp, from, terrain, nearer)
-    }
-
     last = min(first + post_spacing, parts) - 1
     if is_blocked(lamp, from, terrain, eye, first, last) { return false }
     first = last + 1

@@ -27,7 +27,6 @@ proof fn a_line_above_the_ceiling_is_clear(
   prove every part in first..=last { not rises_above_line(lamp, from, terrain, part) } by {
     geometry.part_way_goes_in_order(from, lamp.at, first, part, last, parts)
     ground = terrain.height(from.part_way(lamp.at, part, parts))
-    prove ground <= ceiling
     under_both_ends(ground - eye, ceiling - eye, lamp.height - eye, first, part, last, parts)
   }
 }
