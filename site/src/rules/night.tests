@@ -161,6 +161,15 @@ test "the rake smooths just the footprints that it reaches" {
   expect not night.beach.is_in_footprint(near) and night.beach.is_in_footprint(far)
 }
 
+test "the rake leaves the crest of a dune that's outside its ring" {
+  crest = spot(3600, 2400)
+  var night = Night.first()
+  for _ in 0..60 { night.pile(crest) }
+  height = night.beach.terrain.height(crest)
+  for _ in 0..60 { night.rake(crest.moved(0, rake_radius + 30)) }
+  expect night.beach.terrain.height(crest) == height
+}
+
 test "the next night has less moon, lower dunes, a new sign and three hoods astray" {
   (first, second) = (Night.first(), Night.first().next())
   expect second.number == 2 and second.beach.moon == :gibbous
