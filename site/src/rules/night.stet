@@ -6,7 +6,7 @@ import ./evening
 import ./geometry { Bearing, Spot, spot }
 import ./lamps { Lamp, Source }
 import ./panorama { Moon }
-import ./terrain { Terrain }
+import ./terrain { Terrain, dune_radius }
 import ./walker { Walker }
 
 pub const rake_radius = 170
@@ -179,10 +179,15 @@ fn aim(edit town_lamps: List<Lamp>, source: Source, toward: Bearing) {
   }
 }
 
-pub fn Night.pile(edit self, at: Spot) { @beach.terrain.pile(at) }
+pub fn Night.pile(edit self, at: Spot) {
+  claim @beach.terrain.is_higher_only_within(dune_radius, at, than: old @beach.terrain)
+
+  @beach.terrain.pile(at)
+}
 
 // Lowers the dunes, and smooths over any footprints.
 pub fn Night.rake(edit self, at: Spot) {
+  claim (old @beach.terrain).is_higher_only_within(rake_radius, at, than: @beach.terrain)
   claim @beach.footprints
     == old @beach.footprints.filter(footprint => not footprint.at.is_within(rake_radius, at))
 

@@ -119,9 +119,21 @@ fn blend(from: Int, to: Int, along: Int) -> Int {
   from + (to - from) * along / post_spacing
 }
 
+// The two are alike, except that some of this one's posts in the circle may be higher.
+pub spec fn Terrain.is_higher_only_within(self, radius: Int, center: Spot, than: Terrain) -> Bool {
+  every post in 0..post_count {
+    @post_height(post) == than.post_height(post)
+      or (@post_height(post) > than.post_height(post) and post_spot(post).is_within(radius, center))
+  }
+}
+
 // Builds a little more of a mound, for as long as there's sand to spare.
 pub fn Terrain.pile(edit self, center: Spot) {
+  claim @is_higher_only_within(dune_radius, center, than: old self)
+
   for post in posts_around(center) {
+    invariant @is_higher_only_within(dune_radius, center, than: old self)
+
     at = post_spot(post)
 
     // A dune slopes down to nothing at the water and the paths.
@@ -133,7 +145,11 @@ pub fn Terrain.pile(edit self, center: Spot) {
 
 // Takes a little off the dunes, and keeps that sand for later.
 pub fn Terrain.rake(edit self, center: Spot) {
+  claim (old self).is_higher_only_within(dune_radius, center, than: self)
+
   for post in posts_around(center) {
+    invariant (old self).is_higher_only_within(dune_radius, center, than: self)
+
     @set_dune(post, max(@dunes[post] - mound(center, post_spot(post)).ceil_div(12), 0))
   }
 }
@@ -152,6 +168,8 @@ fn Terrain.set_dune(edit self, post: Size, wanted: DuneHeight) {
 
 // The height of a finished, bell-shaped mound.
 fn mound(center: Spot, at: Spot) -> Int {
+  claim result >= 0 and (result == 0 or at.is_within(dune_radius, center))
+
   whole = dune_radius * dune_radius
   nearness = max(whole - center.distance_squared(at), 0)
   tallest_dune * nearness / whole * nearness / whole
