@@ -29,14 +29,14 @@ These are proved, for every call that returns. What's said of one crawl holds fo
 - **Each move leaves one track,** from where the turtle was to where it is, marked with the lure that it saw. There's a lure just when lamps turn its heading by more than 30 degrees. The lure is a lamp in view that adds to that heading's appeal, and no other lamp adds more. That whole fans then point to the sea or to their lamp is only tested.
 - **The morning blames the light that each waiting turtle followed longest,** and no light if it followed none. Each cause is listed once, worst first, with just the turtles that it stranded, and the list adds up to the turtles that are waiting.
 - **The sun waits until everyone is home,** every egg has hatched and no turtle is crawling, and then it rises at once. Being home means standing at the end of one's route.
-- **Sand is only moved.** The dunes and the spare sand always add up to the same supply. The land's height between its posts is their blend, to within 2 mm.
+- **Sand is only moved.** The dunes and the spare sand always add up to the same supply. The shovel can only raise the land and the rake can only lower it, each at the posts inside its ring. The land's height between its posts is their blend, to within 2 mm.
 
 The proofs take bearings, distances, the shoreline and the bare town's heights as the code works them out. Those are only tested, and so is everything else. That includes:
 
 - that hatchlings do reach the sea on a dark beach;
 - that nests lie on the sand and do erupt, that people do get home, and so that the sun comes up;
 - that the first night can be won outright, and the moonless one with nine hatchlings in ten;
-- when people reach for a flashlight, what the player's tools and the day's wind do, the forecasts and the stars;
+- when people reach for a flashlight, how hoods turn, how much sand the tools move, what the day's wind does, the forecasts and the stars;
 - all that's drawn or written on the page, such as which way a track's arrowhead points. The shaders work out lamplight for themselves, with softer edges and a quicker fade than the rules have. The tests look in the picture for each kind of thing, on a GPU that's simulated in software.
 
 That nothing panics isn't proved. Any index or sum that the compiler can't show to be safe is checked at run time.
@@ -46,6 +46,7 @@ That nothing panics isn't proved. Any index or sum that the compiler can't show 
 - A hatchling waits for rescue when it can't pay for its next stride, or when it has strayed well onto the promenade. The blame goes to the light that it followed for longest, or in a tie to the one that's listed first in lamps.stet. All flashlights count as one light.
 - When several lamps are ahead, a hatchling is following the one that pulls hardest on its heading, which needn't be the brightest.
 - Hoods, dunes and buildings block light. Plants, people and other turtles block nothing, and a nest rides up on a dune that's piled over it.
+- The rake works on dunes and footprints alike, within one ring that's as wide as a dune.
 - People will cross three dark meters of path before they reach for a flashlight. They need no light on the sand.
 - The sun waits until every hatchling has stopped crawling and everyone is home. The next dusk follows in 40 seconds.
 - A night earns a star for getting half of its hatchlings to sea. It can then earn one for nine in ten, and one if nobody needed a flashlight.

@@ -9,7 +9,9 @@ import ./panorama { Moon }
 import ./terrain { Terrain, dune_radius }
 import ./walker { Walker }
 
-pub const rake_radius = 170
+// The rake is as wide as a dune, so that it can take back all of one.
+pub const rake_radius = dune_radius
+
 const hoods_turned_by_wind = 3
 
 const moons: List<Moon> = [:full, :gibbous, :half, :crescent, :dark, :crescent, :half, :gibbous]
