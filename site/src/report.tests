@@ -1,4 +1,4 @@
-import test_tabs { css, wait }
+import test_tabs { becomes_true, css, wait }
 import ./page_steps { color, drag, look, night_after, open_beach }
 import ./rules/geometry { spot }
 
@@ -52,4 +52,16 @@ test "the morning counts the people who were left in the dark" with test_tabs {
   wait(40s)
   expect tab.is_visible("6 people needed a flashlight.")
   expect tab.texts(css(".people dd"))[1] == "12/12"
+}
+
+test "the report waits for the sun, and has no button to press by accident until then"
+    with test_tabs {
+  set_time_limit(20m)
+  tab = open_beach()
+  tab.click("Fast forward")
+  expect becomes_true(40s, () => tab.has_text(css(".scoreboard p"), "Sunrise"))
+  wait(2s)
+  expect tab.count(css(".report")) == 0 and tab.texts(css(".caption")).has("Terrace lamp")
+  wait(1500ms)
+  expect tab.is_visible("Next night")
 }
