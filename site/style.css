@@ -62,7 +62,7 @@ canvas.over-lamp { cursor: grab; }
 
 .caption { translate: -50% calc(-100% - 4px); white-space: nowrap; }
 
-/* The report lies over the sea, where it hides no tracks, and waits for the sun. */
+/* The report lies over the sea, where it hides the fewest tracks. */
 .report {
   position: fixed;
   top: 0.8rem;
@@ -71,7 +71,7 @@ canvas.over-lamp { cursor: grab; }
   padding: 0.7rem 1rem;
   color: #eef3ff;
   font-size: 0.8rem;
-  animation: appear 1.5s 3s backwards;
+  animation: appear 0.6s ease-out;
 }
 
 @keyframes appear { from { opacity: 0; } }

@@ -3,7 +3,11 @@ import ./captions { Caption }
 import ./game
 import ./picture/tracks { ink, seaward_ink }
 import ./rules/colony { Blame }
+import ./rules/evening { ticks_per_second }
 import ./rules/geometry { inland }
+
+// The sun has the picture to itself for this long.
+const ticks_before_report = 3 * ticks_per_second
 
 pub view Report() {
   live causes = game.tonight.colony.blame()
@@ -17,6 +21,8 @@ pub view Report() {
       <Caption above={lamp.at.moved(inland, 330)}><Swatch cause={cause}/>{source.title}</Caption>
     }
   }
+
+  if game.tonight.ticks_since_sunrise() < ticks_before_report { return }
   <section class="report glass" aria-label="The morning's count">
     <header>
       <h2>"{@swimming} of {@hatched} reached the sea"</h2>
