@@ -1,5 +1,5 @@
 import test_tabs { css, wait }
-import ./page_steps { brightness, color, drag, hold, look, open_beach, point_at, warmth }
+import ./page_steps { brightness, color, drag, hold, look, open_beach, point_at, touch, warmth }
 import ./rules/geometry { spot }
 import ./rules/night { Night }
 import ./rules/outlook { Outlook }
@@ -67,6 +67,16 @@ test "a dune takes sand, grows sea oats and casts a shadow, until it's raked awa
   look(tab)
   expect brightness(tab, behind) > shaded + 80
   expect not slopes.any(at => color(tab, at).b < 70)
+  expect tab.texts(css(".sand")) == ["Sand 63%"]
+}
+
+test "a pinch raises no dune" {
+  set_time_limit(20m)
+  tab = open_beach(has_touch: true)
+  tab.click("Dune")
+  touch(tab, spot(3200, 2200))
+  touch(tab, spot(4000, 2200), finger: 2)
+  wait(1s)
   expect tab.texts(css(".sand")) == ["Sand 63%"]
 }
 

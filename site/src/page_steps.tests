@@ -8,8 +8,9 @@ import ./rules/night { Night }
 // The window has the map's shape, so that all of the map shows.
 const centimeters_per_pixel = 8
 
-pub fn open_beach() -> BrowserTab {
+pub fn open_beach(has_touch: Bool = false) -> BrowserTab {
   tab = open_blank_tab()
+  if has_touch { tab.add_touch_screen() }
   tab.add_gpu()
   tab.resize(7200 / centimeters_per_pixel, 4000 / centimeters_per_pixel)
   tab.set_gpu_drawing(false)
@@ -52,6 +53,10 @@ pub fn night_after(seconds: Size) -> Night {
 
 pub fn point_at(tab: BrowserTab, at: Spot) {
   tab.point_at(css("canvas"), in_pixels(at.x), in_pixels(at.y))
+}
+
+pub fn touch(tab: BrowserTab, at: Spot, finger: Int = 1) {
+  tab.finger_down(css("canvas"), in_pixels(at.x), in_pixels(at.y), finger: finger)
 }
 
 pub fn drag(tab: BrowserTab, from: Spot, to: Spot) {
