@@ -80,6 +80,47 @@ test "a pinch raises no dune" {
   expect tab.texts(css(".sand")) == ["Sand 63%"]
 }
 
+type Ending = first_lifts | second_lifts | interrupted
+
+test "a finger only moves sand if it's tapped or held alone" {
+  set_time_limit(20m)
+  (crest, beside) = (spot(1720, 2730), spot(2400, 2400))
+  tab = open_beach(has_touch: true)
+  tab.click("Pause")
+  tab.set_frame_rate(20)
+  for tool in ["Dune", "Rake"] {
+    tab.click(tool)
+    before = tab.texts(css(".sand"))
+    for ending in Ending.all {
+      for lag in [0ms, 100ms] {
+        touch(tab, crest)
+        wait(lag)
+        if ending == :interrupted {
+          tab.cancel_touch()
+        } else {
+          touch(tab, beside, finger: 2)
+          tab.finger_up(finger: if ending == :first_lifts { 1 } else { 2 })
+          wait(250ms)
+          tab.finger_up(finger: if ending == :first_lifts { 2 } else { 1 })
+        }
+
+        expect tab.texts(css(".sand")) == before
+      }
+    }
+
+    for _ in 0..2 {
+      touch(tab, crest)
+      tab.finger_up()
+    }
+
+    tapped = tab.texts(css(".sand"))
+    touch(tab, crest)
+    wait(400ms)
+    expect tapped != before and tab.texts(css(".sand")) != tapped
+    tab.finger_up()
+  }
+}
+
 test "the keys turn a hood, and someone who's left in the dark shines a flashlight ahead" {
   set_time_limit(20m)
   tab = open_beach()
