@@ -12,8 +12,11 @@ import ./rules/town
 
 pub type Tool = hand | shovel | rake
 
-// What the press that's under way has hold of.
-type Grip = hood(Source) | sand | map
+// What the press that's under way has hold of. A finger that has just landed on the sand waits a
+// few ticks, since it may be the first of two.
+type Grip = hood(Source) | sand | map | landing(ticks_left: Int)
+
+const ticks_to_land = 5
 
 // Which turtle of which night.
 data Tag { night: Size, turtle: Size }
@@ -61,11 +64,13 @@ pub fn press(event: PointerEvent) {
     :hood(lamp.source)
   } else if @tool == :hand {
     :map
+  } else if event.touch {
+    :landing(ticks_to_land)
   } else {
     :sand
   }
 
-  work_the_sand()
+  if @grip == :sand { move_sand() }
 }
 
 pub fn move(event: PointerEvent) {
@@ -82,6 +87,7 @@ pub fn lift(event: PointerEvent) {
   was_tap = @pointers.lift(event)
   if was_tap and @grip is some(:hood(source)) { game.nudge_hood(source, notch) }
   if was_tap and @grip == :map { @followed = crawler_under_pointer() }
+  if @grip is some(:landing(_)) { move_sand() }
   let_go(event)
 }
 
@@ -104,8 +110,15 @@ pub fn zoom(event: PointerEvent) {
 
 // The shovel and the rake go on working for as long as they're held down.
 pub fn work_the_sand() {
+  match @grip {
+    some(:landing(ticks)) => @grip = if ticks > 1 { :landing(ticks - 1) } else { :sand }
+    some(:sand) => move_sand()
+    else => {}
+  }
+}
+
+fn move_sand() {
   at = @pointed_at else return
-  if @grip != :sand { return }
   match @tool {
     :shovel => game.pile(at)
     :rake => game.rake(at)
