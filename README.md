@@ -8,7 +8,8 @@ Each day the wind swings a few hoods round and wears down your dunes, and the mo
 - **Raise dunes** to hide the neon signs, which have no hoods. There's only so much sand.
 - **Rake** away deep footprints, or a dune whose sand you need.
 - **Look** through a hatchling's eyes. Point at the sand to see the panorama from there, or tap a hatchling to follow it. Scroll or pinch to get closer.
-- **Pause** to think, or fast forward. `?` lists the keys.
+- **Pause** to think, or fast forward.
+- **The keys** can do all of that. W, A, S and D move a pointer, E uses the tool there, and `?` lists the rest.
 
 It's written in Stet, and needs a browser that has WebGPU.
 

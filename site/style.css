@@ -20,7 +20,7 @@ canvas.over-lamp { cursor: grab; }
 }
 
 /* These lie over the map, and let the pointer through to it. */
-.scoreboard, .toolbar, .caption { position: fixed; color: #eef3ff; pointer-events: none; user-select: none; }
+.scoreboard, .toolbar, .caption, .key-cursor { position: fixed; color: #eef3ff; pointer-events: none; user-select: none; }
 
 .scoreboard {
   inset: 0 0 auto;
@@ -61,6 +61,7 @@ canvas.over-lamp { cursor: grab; }
 }
 
 .caption { translate: -50% calc(-100% - 4px); white-space: nowrap; }
+.key-cursor { width: 10px; height: 10px; translate: -50% -50%; border: 2px solid; border-radius: 50%; outline: 1px solid #0b1430; }
 
 /* The report lies over the sea, where it hides the fewest tracks. */
 .report {
@@ -85,6 +86,7 @@ canvas.over-lamp { cursor: grab; }
 .swatch { display: inline-block; width: 0.65rem; height: 0.65rem; margin-right: 0.35rem; border-radius: 50%; outline: 1px solid rgb(255 255 255 / 50%); }
 
 dialog { width: min(40rem, 100vw - 2rem); max-width: none; background: #0f1834; }
+dialog h2 { outline: none; }
 dl.shortcuts { display: block; columns: 14rem; column-gap: 2rem; }
 
 @media (max-width: 1300px) {

@@ -4,7 +4,7 @@ import gpu
 import graphics
 import widgets/toasts
 import widgets/tooltips
-import ./captions { FocusCaption }
+import ./captions { FocusCaption, KeyCursor }
 import ./commands
 import ./controls
 import ./game
@@ -81,6 +81,7 @@ view Page() {
       on.contextmenu={event.prevent_default()}
       on.wheel={controls.zoom(event)}
     ></canvas>
+    <KeyCursor/>
     <FocusCaption/>
     <Scoreboard/>
     if game.tonight.sunrise is not none { <Report/> }

@@ -29,6 +29,21 @@ pub fn Camera.follow(edit self, motion: Motion) {
   @placement.y = min(max(@placement.y, @height - F64(map_depth) * @placement.scale), 0.0)
 }
 
+// Pans no further than it takes to bring a spot well inside the window.
+pub fn Camera.show(edit self, at: Spot) {
+  (x, y) = @in_window(at)
+  margin = min(@width, @height) / 4.0
+  (dx, dy) = (x.clamp(margin, @width - margin) - x, y.clamp(margin, @height - margin) - y)
+  @follow(Motion { x, y, dx, dy })
+}
+
+pub fn Camera.zoom_about(edit self, at: Spot, scale: F64) {
+  (x, y) = @in_window(at)
+  @follow(Motion { x, y, scale })
+}
+
+pub fn Camera.middle(self) -> Spot { @spot_under(@width / 2.0, @height / 2.0) }
+
 pub fn Camera.spot_under(self, x: F64, y: F64) -> Spot {
   (east, south) = @placement.point_under(x, y)
   spot(east.round().to_int_clamped(), south.round().to_int_clamped())

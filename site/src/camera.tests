@@ -18,3 +18,11 @@ test "the map can't be dragged or shrunk out of the window" {
   camera.follow(Motion { x: 0.0, y: 0.0, dx, dy, scale: 0.5 })
   expect camera == Camera(720.0, 400.0)
 }
+
+test "any spot can be brought into the window, at any zoom" (at: Spot, about: Spot) {
+  var camera = Camera(400.0, 800.0)
+  camera.zoom_about(about, each(1.0, 2.5, 6.0))
+  camera.show(at)
+  (x, y) = camera.in_window(at)
+  expect 0.0 <= x <= 400.0 and 0.0 <= y <= 800.0 and camera.spot_under(x, y) == at
+}

@@ -10,6 +10,12 @@ pub view FocusCaption() {
   }
 }
 
+pub view KeyCursor() {
+  if controls.key_cursor is some((x, y)) {
+    <i class="key-cursor" style.left="{x}px" style.top="{y}px"></i>
+  }
+}
+
 pub view Caption(above: Spot, children: view()) {
   (x, y) = controls.viewport.in_window(above)
 

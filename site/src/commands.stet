@@ -2,13 +2,33 @@
 import widgets/shortcuts { Command, Listener }
 import ./controls { Tool }
 import ./game
+import ./rules/geometry { Bearing, inland, seaward }
 
-pub type Action = choose(Tool) | pause | hurry | next_lamp | turn(Int) | help
+pub type Action =
+  | choose(Tool)
+  | steer(Bearing)
+  | tap
+  | zoom(F64)
+  | pause
+  | hurry
+  | next_lamp
+  | turn(Int)
+  | help
+
+// Two steps double the size of the map.
+const zoom_step = F64(2).sqrt()
 
 pub const all: List<Command<Action>> = [
   Command { id: :choose(:hand), label: "Look around", keys: "1" },
   Command { id: :choose(:shovel), label: "Raise dunes", keys: "2" },
   Command { id: :choose(:rake), label: "Rake the sand", keys: "3" },
+  Command { id: :steer(seaward), label: "Point further up", keys: "w" },
+  Command { id: :steer(180), label: "Point further left", keys: "a" },
+  Command { id: :steer(inland), label: "Point further down", keys: "s" },
+  Command { id: :steer(0), label: "Point further right", keys: "d" },
+  Command { id: :tap, label: "Use the tool there", keys: "e" },
+  Command { id: :zoom(zoom_step), label: "Zoom in", keys: "z" },
+  Command { id: :zoom(1.0 / zoom_step), label: "Zoom out", keys: "x" },
   Command { id: :next_lamp, label: "Pick the next lamp", keys: "l" },
   Command { id: :turn(-10), label: "Turn its hood left", keys: "left" },
   Command { id: :turn(10), label: "Turn its hood right", keys: "right" },
@@ -27,6 +47,9 @@ pub fn press(event: KeyEvent) {
 pub fn run(chosen: Action) {
   match chosen {
     :choose(tool) => controls.choose(tool)
+    :steer(toward) => controls.steer(toward)
+    :tap => controls.tap_by_key()
+    :zoom(scale) => controls.zoom_by_key(scale)
     :pause => game.toggle_pace(:paused)
     :hurry => game.toggle_pace(:fast)
     :next_lamp => controls.pick_next_lamp()

@@ -11,6 +11,18 @@ test "the keys alone can raise a dune" {
   tab = open_beach()
   for key in ["2", "s", "e"] { tab.press(key) }
   expect tab.texts(css(".sand")) == ["Sand 61%"]
+
+  // A key that's held goes on digging.
+  tab.key_down("e")
+  for _ in 0..5 { tab.key_repeat("e") }
+  tab.key_up("e")
+  expect tab.texts(css(".sand")) == ["Sand 56%"]
+
+  // The page draws the keys' pointer, until the mouse takes over.
+  box = tab.bounding_box(css(".key-cursor"))
+  expect (box.x + box.width / 2.0, box.y + box.height / 2.0) == (450.0, 256.25)
+  point_at(tab, spot(3000, 2000))
+  expect tab.count(css(".key-cursor")) == 0
 }
 
 // Each press moves the pointer by half a meter.
@@ -82,14 +94,14 @@ test "the keys zoom, and the map moves to show what they pick or point at" {
 
   // A meter is 12.5 pixels across, and twice that after two steps of zoom.
   tab.press("s")
-  for (key, meter) in [("+", 25.0), ("-", 12.5)] {
+  for (key, meter) in [("z", 25.0), ("x", 12.5)] {
     for _ in 0..2 { tab.press(key) }
     start = caption_x(tab)
     for _ in 0..2 { tab.press("d") }
     expect (caption_x(tab) - start - meter).abs() < 0.5
   }
 
-  for _ in 0..6 { tab.press("+") }
+  for _ in 0..6 { tab.press("z") }
   for _ in 0..20 { tab.press("a") }
   expect 0.0 < caption_x(tab) < 900.0
   for source in Night.first().hooded_lamps() {

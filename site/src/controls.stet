@@ -1,9 +1,9 @@
-// What the pointer does on the map.
+// What the pointer does on the map, whether it's moved by a mouse, a finger or the keys.
 import extra/gestures { Pointers }
 import ./camera { Camera }
 import ./game
 import ./picture/focus { Focus }
-import ./rules/geometry { Spot }
+import ./rules/geometry { Bearing, Spot }
 import ./rules/hatchling { Yolk }
 import ./rules/lamps { Lamp, Source }
 import ./rules/night { rake_radius }
@@ -24,6 +24,9 @@ data Tag { night: Size, turtle: Size }
 // A tap turns a hood by this many degrees.
 const notch = 30
 
+// A key moves the pointer by this many centimeters.
+const key_step = 50
+
 pub var tool = Tool.hand
 pub var viewport = Camera(1.0, 1.0)
 
@@ -33,11 +36,15 @@ pub var picked: Source? = none
 var pointers = Pointers()
 var grip: Grip? = none
 var cursor: (F64, F64)? = none
+var is_steered_by_keys = false
 
 // The hatchling whose panorama is shown for as long as it crawls.
 var followed: Tag? = none
 
 live pointed_at: Spot? = @cursor.map(((x, y)) => @viewport.spot_under(x, y))
+
+// The browser draws no pointer for the keys, so the page has to.
+pub live key_cursor = if @is_steered_by_keys { @cursor } else { none }
 
 pub live in_focus = find_focus()
 
@@ -48,6 +55,31 @@ pub fn pick_next_lamp() {
   position = hooded.find_where(source => source == @picked) else -1
   @picked = hooded[(position + 1) % hooded.size]
   (@cursor, @followed) = (none, none)
+  @viewport.show(spot_for_keys())
+}
+
+pub fn steer(toward: Bearing) {
+  to = spot_for_keys().moved(toward, key_step)
+  @viewport.show(to)
+  (@cursor, @picked, @is_steered_by_keys) = (@viewport.in_window(to), none, true)
+}
+
+pub fn tap_by_key() {
+  if hood_under_pointer() is some(source) {
+    game.nudge_hood(source, notch)
+  } else if @tool == :hand {
+    @followed = crawler_under_pointer()
+  } else {
+    move_sand()
+  }
+}
+
+pub fn zoom_by_key(scale: F64) { @viewport.zoom_about(spot_for_keys(), scale) }
+
+// The keys go on from the lamp that's picked or from the pointer, and otherwise from the middle.
+fn spot_for_keys() -> Spot {
+  if @picked is some(source) and game.tonight.lamp(source) is some(lamp) { return lamp.at }
+  @pointed_at else @viewport.middle()
 }
 
 pub fn resize(width: F64, height: F64) {
@@ -57,11 +89,11 @@ pub fn resize(width: F64, height: F64) {
 // A hood can be turned with any tool in hand, and a second finger or button always moves the map.
 pub fn press(event: PointerEvent) {
   @pointers.press(event)
-  @cursor = (event.x, event.y)
+  (@cursor, @is_steered_by_keys) = ((event.x, event.y), false)
   @grip = if @pointers.count() > 1 or event.button != 0 {
     :map
-  } else if lamp_under_pointer() is some(lamp) and lamp.hood is not none {
-    :hood(lamp.source)
+  } else if hood_under_pointer() is some(source) {
+    :hood(source)
   } else if @tool == :hand {
     :map
   } else if event.touch {
@@ -74,7 +106,7 @@ pub fn press(event: PointerEvent) {
 }
 
 pub fn move(event: PointerEvent) {
-  (@cursor, @picked) = ((event.x, event.y), none)
+  (@cursor, @picked, @is_steered_by_keys) = ((event.x, event.y), none, false)
   motion = @pointers.move(event) else return
   match @grip {
     some(:hood(source)) => game.point_hood(source, @viewport.spot_under(event.x, event.y))
@@ -129,6 +161,11 @@ fn move_sand() {
 fn lamp_under_pointer() -> Lamp? {
   at = try @pointed_at
   game.tonight.lamps.first_where(lamp => lamp.at.is_within(@viewport.reach(), at))
+}
+
+fn hood_under_pointer() -> Source? {
+  lamp = try lamp_under_pointer()
+  if lamp.hood is none { none } else { lamp.source }
 }
 
 fn crawler_under_pointer() -> Tag? {

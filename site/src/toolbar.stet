@@ -59,7 +59,8 @@ view IconButton(label: Str, children: view(), ...button) {
 pub view Help() {
   <dialog.Dialog aria-label="How to play" on.close={commands.run(:help)}>
     <div class="stack">
-      <h2>"How to play"</h2>
+      // With the focus on its button, a short window would open it scrolled to the end.
+      <h2 tabindex="-1" autofocus>"How to play"</h2>
       <p>
         "Hatchlings crawl toward the lowest, brightest horizon that they can see, and it ought to be "
         "the sea. Turn the lamps' hoods away from the sand. Neon signs have no hoods, so hide them "

@@ -43,3 +43,11 @@ test "the toolbar and the scoreboard fit a phone" {
     expect box.x >= 0.0 and box.x + box.width <= 360.0
   }
 }
+
+test "on a phone, the help opens at its top" {
+  set_time_limit(20m)
+  tab = open_tab("/")
+  tab.resize(360, 640)
+  tab.click("Help")
+  expect tab.bounding_box(css("dialog h2")).y > 0.0
+}
