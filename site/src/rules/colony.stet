@@ -44,6 +44,14 @@ pub fn Colony.hatch(edit self, tick: Size) {
       and any nest in old @nests { nest.at == @turtles[k].at and nest.due <= tick }
   }
 
+  // No nest moves or is put off, and one that's due can't keep its eggs.
+  claim @nests.size == old @nests.size and every k, nest in old @nests {
+    @nests[k].at == nest.at
+      and @nests[k].due == nest.due
+      and @nests[k].eggs
+        == nest.eggs - Int(nest.eggs > 0 and nest.due <= tick and tick % ticks_per_hatching == 0)
+  }
+
   if tick % ticks_per_hatching != 0 { return }
   for k in 0..@nests.size {
     nest = @nests[k]

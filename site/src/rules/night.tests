@@ -83,6 +83,13 @@ test "a flashlight that points away from the hatchlings makes no difference to t
   expect at_sunrise(night).colony == at_sunrise(blackout([])).colony
 }
 
+test "a lamp that no hatchling sees can still keep a flashlight off, by lighting the street" {
+  lamp = lamp_at(spot(3000, 2990), inland)
+  unlit = blackout([Walker(spot(2700, 3120), [spot(3300, 3120)], 60)])
+  expect at_sunrise(unlit).colony.tracks.any(track => track.lure == :flashlight)
+  expect at_sunrise(Night { ..unlit, lamps: [lamp] }).colony == at_sunrise(blackout([])).colony
+}
+
 test "a lamp lures the hatchlings until the player hides it, with its hood or with a dune" {
   var night = Night { ..blackout([]), lamps: [lamp_at(spot(3600, 3250), seaward)] }
   expect at_sunrise(night).colony.tally() == Tally { waiting: 5 }
