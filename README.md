@@ -17,26 +17,34 @@ It's written in Stet, and needs a browser that has WebGPU.
     stet test     # takes some minutes, since the page's tests draw in software
     stet prove
 
+## Questions for the owner
+
+- **May a hidden lamp matter by way of people?** It still lights the paths, so it can keep off a flashlight that would have lured a hatchling. The brief's "never influenced" is taken to be about the light that reaches the hatchling. To rule this out too, flashlights would have to go, or lure nobody.
+- **Should a footprint hide lamps?** A hatchling in one sees as it would from the sand around it, though its eye is 2 cm below the rim. If the rim blocked light, it would lose sight of a low or distant lamp while it struggled.
+- **Should a brief lure take the blame?** A hatchling that follows a lamp for one crawl, and later wears itself out in footprints, is blamed on that lamp. The blame could instead need a good share of its crawls.
+- **Should the picture show faint light?** Lamplight is drawn fading faster than it does, so sand that's 19 m from a lamp looks dark, and yet on a moonless night that lamp lures a hatchling there. The arrows and the panorama show the truth. A true fade would blur the beams together.
+
 ## The rules that it keeps
 
 These are proved, for every call that returns. What's said of one crawl holds for the night that's played: a turtle only ever changes by crawling on its turn, on the night's own beach, under the town's lamps and the people's flashlights.
 
-- **A hatchling is never influenced by a lamp that's hidden from it.** Adding or removing such a lamp changes nothing about its crawl. A lamp is hidden if its hood is in the way, or if the land rises above the line to its bulb anywhere along it, to the centimeter. A flashlight is a lamp whose hood faces the way that its owner walks. The hood's angle is only tested. A hidden lamp does still light people's way, so it can keep a flashlight off.
-- **Light draws a hatchling, and tall, dark shapes turn it away.** It picks the most inviting of 24 headings in its panorama, where glare comes from the lamps in view and darkness from the steepest skyline at seven distances. More light in one sector, such as one more lamp, can only turn that heading toward it, and more darkness only away. On a horizon that's otherwise even, it heads straight for a light, and puts a dark shape out of sight. How light fades with distance, and most of the shape of the sea's glow, are only tested.
+- **A hatchling is never influenced by a lamp that's hidden from it.** Adding or removing such a lamp changes nothing about its crawl. A lamp is hidden if its hood is in the way, or if the land rises above the line to its bulb anywhere along it, to the centimeter. A flashlight is a lamp whose hood faces the same way as its owner. The hood's angle is only tested, and so is that people face the way that they walk.
+- **Light draws a hatchling, and tall, dark shapes turn it away.** It picks the most inviting of 24 headings in its panorama, where glare comes from the lamps in view and darkness from the steepest skyline at seven distances, so a dune that's over ten meters off may be missed. More light in one sector, such as one more lamp, can only turn that heading toward it, and more darkness only away. On a horizon that's otherwise even, it heads straight for a light, and puts a dark shape out of sight. How light fades with distance, and most of the shape of the sea's glow, are only tested.
 - **It turns toward that heading** by 35 degrees a crawl, until it's within 50 degrees. One that's 130 degrees off or more may turn either way. The wobble that spreads a nest into a fan is only tested.
 - **Each crawl spends whole units of yolk, and more uphill.** A move costs two units on the flat or downhill, more if it rises, and never less for being steeper. Yolk is never gained or overdrawn, and no hatchling goes on crawling without spending some.
 - **It has to get through the footprints in its way.** Every footprint that a person leaves goes on the beach, and only the rake removes one before the next dusk. A footprint is lower than the sand around it, and a stride costs as much when it slips. Only a footprint's rim, or a rise of over 22 cm, stops a stride that's paid for. Where people leave footprints, how deep those are, and that five tries in six slip at the rim, are only tested.
-- **Every hatched turtle is counted once,** as crawling, swimming or waiting for rescue. The three counts add up to the eggs that have left their nests. A crawl from the sand makes a swimmer exactly when it ends in the sea, and a turtle only waits if it can't pay for its stride or has reached the promenade. One that's swimming or waiting stays so for the rest of the night, whatever the player does.
+- **Every hatched turtle is counted once,** as crawling, swimming or waiting for rescue. The three counts add up to the eggs that have left their nests, and a nest that's due lets one out every 13 ticks until it's empty. A crawl from the sand makes a swimmer exactly when it ends in the sea, and a turtle only waits if it can't pay for its stride or has reached the promenade. One that's swimming or waiting stays so for the rest of the night, whatever the player does.
 - **Each move leaves one track,** from where the turtle was to where it is, marked with the lure that it saw. There's a lure just when lamps turn its heading by more than 30 degrees. The lure is a lamp in view that adds to that heading's appeal, and no other lamp adds more. That whole fans then point to the sea or to their lamp is only tested.
 - **The morning blames the light that each waiting turtle followed longest,** and no light if it followed none. Each cause is listed once, worst first, with just the turtles that it stranded, and the list adds up to the turtles that are waiting.
-- **The sun waits until everyone is home,** every egg has hatched and no turtle is crawling, and then it rises at once. Being home means standing at the end of one's route.
+- **The sun waits until everyone is home,** every egg has hatched and no turtle is crawling, and then it rises at once. Only someone who's at the end of their route counts as home.
 - **Sand is only moved.** The dunes and the spare sand always add up to the same supply. The shovel can only raise the land and the rake can only lower it, each at the posts inside its ring. The land's height between its posts is their blend, to within 2 mm.
 
 The proofs take bearings, distances, the shoreline and the bare town's heights as the code works them out. Those are only tested, and so is everything else. That includes:
 
 - that hatchlings do reach the sea on a dark beach;
-- that nests lie on the sand and do erupt, that people do get home, and so that the sun comes up;
+- that nests lie on the sand and come due during the night, that people do get home, and so that the sun comes up;
 - that the first night can be won outright, and the moonless one with nine hatchlings in ten;
+- what the mouse, a finger and the keys do;
 - when people reach for a flashlight, how hoods turn, how much sand the tools move, what the day's wind does, the forecasts and the stars;
 - all that's drawn or written on the page, such as which way a track's arrowhead points. The shaders work out lamplight for themselves, with softer edges and a quicker fade than the rules have. The tests look in the picture for each kind of thing, on a GPU that's simulated in software.
 
@@ -51,6 +59,7 @@ That nothing panics isn't proved. Any index or sum that the compiler can't show 
 - People will cross three dark meters of path before they reach for a flashlight. They need no light on the sand.
 - The sun waits until every hatchling has stopped crawling and everyone is home. The next dusk follows in 40 seconds.
 - A night earns a star for getting half of its hatchlings to sea. It can then earn one for nine in ten, and one if nobody needed a flashlight.
+- A finger digs or rakes after a sixth of a second, or as it lifts, so that a pinch moves no sand.
 - Nothing is saved, so a reload starts again from the same first night.
 
 ## The code
