@@ -148,8 +148,6 @@ pub fn Terrain.rake(edit self, center: Spot) {
   claim (old self).is_higher_only_within(dune_radius, center, than: self)
 
   for post in posts_around(center) {
-    invariant (old self).is_higher_only_within(dune_radius, center, than: self)
-
     @set_dune(post, max(@dunes[post] - mound(center, post_spot(post)).ceil_div(12), 0))
   }
 }

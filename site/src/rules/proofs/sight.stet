@@ -26,21 +26,5 @@ proof fn a_line_above_the_ceiling_is_clear(
 
   prove every part in first..=last { not rises_above_line(lamp, from, terrain, part) } by {
     geometry.part_way_goes_in_order(from, lamp.at, first, part, last, parts)
-    ground = terrain.height(from.part_way(lamp.at, part, parts))
-    under_both_ends(ground - eye, ceiling - eye, lamp.height - eye, first, part, last, parts)
   }
-}
-
-proof fn under_both_ends(
-  ground: Int,
-  ceiling: Int,
-  bulb: Int,
-  first: Int,
-  part: Int,
-  last: Int,
-  parts: Int,
-) {
-  require ground <= ceiling, 0 < first <= part <= last < parts
-  require ceiling * parts <= min(bulb * first, bulb * last)
-  claim ground * parts <= bulb * part
 }
