@@ -17,12 +17,30 @@ It's written in Stet, and needs a browser that has WebGPU.
     stet test     # takes some minutes, since the page's tests draw in software
     stet prove
 
-## Questions for the owner
+## The season
 
-- **May a hidden lamp matter by way of people?** It still lights the paths, so it can keep off a flashlight that would have lured a hatchling. The brief's "never influenced" is taken to be about the light that reaches the hatchling. To rule this out too, flashlights would have to go, or lure nobody.
-- **Should a footprint hide lamps?** A hatchling in one sees as it would from the sand around it, though its eye is 2 cm below the rim. If the rim blocked light, it would lose sight of a low or distant lamp while it struggled.
-- **Should a brief lure take the blame?** A hatchling that follows a lamp for one crawl, and later wears itself out in footprints, is blamed on that lamp. The blame could instead need a good share of its crawls.
-- **Should the picture show faint light?** Lamplight is drawn fading faster than it does, so sand that's 19 m from a lamp looks dark, and yet on a moonless night that lamp lures a hatchling there. The arrows and the panorama show the truth. A true fade would blur the beams together.
+A season has eight nights. Five bring a trouble, which is announced from dusk to sunrise and lasts that night only.
+
+| Night | Trouble |
+|-|-|
+| 3 | A lantern stands low on the sand. It has no hood, so only land can hide it, and it rides up on a dune. |
+| 4 | One hood is jammed facing the beach, and nothing turns it. |
+| 6 | One lamp is dead, and gives no light to people or hatchlings. |
+| 7 | Twelve more people stroll between the nests and the sea, leave deep footprints, and walk home. |
+| 8 | A lantern and a jammed hood, both in new places. |
+
+- **Try again,** by night or in the morning, returns to that night's dusk exactly as it began. The abandoned attempt counts for nothing.
+- **The morning lasts until you go on.** "Next night" enters its result in the season for good, and carries on its hoods and dunes. Its legend names every color of track on the sand, and it can be folded away.
+- **The score** is the turtles saved and the stars earned on the nights entered. Going on from the eighth morning shows a summary, with the most turtles saved in any finished season.
+- **New season** returns to the very first dusk and keeps that record. It asks first if it would discard an unfinished season's results.
+- **A reload** returns to the current night's dusk, or to the summary. If two tabs play the same night, the first to go on counts, and the other joins it. An unreadable save starts a new season and says so, and a browser that can't save still plays.
+
+## Rules that the owner has settled
+
+- **A hidden lamp may keep a flashlight off.** It still lights the paths. "Never influenced" is about the light that reaches the hatchling.
+- **Footprints hide no lamp.** A hatchling in one sees as it would from the sand around it, though its eye is 2 cm below the rim.
+- **A brief lure can take the blame.** A hatchling that follows a lamp for one crawl, and later wears itself out in footprints, is blamed on that lamp.
+- **Lamplight is drawn fading faster than it does,** so that the beams don't blur together. Sand that's 19 m from a lamp looks dark, and yet on a moonless night that lamp lures a hatchling there. The arrows and the panorama show the truth.
 
 ## The rules that it keeps
 
@@ -57,10 +75,9 @@ That nothing panics isn't proved. Any index or sum that the compiler can't show 
 - Hoods, dunes and buildings block light. Plants, people and other turtles block nothing, and a nest rides up on a dune that's piled over it.
 - The rake works on dunes and footprints alike, within one ring that's as wide as a dune.
 - People will cross three dark meters of path before they reach for a flashlight. They need no light on the sand.
-- The sun waits until every hatchling has stopped crawling and everyone is home. The next dusk follows in 40 seconds.
+- The sun waits until every hatchling has stopped crawling and everyone is home.
 - A night earns a star for getting half of its hatchlings to sea. It can then earn one for nine in ten, and one if nobody needed a flashlight.
 - A finger digs or rakes after a sixth of a second, or as it lifts, so that a pinch moves no sand.
-- Nothing is saved, so a reload starts again from the same first night.
 
 ## The code
 
