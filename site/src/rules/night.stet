@@ -5,6 +5,7 @@ import ./colony { Colony, ticks_since_turn, tracks_between }
 import ./evening
 import ./geometry { Bearing, Spot, spot }
 import ./lamps { Lamp, Source }
+import ./layout { Layout }
 import ./panorama { Moon }
 import ./terrain { Terrain, dune_radius }
 import ./walker { Walker }
@@ -67,7 +68,7 @@ pub fn Night.first() -> Night {
     for _ in 0..4 { terrain.pile(spot(x, 2640 + x % 130)) }
   }
 
-  at_dusk(1, terrain, lamps.at_first)
+  Night.at_dusk(1, Layout.of(terrain, lamps.at_first))
 }
 
 // During the day the wind wears down the dunes, and swings a few hoods toward the beach.
@@ -78,13 +79,19 @@ pub fn Night.next(self) -> Night {
     aim(edit town_lamps, source, rng.between(200, 340))
   }
 
-  if @number == 1 { town_lamps.push(lamps.kiosk_sign) }
-  at_dusk(@number + 1, terrain, town_lamps)
+  Night.at_dusk(@number + 1, Layout.of(terrain, town_lamps))
 }
 
-fn at_dusk(number: Size, take terrain: Terrain, take town_lamps: List<Lamp>) -> Night {
-  var rng = random.new(number)
-  moon = moons[(number - 1) % moons.size]
+// The number and the layout settle everything, so a night can be begun again from just those.
+pub fn Night.at_dusk(number: Size, layout: Layout) -> Night {
+  claim result.number == number and result.tick == 0 and result.sunrise is none
+  claim result.beach.terrain.dunes == layout.dunes
+  claim result.colony.turtles.is_empty() and result.colony.tracks.is_empty()
+
+  var rng = random.new(number), town_lamps = lamps.at_first
+  for hood in layout.hoods { aim(edit town_lamps, hood.source, hood.aim) }
+  if number > 1 { town_lamps.push(lamps.kiosk_sign) }
+  (terrain, moon) = (Terrain.with_dunes(layout.dunes), moons[(number - 1) % moons.size])
   Night {
     number,
     beach: Beach { terrain, footprints: evening.footprints(edit rng), moon },
@@ -93,6 +100,8 @@ fn at_dusk(number: Size, take terrain: Terrain, take town_lamps: List<Lamp>) -> 
     walkers: evening.walkers(edit rng),
   }
 }
+
+pub fn Night.layout(self) -> Layout { Layout.of(@beach.terrain, @lamps) }
 
 // The sun waits for the last hatchling to stop crawling, and for the last person to get home.
 pub fn Night.step(edit self) {

@@ -185,6 +185,16 @@ test "the next night has less moon, lower dunes, a new sign and three hoods astr
   expect first.lamps.count(lamp => not second.lamps.has(lamp)) == 3
 }
 
+test "each dusk can be begun again from its number and its layout" {
+  var night = Night.first()
+  for number in 1..=8 {
+    expect Night.at_dusk(number, night.layout()) == night
+    night.turn_hood(:market, 40 * number)
+    night.pile(spot(2000 + 400 * number, 2500))
+    night = night.next()
+  }
+}
+
 type Move = turn(Source, Bearing) | pile(Spot) | rake(Spot) | watch(ticks: u8)
 
 test "whatever the player does, the sun rises and every stranding has a cause" (moves: List<Move>) {

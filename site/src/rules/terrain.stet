@@ -14,6 +14,7 @@ pub const tallest_dune = 1900
 pub const dune_radius = 270
 
 pub type DuneHeight = Int where 0 <= it <= tallest_dune
+pub type Dunes = List<DuneHeight> where it.size == post_count and it.sum() <= sand_supply
 
 pub fn post_spot(post: Size) -> Spot {
   spot(post % columns * post_spacing, post / columns * post_spacing)
@@ -28,11 +29,15 @@ pub type Terrain {
   claim @dunes.sum() + @spare_sand == sand_supply
 
 // A beach with no dunes.
-pub fn Terrain.new() -> Terrain {
+pub fn Terrain.new() -> Terrain { Terrain.with_dunes(List.filled(post_count, 0)) }
+
+pub fn Terrain.with_dunes(dunes: Dunes) -> Terrain {
+  claim result.dunes == dunes
+
   Terrain {
     bare: List.filled_by(post_count, post => u16(town.bare_height(post_spot(post)))),
-    dunes: List.filled(post_count, 0),
-    spare_sand: sand_supply,
+    dunes,
+    spare_sand: sand_supply - dunes.sum(),
   }
 }
 
