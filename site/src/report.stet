@@ -5,16 +5,14 @@ import ./picture/tracks { ink, seaward_ink }
 import ./rules/colony { Blame }
 import ./rules/evening { ticks_per_second }
 import ./rules/geometry { inland }
+import ./rules/outcome { Outcome, Stars, most_stars }
 
 // The sun has the picture to itself for this long.
 const ticks_before_report = 3 * ticks_per_second
 
 pub view Report() {
   live causes = game.tonight.colony.blame()
-  live swimming = game.tonight.colony.tally().swimming
-  live hatched = game.tonight.colony.turtles.size
-  live in_the_dark = game.tonight.walkers.count(walker => walker.needed_flashlight)
-  live earned = stars(@swimming, @hatched, @in_the_dark)
+  live outcome = Outcome.of(game.tonight)
 
   for k, cause in @causes key k {
     if cause.source is some(source) and game.tonight.lamp(source) is some(lamp) {
@@ -25,12 +23,10 @@ pub view Report() {
   if game.tonight.ticks_since_sunrise() < ticks_before_report { return }
   <section class="report glass" aria-label="The morning's count">
     <header>
-      <h2>"{@swimming} of {@hatched} reached the sea"</h2>
-      <span class="stars" role="img" aria-label="{@earned} of 3 stars">
-        {"★".repeat(@earned) + "☆".repeat(3 - @earned)}
-      </span>
+      <h2>"{@outcome.swimming} of {game.tonight.colony.laid} reached the sea"</h2>
+      <StarRow earned={@outcome.stars}/>
     </header>
-    <p>{how_people_fared(@in_the_dark)}</p>
+    <p>{how_people_fared(game.tonight.people_left_in_the_dark())}</p>
     <ul>
       for k, cause in @causes key k {
         <li><Swatch cause={cause}/>"{culprit(cause)} stranded {cause.stranded}"</li>
@@ -41,6 +37,12 @@ pub view Report() {
       <small>"Dusk in {game.seconds_until_dusk()} s"</small>
     </footer>
   </section>
+}
+
+pub view StarRow(earned: Stars) {
+  <span class="stars" role="img" aria-label="{earned} of {most_stars} stars">
+    {"★".repeat(earned) + "☆".repeat(most_stars - earned)}
+  </span>
 }
 
 // A dot in the color of the tracks.
@@ -59,11 +61,4 @@ fn how_people_fared(in_the_dark: Int) -> Text {
   if in_the_dark == 0 { return "Everyone walked home by lamplight." }
   people = in_the_dark.with_noun("person", "people")
   "{people} needed a flashlight."
-}
-
-// One is for saving half of the hatchlings, and one for nine in ten. Once half are saved, another
-// is for leaving nobody in the dark.
-fn stars(swimming: Int, hatched: Int, in_the_dark: Int) -> Int {
-  if swimming * 2 < hatched { return 0 }
-  1 + (if swimming * 10 >= hatched * 9 { 1 } else { 0 }) + (if in_the_dark == 0 { 1 } else { 0 })
 }

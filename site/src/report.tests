@@ -2,8 +2,6 @@ import test_tabs { becomes_true, css, wait }
 import ./page_steps { color, drag, look, night_after, open_beach }
 import ./rules/geometry { spot }
 
-expect stars(49, 100, 0) == 0 and stars(50, 100, 1) == 1 and stars(89, 100, 0) == 2
-expect stars(90, 100, 1) == 2 and stars(90, 100, 0) == 3
 expect how_people_fared(1) == "1 person needed a flashlight."
 expect culprit(Blame { source: none, stranded: 2 }) == "Dunes and footprints"
 

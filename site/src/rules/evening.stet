@@ -10,8 +10,18 @@ import ./way_home { bar_door, pier_end }
 
 pub const ticks_per_second = 30
 
+pub data Evening { footprints: List<Footprint>, nests: List<Nest>, walkers: List<Walker> }
+
+// A night of the season always has the same evening.
+pub fn Evening.of(night: Size) -> Evening {
+  var rng = random.new(night)
+  Evening { footprints: footprints(edit rng), nests: nests(edit rng), walkers: walkers(edit rng) }
+}
+
+pub fn eggs_on(night: Size) -> Int { Evening.of(night).nests.sum(nest => nest.eggs) }
+
 // One nest lies in each fifth of the beach, and they erupt in any order.
-pub fn nests(edit rng: Rng) -> List<Nest> {
+fn nests(edit rng: Rng) -> List<Nest> {
   var places: List<Int> = [1750, 2600, 3450, 4300, 5150]
   rng.shuffle(edit places)
   List.filled_by(places.size, k => Nest {
@@ -22,7 +32,7 @@ pub fn nests(edit rng: Rng) -> List<Nest> {
 }
 
 // People leave the pier, the beach bar and the water's edge in turn.
-pub fn walkers(edit rng: Rng) -> List<Walker> {
+fn walkers(edit rng: Rng) -> List<Walker> {
   List.filled_by(12, k => {
     var route = match k % 3 {
       0 => from_venue(pier_end, edit rng)
@@ -59,7 +69,7 @@ fn from_the_water(edit rng: Rng) -> List<Spot> {
 
 // Two trails that wander along the beach, mostly between the nests and the sea. Where one strays
 // into the water, it has been washed away.
-pub fn footprints(edit rng: Rng) -> List<Footprint> {
+fn footprints(edit rng: Rng) -> List<Footprint> {
   trails = trail(spot(rng.between(1300, 2600), 1640), edit rng)
     + trail(spot(rng.between(2000, 3000), 1900), edit rng)
   trails.filter(footprint => town.open_sand_around(footprint.at) > 0)

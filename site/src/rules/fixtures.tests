@@ -1,7 +1,9 @@
 // Things that several modules' tests set up.
 import ./beach { Beach }
-import ./geometry { Bearing, Spot }
+import ./evening { ticks_per_second }
+import ./geometry { Bearing, Spot, spot }
 import ./lamps { Lamp, Source }
+import ./night { Night }
 import ./terrain { Terrain }
 
 pub fn with_mound(center: Spot) -> Terrain {
@@ -15,3 +17,21 @@ pub fn lamp_at(at: Spot, hood: Bearing? = none, source: Source = :garden) -> Lam
 }
 
 pub fn smooth_beach() -> Beach { Beach { terrain: Terrain(), footprints: [], moon: :full } }
+
+pub fn at_sunrise(take night: Night) -> Night {
+  for _ in 0..150 * ticks_per_second { night.step() }
+  expect night.sunrise is not none
+  night
+}
+
+// Aims every hood along the paths, and builds a ridge in front of each neon sign.
+pub fn shade_well(edit night: Night) {
+  aims: List<(Source, Bearing)> = [
+    (:pier, 140), (:boardwalk, 140), (:bakery, 115), (:market, 140),
+    (:garden, 115), (:terrace, 65), (:corner, 320), (:bar, 30),
+  ]
+  for (source, toward) in aims { night.turn_hood(source, toward) }
+  for sign in night.lamps.filter(lamp => lamp.source is :hotel | :kiosk) {
+    for x in -640..=640 by 12 { night.pile(spot(sign.at.x + x, 2800)) }
+  }
+}

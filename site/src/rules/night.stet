@@ -2,7 +2,7 @@
 import random { Rng }
 import ./beach { Beach }
 import ./colony { Colony, ticks_since_turn, tracks_between }
-import ./evening
+import ./evening { Evening }
 import ./geometry { Bearing, Spot, spot }
 import ./lamps { Lamp, Source }
 import ./layout { Layout }
@@ -44,6 +44,7 @@ pub type Night {
         turtle.status == :crawling or @colony.turtles[k] == turtle
       }
   }
+  claim every method { @number == old @number }
   // Nobody vanishes, or settles for another door.
   claim every method {
     @walkers.size == old @walkers.size
@@ -87,17 +88,19 @@ pub fn Night.at_dusk(number: Size, layout: Layout) -> Night {
   claim result.number == number and result.tick == 0 and result.sunrise is none
   claim result.beach.terrain.dunes == layout.dunes
   claim result.colony.turtles.is_empty() and result.colony.tracks.is_empty()
+  claim result.colony.laid == evening.eggs_on(number)
 
-  var rng = random.new(number), town_lamps = lamps.at_first
+  Evening { footprints, nests, walkers } = take Evening.of(number)
+  var town_lamps = lamps.at_first
   for hood in layout.hoods { aim(edit town_lamps, hood.source, hood.aim) }
   if number > 1 { town_lamps.push(lamps.kiosk_sign) }
   (terrain, moon) = (Terrain.with_dunes(layout.dunes), moons[(number - 1) % moons.size])
   Night {
     number,
-    beach: Beach { terrain, footprints: evening.footprints(edit rng), moon },
+    beach: Beach { terrain, footprints, moon },
     lamps: town_lamps,
-    colony: Colony(evening.nests(edit rng)),
-    walkers: evening.walkers(edit rng),
+    colony: Colony(nests),
+    walkers,
   }
 }
 
@@ -161,6 +164,10 @@ pub fn Night.step(edit self) {
 }
 
 pub fn Night.ticks_since_sunrise(self) -> Int { @tick - (@sunrise else @tick) }
+
+pub fn Night.people_left_in_the_dark(self) -> Int {
+  @walkers.count(walker => walker.needed_flashlight)
+}
 
 pub fn Night.lamp(self, source: Source) -> Lamp? {
   @lamps.first_where(lamp => lamp.source == source)

@@ -1,25 +1,7 @@
 import ./colony { Nest, Tally }
-import ./fixtures { lamp_at, smooth_beach }
+import ./fixtures { at_sunrise, lamp_at, shade_well, smooth_beach }
 import ./geometry { inland, seaward }
 import ./way_home
-
-fn at_sunrise(take night: Night) -> Night {
-  for _ in 0..150 * evening.ticks_per_second { night.step() }
-  expect night.sunrise is not none
-  night
-}
-
-// Aims every hood along the paths, and builds a ridge in front of each neon sign.
-fn shade_well(edit night: Night) {
-  aims: List<(Source, Bearing)> = [
-    (:pier, 140), (:boardwalk, 140), (:bakery, 115), (:market, 140),
-    (:garden, 115), (:terrace, 65), (:corner, 320), (:bar, 30),
-  ]
-  for (source, toward) in aims { night.turn_hood(source, toward) }
-  for sign in night.lamps.filter(lamp => lamp.hood is none) {
-    for x in -640..=640 by 12 { night.pile(spot(sign.at.x + x, 2800)) }
-  }
-}
 
 test "left alone, the town strands many hatchlings, and blames its lamps" {
   colony = at_sunrise(Night.first()).colony
