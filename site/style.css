@@ -41,6 +41,9 @@ canvas.over-lamp { cursor: grab; }
 .scoreboard dl div { display: flex; flex-direction: column-reverse; justify-content: flex-end; text-align: center; }
 .scoreboard dt { color: inherit; font-size: 0.75rem; }
 .scoreboard dd { margin: 0; font-size: 1.5rem; line-height: 1.2; font-variant-numeric: tabular-nums; }
+.season { display: flex; align-items: center; gap: 0.4rem; margin-top: 0.3rem; font-size: 0.85rem; }
+.season span { margin-right: 0.3rem; color: #ffdc94; }
+.season button { background: rgb(9 16 38 / 70%); color: inherit; pointer-events: auto; }
 .swimming dd { color: #7fe9ee; }
 .waiting dd { color: #ffa184; }
 .people dd { color: #ffdc94; }

@@ -58,6 +58,7 @@ task play {
     painter.draw(
       canvas,
       game.tonight,
+      game.attempt,
       game.forecast,
       controls.in_focus,
       F32(part_tick),

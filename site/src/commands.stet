@@ -13,6 +13,8 @@ pub type Action =
   | hurry
   | next_lamp
   | turn(Int)
+  | try_again
+  | go_on
   | help
 
 // Two steps double the size of the map.
@@ -34,6 +36,8 @@ pub const all: List<Command<Action>> = [
   Command { id: :turn(10), label: "Turn its hood right", keys: "right" },
   Command { id: :pause, label: "Pause", keys: "p" },
   Command { id: :hurry, label: "Fast forward", keys: "f" },
+  Command { id: :try_again, label: "Try the night again", keys: "t" },
+  Command { id: :go_on, label: "Go on from the morning", keys: "n" },
   Command { id: :help, label: "Help", keys: "?" },
 ]
 
@@ -54,6 +58,8 @@ pub fn run(chosen: Action) {
     :hurry => game.toggle_pace(:fast)
     :next_lamp => controls.pick_next_lamp()
     :turn(degrees) => if controls.picked is some(source) { game.nudge_hood(source, degrees) }
+    :try_again => game.return_to_dusk()
+    :go_on => game.go_on()
     :help => @shows_help = not @shows_help
   }
 }

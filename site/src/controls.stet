@@ -18,8 +18,8 @@ type Grip = hood(Source) | sand | map | landing(ticks_left: Int)
 
 const ticks_to_land = 5
 
-// Which turtle of which night.
-data Tag { night: Size, turtle: Size }
+// Which turtle of which attempt.
+data Tag { attempt: Size, turtle: Size }
 
 // A tap turns a hood by this many degrees.
 const notch = 30
@@ -175,7 +175,7 @@ fn crawler_under_pointer() -> Tag? {
     turtle => turtle.status == :crawling and turtle.at.is_within(@viewport.reach(), at)
   )
   nearest = try in_reach.min_by(turtle => turtle.at.distance_squared(at))
-  Tag { night: game.tonight.number, turtle: try turtles.find(nearest) }
+  Tag { attempt: game.attempt, turtle: try turtles.find(nearest) }
 }
 
 fn find_focus() -> Focus? {
@@ -191,7 +191,7 @@ fn find_focus() -> Focus? {
 
 fn find_lookout() -> Focus? {
   if @followed is some(tag)
-      and tag.night == game.tonight.number
+      and tag.attempt == game.attempt
       and game.tonight.colony.turtles.get(tag.turtle) is some(turtle)
       and turtle.status == :crawling {
     return lookout(turtle.at, turtle.yolk)

@@ -1,12 +1,13 @@
-// The night that's being played.
+// The season, and the night that's being played.
 import widgets/toasts
 import ./rules/evening { ticks_per_second }
 import ./rules/geometry { Spot, bearing }
 import ./rules/lamps { Source }
-import ./rules/night { Night }
 import ./rules/outlook { Outlook }
+import ./rules/season { Season }
 
-const morning_seconds = 40
+// The sun has the picture to itself for this long.
+const ticks_before_report = 3 * ticks_per_second
 
 pub table Pace | steps_per_tick: Int {
   paused       | 0
@@ -14,9 +15,15 @@ pub table Pace | steps_per_tick: Int {
   fast         | 4
 }
 
-pub var tonight = Night.first()
+pub var season = Season.first()
+pub var tonight = @season.dusk()
 pub var pace = Pace.normal
 pub var forecast = Outlook.of(@tonight)
+
+// Counts the dusks, so that what's remembered of one attempt isn't used in the next.
+pub var attempt: Size = 0
+
+pub live shows_report = @tonight.ticks_since_sunrise() >= ticks_before_report
 
 // The outlook takes some working out, so that's done at most once a frame, after a change.
 var has_changed = false
@@ -36,17 +43,18 @@ pub fn tick() {
     // The sunrise is worth seeing, even for someone who has hurried through the night.
     if @tonight.sunrise == @tonight.tick { @pace = :normal }
   }
-
-  if seconds_until_dusk() <= 0 { begin_next_night() }
 }
 
-pub fn seconds_until_dusk() -> Int {
-  morning_seconds - @tonight.ticks_since_sunrise() / ticks_per_second
-}
-
-pub fn begin_next_night() {
-  (@tonight, @pace) = (@tonight.next(), :normal)
+pub fn return_to_dusk() {
+  (@tonight, @pace) = (@season.dusk(), :normal)
   @forecast = Outlook.of(@tonight)
+  @attempt += 1
+}
+
+pub fn go_on() {
+  if not @shows_report { return }
+  @season.enter(@tonight)
+  return_to_dusk()
   toasts.show("The day's wind has swung some hoods round, and worn down the dunes.")
 }
 

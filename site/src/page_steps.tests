@@ -75,3 +75,20 @@ pub fn hold(tab: BrowserTab, at: Spot, time: Duration) {
   // The pointer is moved to the sky, where it doesn't show in the picture.
   point_at(tab, Spot { x: 3000, y: 500 })
 }
+
+// Hurries through the rest of the night, until the report is up.
+pub fn reach_morning(tab: BrowserTab) {
+  tab.press("f")
+  for _ in 0..15 {
+    if tab.count(css(".report")) == 0 { wait(4s) }
+  }
+
+  expect tab.count(css(".report")) == 1
+}
+
+// The night, the moon, what comes next and the season's score.
+pub fn standing(tab: BrowserTab) -> List<Text> { tab.texts(css(".scoreboard p, .season span")) }
+
+pub const first_dusk: List<Text> = [
+  "Night 1 of 8 · Full moon · Next nest in 18 s", "0 saved · 0 stars",
+]

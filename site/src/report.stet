@@ -3,12 +3,8 @@ import ./captions { Caption }
 import ./game
 import ./picture/tracks { ink, seaward_ink }
 import ./rules/colony { Blame }
-import ./rules/evening { ticks_per_second }
 import ./rules/geometry { inland }
 import ./rules/outcome { Outcome, Stars, most_stars }
-
-// The sun has the picture to itself for this long.
-const ticks_before_report = 3 * ticks_per_second
 
 pub view Report() {
   live causes = game.tonight.colony.blame()
@@ -20,7 +16,7 @@ pub view Report() {
     }
   }
 
-  if game.tonight.ticks_since_sunrise() < ticks_before_report { return }
+  if not game.shows_report { return }
   <section class="report glass" aria-label="The morning's count">
     <header>
       <h2>"{@outcome.swimming} of {game.tonight.colony.laid} reached the sea"</h2>
@@ -33,8 +29,8 @@ pub view Report() {
       }
     </ul>
     <footer>
-      <button class="primary small" on.click={game.begin_next_night()}>"Next night"</button>
-      <small>"Dusk in {game.seconds_until_dusk()} s"</small>
+      <button class="small" on.click={game.return_to_dusk()}>"Try again"</button>
+      <button class="primary small" on.click={game.go_on()}>"Next night"</button>
     </footer>
   </section>
 }

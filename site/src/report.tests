@@ -21,15 +21,9 @@ test "the morning counts the turtles and names the lamps, and then the next nigh
     and tab.is_visible("Everyone walked home by lamplight.")
   expect tab.texts(css(".caption")).has("Terrace lamp")
 
-  // The player can go on at once, or just wait.
-  if each(true, false) {
-    tab.click("Next night")
-    expect tab.has_text(css(".toast"), "wind has swung some hoods")
-  } else {
-    wait(35s)
-  }
-
-  expect tab.has_text(css(".scoreboard p"), "Night 2 · Gibbous moon")
+  tab.click("Next night")
+  expect tab.has_text(css(".toast"), "wind has swung some hoods")
+  expect tab.has_text(css(".scoreboard p"), "Night 2 of 8 · Gibbous moon")
     and not tab.is_visible("Next night")
   expect tab.texts(css(".scoreboard dd"))[..3] == ["0", "0", "0"]
 

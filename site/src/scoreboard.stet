@@ -2,6 +2,7 @@
 import ./game
 import ./rules/evening { ticks_per_second }
 import ./rules/night { Night }
+import ./rules/season { night_count }
 
 pub view Scoreboard() {
   live tally = game.tonight.colony.tally()
@@ -9,12 +10,16 @@ pub view Scoreboard() {
   live home = game.tonight.walkers.count(walker => walker.is_home())
 
   <header class="scoreboard">
-    <hgroup>
-      <h1>"The Brightest Horizon"</h1>
-      <p>
-        "Night {game.tonight.number} · {game.tonight.beach.moon.title} · {what_comes_next(game.tonight)}"
-      </p>
-    </hgroup>
+    <div>
+      <hgroup>
+        <h1>"The Brightest Horizon"</h1>
+        <p>
+          "Night {game.tonight.number} of {night_count} · {game.tonight.beach.moon.title} · "
+          {what_comes_next(game.tonight)}
+        </p>
+      </hgroup>
+      <SeasonBar/>
+    </div>
     <dl>
       <div><dt>"Crawling"</dt><dd>"{@tally.crawling}"</dd></div>
       <div class="swimming"><dt>"Swimming"</dt><dd>"{@tally.swimming}"</dd></div>
@@ -23,6 +28,13 @@ pub view Scoreboard() {
       <div class="people"><dt>"People home"</dt><dd>"{@home}/{@walkers}"</dd></div>
     </dl>
   </header>
+}
+
+view SeasonBar() {
+  <section class="season" aria-label="The season">
+    <span>"{game.season.saved().with_commas()} saved · {game.season.stars().with_noun("star", "stars")}"</span>
+    <button class="small" on.click={game.return_to_dusk()}>"Try again"</button>
+  </section>
 }
 
 fn what_comes_next(night: Night) -> Text {

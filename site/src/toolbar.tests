@@ -9,20 +9,20 @@ test "the night can be paused and hurried, and it waits while the help is open" 
   set_time_limit(20m)
   tab = open_beach()
   wait(3s)
-  expect tab.texts(css(subtitle)) == ["Night 1 · Full moon · Next nest in 15 s"]
+  expect tab.texts(css(subtitle)) == ["Night 1 of 8 · Full moon · Next nest in 15 s"]
 
   tab.click("Pause")
   wait(5s)
   tab.press("f")
   wait(2s)
-  expect tab.texts(css(subtitle)) == ["Night 1 · Full moon · Next nest in 7 s"]
+  expect tab.texts(css(subtitle)) == ["Night 1 of 8 · Full moon · Next nest in 7 s"]
 
   tab.click("Help")
   wait(5s)
   expect tab.is_visible("Pick the next lamp")
   tab.click("Back to the beach")
   expect not tab.is_visible("Pick the next lamp")
-  expect tab.texts(css(subtitle)) == ["Night 1 · Full moon · Next nest in 7 s"]
+  expect tab.texts(css(subtitle)) == ["Night 1 of 8 · Full moon · Next nest in 7 s"]
 }
 
 test "a tool is chosen by its button or its key, and comes with advice" {

@@ -23,13 +23,13 @@ import ./tracks { Marks }
 import ./turtles
 
 // It keeps on the GPU whatever seldom changes. `terrain` and `lamps` are what the relief and the
-// lamplight were last drawn from.
+// lamplight were last drawn from, and `attempt` is the one that left the marks.
 pub type Painter {
   relief: Relief,
   lamplight: Texture,
   seed_bed: gpu.Buffer<Vec2>,
   marks: Marks = Marks(),
-  night_number: Size = 0,
+  attempt: Size = 0,
   terrain: Terrain? = none,
   lamps: List<Lamp> = [],
 }
@@ -47,12 +47,13 @@ pub fn Painter.draw(
   edit self,
   canvas: HTMLCanvasElement,
   night: Night,
+  attempt: Size,
   outlook: Outlook,
   in_focus: Focus?,
   part_tick: F32,
   camera: Camera2d,
 ) {
-  @catch_up(night)
+  @catch_up(night, attempt)
 
   var frame = Frame.new(canvas)
   stage = Stage {
@@ -73,8 +74,8 @@ pub fn Painter.draw(
   }))
 }
 
-fn Painter.catch_up(edit self, night: Night) {
-  if @night_number != night.number { (@night_number, @marks) = (night.number, Marks()) }
+fn Painter.catch_up(edit self, night: Night, attempt: Size) {
+  if @attempt != attempt { (@attempt, @marks) = (attempt, Marks()) }
   @marks.catch_up(night.colony.tracks)
 
   has_sand_moved = @terrain != night.beach.terrain

@@ -24,13 +24,14 @@ pub fn at_sunrise(take night: Night) -> Night {
   night
 }
 
-// Aims every hood along the paths, and builds a ridge in front of each neon sign.
+pub const old_aims: List<(Source, Bearing)> = [
+  (:pier, 140), (:boardwalk, 140), (:bakery, 115), (:market, 140),
+  (:garden, 115), (:terrace, 65), (:corner, 320), (:bar, 30),
+]
+
+// The old recipe aims every hood along the paths, and builds a ridge in front of each neon sign.
 pub fn shade_well(edit night: Night) {
-  aims: List<(Source, Bearing)> = [
-    (:pier, 140), (:boardwalk, 140), (:bakery, 115), (:market, 140),
-    (:garden, 115), (:terrace, 65), (:corner, 320), (:bar, 30),
-  ]
-  for (source, toward) in aims { night.turn_hood(source, toward) }
+  for (source, toward) in old_aims { night.turn_hood(source, toward) }
   for sign in night.lamps.filter(lamp => lamp.source is :hotel | :kiosk) {
     for x in -640..=640 by 12 { night.pile(spot(sign.at.x + x, 2800)) }
   }
