@@ -1,4 +1,5 @@
 // The season, and the night that's being played.
+import storage
 import widgets/toasts
 import ./rules/evening { ticks_per_second }
 import ./rules/geometry { Spot, bearing }
@@ -15,7 +16,11 @@ pub table Pace | steps_per_tick: Int {
   fast         | 4
 }
 
-pub var season = Season.first()
+live save =
+  storage.slot("season", Season.first(), shows_notice: false, on.outside_change: join_other_tab())
+
+// The season that tonight belongs to.
+pub var season = @save.value
 pub var tonight = @season.dusk()
 pub var pace = Pace.normal
 pub var forecast = Outlook.of(@tonight)
@@ -53,9 +58,59 @@ pub fn return_to_dusk() {
 
 pub fn go_on() {
   if not @shows_report { return }
-  @season.enter(@tonight)
+  var next = copy @season
+  next.enter(@tonight)
+  if move_to(next) {
+    toasts.show("The day's wind has swung some hoods round, and worn down the dunes.")
+  }
+}
+
+// Returns false if another tab has moved the season on first, even if this one hadn't heard yet.
+fn move_to(next: Season) -> Bool {
+  known = @season
+  is_first = @save.change(it => {
+    if it != known { return false }
+    it = next
+    true
+  })
+
+  if not is_first {
+    join_other_tab()
+    return false
+  }
+
+  @season = next
   return_to_dusk()
-  toasts.show("The day's wind has swung some hoods round, and worn down the dunes.")
+  true
+}
+
+fn join_other_tab() {
+  if @save.value == @season { return }
+  @season = @save.value
+  return_to_dusk()
+  if not @save.is_unreadable {
+    toasts.show("Another tab has moved the season on, so this one has joined it.")
+  }
+}
+
+task tell_of_unreadable_save {
+  run while @save.is_unreadable
+
+  toasts.show(
+    "The saved season couldn't be read, so this is a new one.",
+    kind: :warning,
+    duration: 0s,
+  )
+}
+
+task tell_of_failed_save {
+  run while @save.has_failed
+
+  toasts.show(
+    "This browser can't save the season. You can play on, but don't reload.",
+    kind: :warning,
+    duration: 10s,
+  )
 }
 
 pub fn point_hood(source: Source, at: Spot) {

@@ -1,8 +1,9 @@
-import test_tabs { BrowserTab, css, wait }
+import json
+import test_tabs { BrowserTab, css, open_tab, wait }
 import ./page_steps {
   drag, first_dusk, hold, look, night_after, open_beach, point_at, reach_morning, standing, color,
 }
-import ./rules/fixtures { old_aims }
+import ./rules/fixtures { flawless_season, old_aims }
 import ./rules/geometry { spot }
 import ./rules/night { Night }
 
@@ -90,4 +91,88 @@ test "an attempt's tracks aren't drawn in the next, and its hatchling isn't foll
   expect tracks.map(at => color(tab, at)) == unmarked
   wait(24s)
   expect tab.count(css(".caption")) == 0
+}
+
+fn the_beach(tab: BrowserTab) -> List<Text> {
+  standing(tab) + tab.texts(css(".scoreboard dd, .sand"))
+}
+
+fn saved_season(tab: BrowserTab) -> Season {
+  json.decode<Season>(tab.stored(:local, "season") else panic("nothing is saved"))
+}
+
+test "a reload returns to the dusk that the night began with" {
+  set_time_limit(20m)
+  (crest, pier_lamp) = (spot(3200, 2640), spot(1260, 860))
+  tab = open_beach()
+  tab.press("2")
+  hold(tab, crest, 600ms)
+  reach_morning(tab)
+  tab.click("Next night")
+  (dusk, saved) = (the_beach(tab), saved_season(tab))
+  expect dusk[0] == "Night 2 of 8 · Gibbous moon · Next nest in 18 s"
+  expect saved.outcomes.size == 1 and saved.dusk().beach.terrain.height(crest) > 1700
+  wait(200ms)
+  look(tab)
+  places = List.filled_by(60, k => spot(600 + k * 100, 2640))
+  picture = places.map(at => color(tab, at))
+
+  tab.press("3")
+  hold(tab, crest, 600ms)
+  drag(tab, pier_lamp, pier_lamp.moved(270, 400))
+  reach_morning(tab)
+  expect tab.texts(css(".sand")) != [dusk[7]]
+  tab.reload()
+  expect the_beach(tab) == dusk and saved_season(tab) == saved
+  wait(200ms)
+  look(tab)
+  expect places.map(at => color(tab, at)) == picture
+}
+
+test "of two tabs at the same morning, the first to go on counts, and the other joins it" {
+  set_time_limit(20m)
+  second = open_beach()
+  reach_morning(second)
+  first = open_beach()
+  win_first_night(first)
+  expect second.texts(css(".report h2")) == ["65 of 172 reached the sea"]
+
+  first.click("Next night")
+  for key in ["n", "t", "n"] { second.press(key) }
+  expect second.is_visible("Another tab has moved the season on, so this one has joined it.")
+  expect the_beach(second) == the_beach(first) and standing(second)[1] == "172 saved · 3 stars"
+  expect saved_season(second).outcomes.size == 1
+}
+
+test "a tab that hasn't heard that the night was entered can't enter it again" {
+  set_time_limit(20m)
+  tab = open_beach()
+  reach_morning(tab)
+  tab.store(:local, "season", json.encode(flawless_season(1)), is_heard: false)
+  tab.click("Next night")
+  expect standing(tab) == ["Night 2 of 8 · Gibbous moon · Next nest in 18 s", "172 saved · 3 stars"]
+  expect saved_season(tab) == flawless_season(1)
+}
+
+test "an unreadable save starts a new season, and says so" {
+  words = "The saved season couldn't be read, so this is a new one."
+  tab = open_tab("/")
+  expect not tab.is_visible(words)
+  tab.store(:local, "season", each("nonsense", "", "null", "[]", `{"outcomes":[]}`))
+  tab.reload()
+  expect standing(tab) == first_dusk and tab.is_visible(words)
+}
+
+test "a browser that can't save still plays" {
+  set_time_limit(20m)
+  tab = open_beach()
+  tab.set_storage_full(true)
+  reach_morning(tab)
+  tab.click("Next night")
+  expect tab.is_visible("This browser can't save the season. You can play on, but don't reload.")
+  tab.press("t")
+  reach_morning(tab)
+  tab.click("Next night")
+  expect standing(tab) == ["Night 3 of 8 · Half moon · Next nest in 18 s", "106 saved · 0 stars"]
+  expect tab.stored(:local, "season") is none
 }

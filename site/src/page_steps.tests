@@ -1,15 +1,18 @@
 // Steps that the tests of the page share. Drawing is slow without a real GPU, so it's only turned
 // on for a look.
+import json
 import test_tabs { BrowserTab, TestColor, css, open_blank_tab, wait }
 import ./rules/evening { ticks_per_second }
 import ./rules/geometry { Spot }
 import ./rules/night { Night }
+import ./rules/season { Season }
 
 // The window has the map's shape, so that all of the map shows.
 const centimeters_per_pixel = 8
 
-pub fn open_beach(has_touch: Bool = false) -> BrowserTab {
+pub fn open_beach(has_touch: Bool = false, saved: Season? = none) -> BrowserTab {
   tab = open_blank_tab()
+  if saved is some(season) { tab.store(:local, "season", json.encode(season)) }
   if has_touch { tab.add_touch_screen() }
   tab.add_gpu()
   tab.resize(7200 / centimeters_per_pixel, 4000 / centimeters_per_pixel)

@@ -1,9 +1,11 @@
 // Things that several modules' tests set up.
+import json
 import ./beach { Beach }
-import ./evening { ticks_per_second }
+import ./evening { eggs_on, ticks_per_second }
 import ./geometry { Bearing, Spot, spot }
 import ./lamps { Lamp, Source }
 import ./night { Night }
+import ./season { Season }
 import ./terrain { Terrain }
 
 pub fn with_mound(center: Spot) -> Terrain {
@@ -35,4 +37,15 @@ pub fn shade_well(edit night: Night) {
   for sign in night.lamps.filter(lamp => lamp.source is :hotel | :kiosk) {
     for x in -640..=640 by 12 { night.pile(spot(sign.at.x + x, 2800)) }
   }
+}
+
+// A save in which every hatchling of the first nights swam. Its hoods and dunes are the first dusk's.
+pub fn flawless_season(nights: Size) -> Season {
+  eggs = List.filled_by(nights, k => eggs_on(k + 1))
+  outcomes = eggs.map(swimming => json.fill(`{"swimming":?,"waiting":0,"stars":3}`, swimming))
+  record = if nights == season.night_count { eggs.sum() } else { 0 }
+  json.decode<Season>(
+    json.encode(Season.first())
+      .replace(`"outcomes":[],"record":0`, "\"outcomes\":[{outcomes.join(",")}],\"record\":{record}")
+  )
 }

@@ -1,15 +1,10 @@
-import ./fixtures { at_sunrise, shade_well }
+import ./fixtures { at_sunrise, flawless_season, shade_well }
 import ./geometry { spot }
 
 // A season in which each of the first nights was left alone.
 fn left_alone(nights: Size, take season: Season = Season.first()) -> Season {
   for _ in 0..nights { season.enter(at_sunrise(season.dusk())) }
   season
-}
-
-// Every hatchling has swum on each of the first nights.
-fn flawless(nights: Size) -> List<Outcome> {
-  List.filled_by(nights, k => Outcome { swimming: eggs_on(k + 1), waiting: 0, stars: 3 })
 }
 
 expect Season.first().dusk() == Night.first()
@@ -33,7 +28,8 @@ test "only the first morning of a night is entered, and never one that's still d
 
   won = at_sunrise(night)
   for attempt in [won, won, at_sunrise(Night.first())] { season.enter(attempt) }
-  expect season.outcomes == flawless(1) and season.saved() == 172
+  expect season.outcomes == [Outcome { swimming: 172, waiting: 0, stars: 3 }]
+    and season.saved() == 172
 }
 
 test "the hoods and the dunes of the morning carry on, even through a save" {
@@ -48,7 +44,7 @@ test "the hoods and the dunes of the morning carry on, even through a save" {
 
 test "a season has 1,420 eggs, and a worse one leaves the record standing" {
   set_time_limit(5m)
-  var season = left_alone(1, Season { ..Season.first(), outcomes: flawless(7) })
+  var season = left_alone(1, flawless_season(7))
   best = season.saved()
   expect season.is_finished() and not season.is_under_way() and season.record == best
   expect left_alone(1, season) == season
@@ -62,14 +58,14 @@ test "a season has 1,420 eggs, and a worse one leaves the record standing" {
 }
 
 test "a season that's given up sets no record" {
-  var season = Season { ..Season.first(), outcomes: flawless(7) }
+  var season = flawless_season(7)
   expect season.is_under_way()
   season.start_over()
   expect season == Season.first() and not season.is_under_way()
 }
 
 test "a save that no season could have made can't be read" {
-  good = json.encode(Season { ..Season.first(), outcomes: flawless(8), record: 1420 })
+  good = json.encode(flawless_season(8))
   expect json.try_decode<Season>(good) is not none
 
   ninth = json.fill(`{"swimming":?,"waiting":0,"stars":3}`, eggs_on(9))
