@@ -90,6 +90,13 @@ canvas.over-lamp { cursor: grab; }
 
 dialog { width: min(40rem, 100vw - 2rem); max-width: none; background: #0f1834; }
 dialog h2 { outline: none; }
+.summary { width: min(26rem, 100vw - 1rem); }
+.summary h2 { font: 500 1.4rem/1.2 var(--font-heading); }
+.summary :is(th, td) { padding: 0.2rem 0.5rem; }
+.summary dl { display: flex; justify-content: space-between; margin: 0; text-align: center; }
+.summary dt { font-size: 0.75rem; }
+.summary dd { margin: 0; color: #ffdc94; font-size: 1.3rem; }
+.summary p { margin: 0; text-align: center; }
 dl.shortcuts { display: block; columns: 14rem; column-gap: 2rem; }
 
 @media (max-width: 1300px) {

@@ -2,6 +2,7 @@
 import browser
 import gpu
 import graphics
+import widgets/dialog
 import widgets/toasts
 import widgets/tooltips
 import ./captions { FocusCaption, KeyCursor }
@@ -12,6 +13,7 @@ import ./picture/painter { Painter }
 import ./report { Report }
 import ./rules/evening { ticks_per_second }
 import ./scoreboard { Scoreboard }
+import ./summary { Summary }
 import ./toolbar { Help, Toolbar }
 
 const tick_ms = 1000.0 / F64(ticks_per_second)
@@ -46,14 +48,14 @@ task play {
     last_frame = now
     while unspent_ms >= tick_ms {
       controls.work_the_sand()
-      if not commands.shows_help { game.tick() }
+      if not commands.is_in_dialog { game.tick() }
       unspent_ms -= tick_ms
     }
 
     game.update_outlook()
     graphics.resize_to_display(canvas, most_pixels: 3_000_000)
     controls.resize(F64(canvas.client_width), F64(canvas.client_height))
-    is_still = game.pace == :paused or commands.shows_help
+    is_still = game.pace == :paused or commands.is_in_dialog
     part_tick = if is_still { 0.0 } else { unspent_ms / tick_ms }
     painter.draw(
       canvas,
@@ -84,9 +86,14 @@ view Page() {
     ></canvas>
     <KeyCursor/>
     <FocusCaption/>
-    <Scoreboard/>
-    if game.tonight.sunrise is not none { <Report/> }
-    <Toolbar/>
+    if game.season.is_finished() {
+      <Summary/>
+    } else {
+      <Scoreboard/>
+      if game.tonight.sunrise is not none { <Report/> }
+      <Toolbar/>
+    }
+    <dialog.ConfirmDialog/>
     <tooltips.Tooltips/>
     <toasts.ToastList/>
     if commands.shows_help { <Help/> }

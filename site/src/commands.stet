@@ -1,4 +1,5 @@
 // What the buttons and the keys do.
+import widgets/dialog
 import widgets/shortcuts { Command, Listener }
 import ./controls { Tool }
 import ./game
@@ -15,6 +16,7 @@ pub type Action =
   | turn(Int)
   | try_again
   | go_on
+  | new_season
   | help
 
 // Two steps double the size of the map.
@@ -38,11 +40,15 @@ pub const all: List<Command<Action>> = [
   Command { id: :hurry, label: "Fast forward", keys: "f" },
   Command { id: :try_again, label: "Try the night again", keys: "t" },
   Command { id: :go_on, label: "Go on from the morning", keys: "n" },
+  Command { id: :new_season, label: "Begin a new season", keys: "b" },
   Command { id: :help, label: "Help", keys: "?" },
 ]
 
 pub var shows_help = false
 var listener = Listener()
+
+// The night waits behind any dialog.
+pub live is_in_dialog = @shows_help or begin_new_season.running or game.season.is_finished()
 
 pub fn press(event: KeyEvent) {
   if @listener.press(event, all) is some(chosen) { run(chosen) }
@@ -60,6 +66,25 @@ pub fn run(chosen: Action) {
     :turn(degrees) => if controls.picked is some(source) { game.nudge_hood(source, degrees) }
     :try_again => game.return_to_dusk()
     :go_on => game.go_on()
+    :new_season => begin_new_season()
     :help => @shows_help = not @shows_help
   }
+}
+
+action begin_new_season() {
+  skip if running
+
+  if game.season.is_under_way() {
+    nights = game.season.outcomes.size.with_noun("night", "nights")
+    is_sure = await dialog.confirm(
+      "Give up this season?",
+      detail: "The results of its {nights} will be lost.",
+      accept: "Give it up",
+      decline: "Keep playing",
+      is_destructive: true,
+    )
+    if not is_sure { return }
+  }
+
+  game.start_over()
 }

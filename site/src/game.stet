@@ -60,9 +60,15 @@ pub fn go_on() {
   if not @shows_report { return }
   var next = copy @season
   next.enter(@tonight)
-  if move_to(next) {
+  if move_to(next) and not next.is_finished() {
     toasts.show("The day's wind has swung some hoods round, and worn down the dunes.")
   }
+}
+
+pub fn start_over() {
+  var next = copy @season
+  next.start_over()
+  _ = move_to(next)
 }
 
 // Returns false if another tab has moved the season on first, even if this one hadn't heard yet.

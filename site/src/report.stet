@@ -5,6 +5,7 @@ import ./picture/tracks { ink, seaward_ink }
 import ./rules/colony { Blame }
 import ./rules/geometry { inland }
 import ./rules/outcome { Outcome, Stars, most_stars }
+import ./rules/season { night_count }
 
 pub view Report() {
   live causes = game.tonight.colony.blame()
@@ -30,7 +31,9 @@ pub view Report() {
     </ul>
     <footer>
       <button class="small" on.click={game.return_to_dusk()}>"Try again"</button>
-      <button class="primary small" on.click={game.go_on()}>"Next night"</button>
+      <button class="primary small" on.click={game.go_on()}>
+        if game.tonight.number < night_count { "Next night" } else { "Finish the season" }
+      </button>
     </footer>
   </section>
 }

@@ -1,4 +1,5 @@
 // The words and figures along the top of the window.
+import ./commands
 import ./game
 import ./rules/evening { ticks_per_second }
 import ./rules/night { Night }
@@ -34,6 +35,7 @@ view SeasonBar() {
   <section class="season" aria-label="The season">
     <span>"{game.season.saved().with_commas()} saved · {game.season.stars().with_noun("star", "stars")}"</span>
     <button class="small" on.click={game.return_to_dusk()}>"Try again"</button>
+    <button class="small" on.click={commands.run(:new_season)}>"New season"</button>
   </section>
 }
 
