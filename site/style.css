@@ -20,7 +20,7 @@ canvas.over-lamp { cursor: grab; }
 }
 
 /* These lie over the map, and let the pointer through to it. */
-.scoreboard, .toolbar, .caption, .key-cursor { position: fixed; color: #eef3ff; pointer-events: none; user-select: none; }
+.scoreboard, .toolbar, .caption, .pin, .troubles, .key-cursor { position: fixed; color: #eef3ff; pointer-events: none; user-select: none; }
 
 .scoreboard {
   inset: 0 0 auto;
@@ -64,19 +64,24 @@ canvas.over-lamp { cursor: grab; }
 }
 
 .caption { translate: -50% calc(-100% - 4px); white-space: nowrap; }
+.pin { margin: 0; padding: 0 0.45rem; translate: -50% 0; border-radius: 1rem; background: #ffdc94; color: #1c1630; font-size: 0.7rem; font-weight: 600; white-space: nowrap; }
 .key-cursor { width: 10px; height: 10px; translate: -50% -50%; border: 2px solid; border-radius: 50%; outline: 1px solid #0b1430; }
 
-/* The report lies over the sea, where it hides the fewest tracks. */
-.report {
+/* These lie over the sky and the open sea, where there are no tracks. */
+.report, .troubles {
   position: fixed;
-  top: 0.8rem;
-  right: 47%;
-  width: 24rem;
-  padding: 0.7rem 1rem;
+  top: 0.6rem;
+  left: max(23.5rem, 53% - 27rem);
+  width: 27rem;
+  margin: 0;
+  padding: 0.6rem 0.9rem;
   color: #eef3ff;
   font-size: 0.8rem;
   animation: appear 0.6s ease-out;
 }
+
+.troubles { border-color: #ffa184; font-size: 0.85rem; }
+.troubles strong { color: #ffa184; }
 
 @keyframes appear { from { opacity: 0; } }
 
@@ -99,12 +104,16 @@ dialog h2 { outline: none; }
 .summary p { margin: 0; text-align: center; }
 dl.shortcuts { display: block; columns: 14rem; column-gap: 2rem; }
 
-@media (max-width: 1300px) {
-  .report { top: 4.4rem; right: auto; left: 1.2rem; }
+@media (max-width: 1250px) {
+  .report, .troubles { inset: 4.4rem 1.2rem auto auto; }
+}
+
+@media (max-width: 840px) {
+  .report, .troubles { top: 9.6rem; }
 }
 
 @media (max-width: 600px) {
-  .report { inset: 6.6rem 0.6rem auto; width: auto; }
+  .report, .troubles { inset: 8.6rem 0.6rem auto; width: auto; }
   .scoreboard { padding-inline: 0.8rem; background: linear-gradient(rgb(6 10 32 / 70%) 70%, transparent); }
   .scoreboard h1, .scoreboard dd { font-size: 1.15rem; }
   .scoreboard dl { flex: 1 0 100%; justify-content: space-between; gap: 0.3rem; }

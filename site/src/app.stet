@@ -15,6 +15,7 @@ import ./rules/evening { ticks_per_second }
 import ./scoreboard { Scoreboard }
 import ./summary { Summary }
 import ./toolbar { Help, Toolbar }
+import ./troubles { Troubles }
 
 const tick_ms = 1000.0 / F64(ticks_per_second)
 
@@ -90,7 +91,7 @@ view Page() {
       <Summary/>
     } else {
       <Scoreboard/>
-      if game.tonight.sunrise is not none { <Report/> }
+      if game.tonight.sunrise is not none { <Report/> } else { <Troubles/> }
       <Toolbar/>
     }
     <dialog.ConfirmDialog/>

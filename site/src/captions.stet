@@ -22,6 +22,13 @@ pub view Caption(above: Spot, children: view()) {
   <p class="caption" style.left="{x}px" style.top="{y}px">children()</p>
 }
 
+// A small tag that stays on something, to make it easy to find.
+pub view Pin(below: Spot, children: view()) {
+  (x, y) = controls.viewport.in_window(below)
+
+  <p class="pin" style.left="{x}px" style.top="{y}px">children()</p>
+}
+
 fn describe(thing: Focus) -> Text? {
   match thing {
     :lamp(lamp) if lamp.hood is none => "{lamp.source.title} · no hood, so hide it with a dune"

@@ -23,6 +23,14 @@ pub fn open_beach(has_touch: Bool = false, saved: Season? = none) -> BrowserTab 
   tab
 }
 
+// The page with no GPU, where no time passes.
+pub fn open_with(saved: Season) -> BrowserTab {
+  tab = open_blank_tab()
+  tab.store(:local, "season", json.encode(saved))
+  tab.visit("/")
+  tab
+}
+
 // Draws one frame, which takes a fifth of a second.
 pub fn look(tab: BrowserTab) {
   tab.set_gpu_drawing(true)
@@ -93,5 +101,6 @@ pub fn reach_morning(tab: BrowserTab) {
 pub fn standing(tab: BrowserTab) -> List<Text> { tab.texts(css(".scoreboard p, .season span")) }
 
 pub const first_dusk: List<Text> = [
-  "Night 1 of 8 · Full moon · Next nest in 18 s", "0 saved · 0 stars",
+  "Night 1 of 8 · Full moon · Next nest in 18 s",
+  "0 saved · 0 stars",
 ]

@@ -33,7 +33,9 @@ pub view Scoreboard() {
 
 view SeasonBar() {
   <section class="season" aria-label="The season">
-    <span>"{game.season.saved().with_commas()} saved · {game.season.stars().with_noun("star", "stars")}"</span>
+    <span>
+      "{game.season.saved().with_commas()} saved · {game.season.stars().with_noun("star", "stars")}"
+    </span>
     <button class="small" on.click={game.return_to_dusk()}>"Try again"</button>
     <button class="small" on.click={commands.run(:new_season)}>"New season"</button>
   </section>

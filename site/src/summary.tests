@@ -1,18 +1,10 @@
 import json
-import test_tabs { BrowserTab, css, open_blank_tab, wait }
-import ./page_steps { first_dusk, open_beach, reach_morning, standing }
+import test_tabs { BrowserTab, css, wait }
+import ./page_steps { first_dusk, open_beach, open_with, reach_morning, standing }
 import ./rules/fixtures { at_sunrise, flawless_season }
 import ./rules/season { Season }
 
 with test_tabs
-
-// The page with no GPU, where no time passes.
-fn open_with(saved: Season) -> BrowserTab {
-  tab = open_blank_tab()
-  tab.store(:local, "season", json.encode(saved))
-  tab.visit("/")
-  tab
-}
 
 fn figures(tab: BrowserTab) -> List<Text> { tab.texts(css(".summary :is(td, dd, p)")) }
 

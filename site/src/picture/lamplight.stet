@@ -11,6 +11,7 @@ import ./shapes { map_size, meters, radians }
 table glow(source: Source) -> Rgb {
   :hotel      => rgb(1, 0.16, 0.42)
   :kiosk      => rgb(0.2, 0.8, 0.36)
+  :lantern    => rgb(1.7, 1.4, 0.4)
   :flashlight => rgb(0.5, 0.56, 0.6)
   else        => rgb(1, 0.5, 0.1)
 }

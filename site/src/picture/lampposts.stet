@@ -1,4 +1,4 @@
-// The lamps themselves: a bulb in a hood, or a neon sign.
+// The lamps themselves: a bulb in a hood, a neon sign or a lantern.
 import gpu
 import graphics { RenderPass }
 import shading { Quad, Rgb, Rgba, Vec2, exp, rgb, sin, smoothstep, transparent, srgb, vec2 }
@@ -12,13 +12,14 @@ const hood_radius: F32 = 0.62
 const halo_radius: F32 = 4
 
 // By day, a bulb has the color of the tracks that lead to it.
-data Post { beam: Beam, ink: Rgb }
+data Post { beam: Beam, ink: Rgb, is_lantern: Bool }
 
 pub fn draw(edit pass: RenderPass, lamps: [Lamp], stage: Stage) {
   pass.draw_quads(
     gpu.Buffer.of(lamps.map(lamp => Post {
       beam: Beam.of(lamp),
       ink: srgb(tracks.ink(lamp.source)),
+      is_lantern: lamp.source == :lantern,
     })),
     :premultiplied,
     post => Quad.square(post.beam.at, halo_radius),
@@ -27,6 +28,8 @@ pub fn draw(edit pass: RenderPass, lamps: [Lamp], stage: Stage) {
       at = pixel.position_2d() - beam.at
       fitting = if beam.has_hood() {
         hooded_bulb(at, beam, post.ink, stage)
+      } else if post.is_lantern {
+        lantern(at, beam, post.ink, stage)
       } else {
         neon_sign(at, beam, stage)
       }
@@ -51,6 +54,16 @@ fn neon_sign(at: Vec2, beam: Beam, stage: Stage) -> Rgba {
   tubes = coverage(min(squiggle, (board + 0.04).abs() - 0.025), stage.blur)
   neon = (beam.color * 8 + 0.3).mix(beam.color, stage.sky.sunrise)
   paint(paint(transparent, beam.color * 0.08, coverage(board, stage.blur)), neon, tubes)
+}
+
+// Four panes of glass, in an iron frame that has a cap.
+fn lantern(at: Vec2, beam: Beam, ink: Rgb, stage: Stage) -> Rgba {
+  glass = box(at, vec2(0.36, 0.36)) - 0.06
+  ribs = max((at.x.abs() - at.y.abs()).abs() - 0.04, glass)
+  iron = min(min(glass.abs() - 0.04, ribs), at.length() - 0.13)
+  flame = (beam.color * (8 + sin(stage.sky.time * 9)) + 0.3).mix(ink, stage.sky.sunrise)
+  panes = paint(transparent, flame, coverage(glass, stage.blur))
+  paint(panes, rgb(0.5, 0.25, 0.08), coverage(iron, stage.blur))
 }
 
 // The glow of the salt air. It has no alpha, since it only adds light.

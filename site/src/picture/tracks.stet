@@ -21,6 +21,7 @@ pub table ink(lure: Source) -> u32 {
   :bar        => 0x3352e0
   :hotel      => 0xf033a3
   :kiosk      => 0x1fa32e
+  :lantern    => 0x1a1024
   :flashlight => 0x59606e
 }
 

@@ -39,13 +39,27 @@ pub fn shade_well(edit night: Night) {
   }
 }
 
-// A save in which every hatchling of the first nights swam. Its hoods and dunes are the first dusk's.
+// A save in which every hatchling of the first nights swam. Its hoods and dunes are the first
+// dusk's.
 pub fn flawless_season(nights: Size) -> Season {
   eggs = List.filled_by(nights, k => eggs_on(k + 1))
   outcomes = eggs.map(swimming => json.fill(`{"swimming":?,"waiting":0,"stars":3}`, swimming))
   record = if nights == season.night_count { eggs.sum() } else { 0 }
   json.decode<Season>(
-    json.encode(Season.first())
-      .replace(`"outcomes":[],"record":0`, "\"outcomes\":[{outcomes.join(",")}],\"record\":{record}")
+    json.encode(Season.first()).replace(
+      `"outcomes":[],"record":0`,
+      "\"outcomes\":[{outcomes.join(",")}],\"record\":{record}",
+    )
   )
+}
+
+// The dusk that the old recipe leads to.
+pub fn dusk_of(number: Size) -> Night {
+  var night = Night.first()
+  for _ in 1..number {
+    shade_well(edit night)
+    night = night.next()
+  }
+
+  night
 }

@@ -1,5 +1,6 @@
 // The town's lights.
 import ./geometry { Bearing, Spot, spot }
+import ./terrain { Terrain }
 
 pub table Source | title: Str {
   pier           | "Pier lamp"
@@ -12,6 +13,7 @@ pub table Source | title: Str {
   bar            | "Beach bar lamp"
   hotel          | "Hotel sign"
   kiosk          | "Ice cream sign"
+  lantern        | "Lantern"
   flashlight     | "Flashlights"
 }
 
@@ -44,6 +46,19 @@ pub const at_first: List<Lamp> = [
 ]
 
 pub const kiosk_sign = neon_sign(:kiosk, spot(2660, 3280))
+
+// Millimeters from the sand to a lantern's flame.
+pub const lantern_height = 300
+
+pub fn lantern(at: Spot, terrain: Terrain) -> Lamp {
+  Lamp {
+    source: :lantern,
+    at,
+    height: u16(terrain.height(at) + lantern_height),
+    power: 30,
+    hood: none,
+  }
+}
 
 // How bright the lamp looks from a spot, if nothing is in the way. At ten meters, that's about its
 // power.

@@ -8,6 +8,7 @@ import ./lamps { Lamp, Source }
 import ./layout { Layout }
 import ./panorama { Moon }
 import ./terrain { Terrain, dune_radius }
+import ./trouble
 import ./walker { Walker }
 
 // The rake is as wide as a dune, so that it can take back all of one.
@@ -49,6 +50,12 @@ pub type Night {
   claim every method {
     @walkers.size == old @walkers.size
       and every k, walker in old @walkers { @walkers[k].door() == walker.door() }
+  }
+  // A lantern has no hood, and stands on the sand, however that's piled or raked.
+  claim every lamp in @lamps {
+    if lamp.source == :lantern {
+      lamp.hood is none and lamp.height == @beach.terrain.height(lamp.at) + lamps.lantern_height
+    }
   }
   // Only the rake takes a footprint away.
   claim every method except [rake] {
@@ -95,6 +102,12 @@ pub fn Night.at_dusk(number: Size, layout: Layout) -> Night {
   for hood in layout.hoods { aim(edit town_lamps, hood.source, hood.aim) }
   if number > 1 { town_lamps.push(lamps.kiosk_sign) }
   (terrain, moon) = (Terrain.with_dunes(layout.dunes), moons[(number - 1) % moons.size])
+  for tonights in trouble.on_night(number) {
+    match tonights {
+      :lantern(at) => town_lamps.push(lamps.lantern(at, terrain))
+    }
+  }
+
   Night {
     number,
     beach: Beach { terrain, footprints, moon },
@@ -201,6 +214,7 @@ pub fn Night.pile(edit self, at: Spot) {
   claim @beach.terrain.is_higher_only_within(dune_radius, at, than: old @beach.terrain)
 
   @beach.terrain.pile(at)
+  stand_lantern(edit @lamps, @beach.terrain)
 }
 
 // Lowers the dunes, and smooths over any footprints.
@@ -210,5 +224,12 @@ pub fn Night.rake(edit self, at: Spot) {
     == old @beach.footprints.filter(footprint => not footprint.at.is_within(rake_radius, at))
 
   @beach.terrain.rake(at)
+  stand_lantern(edit @lamps, @beach.terrain)
   @beach.footprints.retain(footprint => not footprint.at.is_within(rake_radius, at))
+}
+
+fn stand_lantern(edit town_lamps: List<Lamp>, terrain: Terrain) {
+  for edit lamp in town_lamps {
+    if lamp.source == :lantern { lamp = lamps.lantern(lamp.at, terrain) }
+  }
 }

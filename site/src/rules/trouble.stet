@@ -1,0 +1,11 @@
+// What goes wrong on some nights of the season. Each trouble is placed so that its night can earn
+// three stars, but not by the hoods and ridges that do on a quiet one.
+import ./geometry { Spot, spot }
+
+pub type Trouble = lantern(at: Spot)
+
+pub table on_night(number: Size) -> List<Trouble> {
+  3    => [:lantern(spot(3750, 2500))]
+  8    => [:lantern(spot(2100, 2520))]
+  else => []
+}

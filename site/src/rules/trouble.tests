@@ -1,0 +1,57 @@
+import ./fixtures { at_sunrise, dusk_of, shade_well }
+import ./hatchling { Hatchling }
+import ./lamps { Lamp }
+import ./night { Night }
+import ./outcome { Outcome }
+import ./outlook { Outlook }
+import ./sight
+import ./town
+
+fn after_old_recipe(number: Size) -> Night {
+  var night = dusk_of(number)
+  shade_well(edit night)
+  at_sunrise(night)
+}
+
+fn lantern_of(night: Night) -> Lamp { night.lamp(:lantern) else panic("there's no lantern") }
+
+test "the old recipe earns fewer than three stars on a night that has a trouble" {
+  set_time_limit(2m)
+  expect Outcome.of(after_old_recipe(each(3, 8))).stars < 3
+}
+
+test "a lantern stands on the sand on nights 3 and 8 alone, in different places" {
+  places = List.filled_by(8, k => dusk_of(k + 1).lamp(:lantern)?.at)
+  [none, none, some(third), none, none, none, none, some(eighth)] =
+    places else panic("it's out on other nights")
+  expect not third.is_within(1000, eighth)
+  expect town.open_sand_around(third) > 0 and town.open_sand_around(eighth) > 0
+}
+
+test "the lantern lures hatchlings as the arrows foretell, and takes the blame" {
+  set_time_limit(2m)
+  morning = after_old_recipe(3)
+  expect morning.colony.blame()[0].source == :lantern
+  expect Outlook.of(morning).forecasts.any(arrows => arrows[0].lure == :lantern)
+}
+
+test "the lantern rides up on a dune, and comes down when that's raked" {
+  var night = dusk_of(3)
+  low = lantern_of(night)
+  for _ in 0..10 { night.pile(low.at) }
+  expect lantern_of(night).height > low.height + 1000
+  for _ in 0..20 { night.rake(low.at) }
+  expect lantern_of(night) == low
+}
+
+test "a hatchling from which a dune hides the lantern crawls as it would with no lantern" {
+  var night = dusk_of(3)
+  for (source, toward) in fixtures.old_aims { night.turn_hood(source, toward) }
+  turtle = Hatchling(lantern_of(night).at.moved(180, 600), 7)
+  others = night.lamps.filter(lamp => lamp.source != :lantern)
+  expect turtle.crawled(night.beach, night.lamps).lure == :lantern
+
+  for _ in 0..5 { night.pile(turtle.at.moved(0, 300)) }
+  expect not sight.can_see(lantern_of(night), turtle.at, night.beach.terrain)
+  expect turtle.crawled(night.beach, night.lamps) == turtle.crawled(night.beach, others)
+}
