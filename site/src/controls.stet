@@ -89,7 +89,7 @@ pub fn resize(width: F64, height: F64) {
 // A hood can be turned with any tool in hand, and a second finger or button always moves the map.
 pub fn press(event: PointerEvent) {
   @pointers.press(event)
-  (@cursor, @is_steered_by_keys) = ((event.x, event.y), false)
+  (@cursor, @picked, @is_steered_by_keys) = ((event.x, event.y), none, false)
   @grip = if @pointers.count() > 1 or event.button != 0 {
     :map
   } else if hood_under_pointer() is some(source) {
@@ -118,6 +118,9 @@ pub fn move(event: PointerEvent) {
 pub fn lift(event: PointerEvent) {
   was_tap = @pointers.lift(event)
   if was_tap and @grip is some(:hood(source)) { game.nudge_hood(source, notch) }
+
+  // A finger can't hover, so a jammed hood stays picked, and goes on saying why it didn't turn.
+  if @in_focus is some(:lamp(lamp)) and lamp.is_jammed { @picked = lamp.source }
   if was_tap and @grip == :map { @followed = crawler_under_pointer() }
   if @grip is some(:landing(_)) { move_sand() }
   let_go(event)

@@ -2,6 +2,7 @@
 import ./captions { Pin }
 import ./game
 import ./rules/geometry { inland }
+import ./rules/lamps { Lamp }
 import ./rules/trouble { Trouble }
 
 pub view Troubles() {
@@ -13,12 +14,18 @@ pub view Troubles() {
     {@tonights.map(announcement).join(" ")}
   </p>
   for lamp in game.tonight.lamps key lamp.source {
-    if lamp.source == :lantern { <Pin below={lamp.at.moved(inland, 70)}>"Lantern"</Pin> }
+    if tag_for(lamp) is some(tag) { <Pin below={lamp.at.moved(inland, 80)}>{tag}</Pin> }
   }
+}
+
+fn tag_for(lamp: Lamp) -> Text? {
+  if lamp.source == :lantern { return "Lantern" }
+  if lamp.is_jammed { "Jammed" } else { none }
 }
 
 fn announcement(tonights: Trouble) -> Text {
   match tonights {
     :lantern(_) => "A lantern has been left on the sand, and only land can hide it."
+    :jammed(lamp, _) => "The {lamp.title.lower_ascii()}'s hood is jammed facing the beach."
   }
 }

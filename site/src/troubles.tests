@@ -1,5 +1,7 @@
 import test_tabs { BrowserTab, css }
-import ./page_steps { brightness, look, open_beach, open_with, point_at, warmth }
+import ./page_steps {
+  brightness, color, drag, look, open_beach, open_with, point_at, touch, warmth,
+}
 import ./rules/fixtures { flawless_season }
 import ./rules/geometry { spot }
 
@@ -12,7 +14,9 @@ fn open_night(number: Size, has_touch: Bool = false) -> BrowserTab {
 test "each trouble is announced at its dusk, and on no other night" {
   set_time_limit(20m)
   lantern = "A lantern has been left on the sand, and only land can hide it."
-  for k, words in ["", "", lantern, "", "", "", "", lantern] {
+  garden = "The garden lamp's hood is jammed facing the beach."
+  corner = "The corner lamp's hood is jammed facing the beach."
+  for k, words in ["", "", lantern, garden, "", "", "", "{lantern} {corner}"] {
     tab = open_with(flawless_season(k))
     expect tab.texts(css(".troubles")).join("")
       == if words == "" { "" } else { "Trouble tonight. {words}" }
@@ -33,4 +37,33 @@ test "the lantern is drawn alight, and the panorama shows its pull" {
   expect tab.texts(css(".caption")) == ["Lantern · no hood, so hide it with a dune"]
   point_at(tab, lantern.moved(270, 300))
   expect tab.texts(css(".caption")) == ["A hatchling here would head for the lantern"]
+}
+
+test "neither a drag, a tap nor the keys turn a jammed hood, and each says why" {
+  set_time_limit(20m)
+  (lamp, sand) = (spot(3130, 2990), spot(3130, 2750))
+  why: List<Text> = ["Garden lamp · its hood is jammed tonight"]
+  tab = open_night(4, has_touch: true)
+  tab.press("p")
+  look(tab)
+  (lit, rust) = (color(tab, sand), color(tab, lamp.moved(90, 36)))
+  expect tab.texts(css(".pin")).has("Jammed") and Int(rust.r) > Int(rust.g) + 80
+
+  drag(tab, lamp, lamp.moved(90, 300))
+  point_at(tab, lamp)
+  expect tab.texts(css(".caption")) == why
+  for _ in 0..4 { tab.press("e") }
+
+  point_at(tab, spot(3000, 500))
+  for _ in 0..4 {
+    touch(tab, lamp)
+    tab.finger_up()
+  }
+
+  expect tab.texts(css(".caption")) == why
+  for _ in 0..8 { tab.press("l") }
+  for _ in 0..12 { tab.press("right") }
+  expect tab.texts(css(".caption")) == why
+  look(tab)
+  expect color(tab, sand) == lit
 }

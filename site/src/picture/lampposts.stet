@@ -12,7 +12,7 @@ const hood_radius: F32 = 0.62
 const halo_radius: F32 = 4
 
 // By day, a bulb has the color of the tracks that lead to it.
-data Post { beam: Beam, ink: Rgb, is_lantern: Bool }
+data Post { beam: Beam, ink: Rgb, is_lantern: Bool, is_jammed: Bool }
 
 pub fn draw(edit pass: RenderPass, lamps: [Lamp], stage: Stage) {
   pass.draw_quads(
@@ -20,6 +20,7 @@ pub fn draw(edit pass: RenderPass, lamps: [Lamp], stage: Stage) {
       beam: Beam.of(lamp),
       ink: srgb(tracks.ink(lamp.source)),
       is_lantern: lamp.source == :lantern,
+      is_jammed: lamp.is_jammed,
     })),
     :premultiplied,
     post => Quad.square(post.beam.at, halo_radius),
@@ -27,7 +28,7 @@ pub fn draw(edit pass: RenderPass, lamps: [Lamp], stage: Stage) {
       beam = post.beam
       at = pixel.position_2d() - beam.at
       fitting = if beam.has_hood() {
-        hooded_bulb(at, beam, post.ink, stage)
+        hooded_bulb(at, post, stage)
       } else if post.is_lantern {
         lantern(at, beam, post.ink, stage)
       } else {
@@ -39,12 +40,14 @@ pub fn draw(edit pass: RenderPass, lamps: [Lamp], stage: Stage) {
   )
 }
 
-fn hooded_bulb(at: Vec2, beam: Beam, ink: Rgb, stage: Stage) -> Rgba {
-  radius = at.length()
+// A hood that's jammed is red with rust.
+fn hooded_bulb(at: Vec2, post: Post, stage: Stage) -> Rgba {
+  (beam, radius) = (post.beam, at.length())
   rim = smoothstep(hood_radius - 0.16, hood_radius - 0.1, radius)
-  metal = rgb(0.015, 0.06, 0.06).mix(rgb(0.8, 0.52, 0.2), rim)
+  enamel = if post.is_jammed { rgb(1.1, 0.04, 0.02) } else { rgb(0.015, 0.06, 0.06) }
+  metal = enamel.mix(rgb(0.8, 0.52, 0.2), rim)
   shell = coverage(radius - hood_radius, stage.blur) * (1 - beam.opening(beam.at + at))
-  bulb = (beam.color * 5 + 1.2).mix(ink * 1.5, stage.sky.sunrise)
+  bulb = (beam.color * 5 + 1.2).mix(post.ink * 1.5, stage.sky.sunrise)
   paint(paint(transparent, metal, shell), bulb, coverage(radius - 0.26, stage.blur))
 }
 

@@ -22,7 +22,14 @@ pub const half_beam = 65
 
 // `height` is the bulb's, in millimeters above the sea. `hood` is the way that the hood's opening
 // faces, and is none for a bare light, which shines all round.
-pub data Lamp { source: Source, at: Spot, height: u16, power: u8, hood: Bearing? }
+pub data Lamp {
+  source: Source,
+  at: Spot,
+  height: u16,
+  power: u8,
+  hood: Bearing?,
+  is_jammed: Bool = false,
+}
 
 fn street_lamp(source: Source, at: Spot, aim: Bearing) -> Lamp {
   Lamp { source, at, height: 3000, power: 100, hood: aim }

@@ -57,6 +57,12 @@ pub type Night {
       lamp.hood is none and lamp.height == @beach.terrain.height(lamp.at) + lamps.lantern_height
     }
   }
+  // Nothing frees or turns a jammed hood.
+  claim every method {
+    @lamps.size == old @lamps.size and every k, lamp in old @lamps {
+      if lamp.is_jammed { @lamps[k].is_jammed and @lamps[k].hood == lamp.hood }
+    }
+  }
   // Only the rake takes a footprint away.
   claim every method except [rake] {
     every footprint in old @beach.footprints { @beach.footprints.has(footprint) }
@@ -105,6 +111,11 @@ pub fn Night.at_dusk(number: Size, layout: Layout) -> Night {
   for tonights in trouble.on_night(number) {
     match tonights {
       :lantern(at) => town_lamps.push(lamps.lantern(at, terrain))
+      :jammed(source, facing) => for edit lamp in town_lamps {
+        if lamp.source == source and lamp.hood is not none {
+          (lamp.hood, lamp.is_jammed) = (facing, true)
+        }
+      }
     }
   }
 
@@ -206,7 +217,7 @@ pub fn Night.turn_hood(edit self, source: Source, toward: Bearing) {
 
 fn aim(edit town_lamps: List<Lamp>, source: Source, toward: Bearing) {
   for edit lamp in town_lamps {
-    if lamp.source == source and lamp.hood is not none { lamp.hood = toward }
+    if lamp.source == source and lamp.hood is not none and not lamp.is_jammed { lamp.hood = toward }
   }
 }
 
@@ -230,6 +241,6 @@ pub fn Night.rake(edit self, at: Spot) {
 
 fn stand_lantern(edit town_lamps: List<Lamp>, terrain: Terrain) {
   for edit lamp in town_lamps {
-    if lamp.source == :lantern { lamp = lamps.lantern(lamp.at, terrain) }
+    if lamp.source == :lantern { lamp.height = lamps.lantern(lamp.at, terrain).height }
   }
 }

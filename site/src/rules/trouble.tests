@@ -5,6 +5,7 @@ import ./night { Night }
 import ./outcome { Outcome }
 import ./outlook { Outlook }
 import ./sight
+import ./terrain { Terrain }
 import ./town
 
 fn after_old_recipe(number: Size) -> Night {
@@ -17,7 +18,7 @@ fn lantern_of(night: Night) -> Lamp { night.lamp(:lantern) else panic("there's n
 
 test "the old recipe earns fewer than three stars on a night that has a trouble" {
   set_time_limit(2m)
-  expect Outcome.of(after_old_recipe(each(3, 8))).stars < 3
+  expect Outcome.of(after_old_recipe(each(3, 4, 8))).stars < 3
 }
 
 test "a lantern stands on the sand on nights 3 and 8 alone, in different places" {
@@ -54,4 +55,22 @@ test "a hatchling from which a dune hides the lantern crawls as it would with no
   for _ in 0..5 { night.pile(turtle.at.moved(0, 300)) }
   expect not sight.can_see(lantern_of(night), turtle.at, night.beach.terrain)
   expect turtle.crawled(night.beach, night.lamps) == turtle.crawled(night.beach, others)
+}
+
+test "one hood is jammed toward the nests on nights 4 and 8, and it turns again the next night" {
+  number = each(1..=8)
+  var night = dusk_of(number)
+  for source in Source.all { night.turn_hood(source, 77) }
+  stuck = night.lamps.filter(lamp => lamp.hood is some(aim) and aim != 77)
+  expected: List<Source> = match number {
+    4 => [:garden]
+    8 => [:corner]
+    else => []
+  }
+
+  expect stuck.map(lamp => lamp.source) == expected
+  for lamp in stuck {
+    expect night.colony.nests.any(nest => sight.can_see(lamp, nest.at, Terrain()))
+    expect Outlook.of(night).forecasts.any(arrows => arrows[0].lure == lamp.source)
+  }
 }
