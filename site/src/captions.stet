@@ -33,6 +33,7 @@ fn describe(thing: Focus) -> Text? {
   match thing {
     :lamp(lamp) if lamp.hood is none => "{lamp.source.title} · no hood, so hide it with a dune"
     :lamp(lamp) if lamp.is_jammed => "{lamp.source.title} · its hood is jammed tonight"
+    :lamp(lamp) if lamp.is_dead() => "{lamp.source.title} · dead tonight"
     :lamp(lamp) => "{lamp.source.title} · drag to turn"
     :brush(_, _) => none
     :lookout(_, seen, some(yolk)) => "Heading for {goal(seen.lure)} · yolk {yolk}"

@@ -20,12 +20,14 @@ pub view Troubles() {
 
 fn tag_for(lamp: Lamp) -> Text? {
   if lamp.source == :lantern { return "Lantern" }
-  if lamp.is_jammed { "Jammed" } else { none }
+  if lamp.is_jammed { return "Jammed" }
+  if lamp.is_dead() { "Dead" } else { none }
 }
 
 fn announcement(tonights: Trouble) -> Text {
   match tonights {
     :lantern(_) => "A lantern has been left on the sand, and only land can hide it."
     :jammed(lamp, _) => "The {lamp.title.lower_ascii()}'s hood is jammed facing the beach."
+    :dead(lamp) => "The {lamp.title.lower_ascii()} is dead, so other lamps must light its path."
   }
 }

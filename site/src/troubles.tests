@@ -16,7 +16,8 @@ test "each trouble is announced at its dusk, and on no other night" {
   lantern = "A lantern has been left on the sand, and only land can hide it."
   garden = "The garden lamp's hood is jammed facing the beach."
   corner = "The corner lamp's hood is jammed facing the beach."
-  for k, words in ["", "", lantern, garden, "", "", "", "{lantern} {corner}"] {
+  dead = "The terrace lamp is dead, so other lamps must light its path."
+  for k, words in ["", "", lantern, garden, "", dead, "", "{lantern} {corner}"] {
     tab = open_with(flawless_season(k))
     expect tab.texts(css(".troubles")).join("")
       == if words == "" { "" } else { "Trouble tonight. {words}" }
@@ -66,4 +67,15 @@ test "neither a drag, a tap nor the keys turn a jammed hood, and each says why" 
   expect tab.texts(css(".caption")) == why
   look(tab)
   expect color(tab, sand) == lit
+}
+
+test "the dead lamp is drawn dark, and says so" {
+  set_time_limit(20m)
+  (dead, lit) = (spot(5000, 2990), spot(3130, 2990))
+  tab = open_night(6)
+  look(tab)
+  expect tab.texts(css(".pin")).has("Dead")
+  expect brightness(tab, dead) < 250 and brightness(tab, lit) > 700
+  point_at(tab, dead)
+  expect tab.texts(css(".caption")) == ["Terrace lamp · dead tonight"]
 }

@@ -12,7 +12,7 @@ const hood_radius: F32 = 0.62
 const halo_radius: F32 = 4
 
 // By day, a bulb has the color of the tracks that lead to it.
-data Post { beam: Beam, ink: Rgb, is_lantern: Bool, is_jammed: Bool }
+data Post { beam: Beam, ink: Rgb, is_lantern: Bool, is_jammed: Bool, is_dead: Bool }
 
 pub fn draw(edit pass: RenderPass, lamps: [Lamp], stage: Stage) {
   pass.draw_quads(
@@ -21,6 +21,7 @@ pub fn draw(edit pass: RenderPass, lamps: [Lamp], stage: Stage) {
       ink: srgb(tracks.ink(lamp.source)),
       is_lantern: lamp.source == :lantern,
       is_jammed: lamp.is_jammed,
+      is_dead: lamp.is_dead(),
     })),
     :premultiplied,
     post => Quad.square(post.beam.at, halo_radius),
@@ -47,7 +48,8 @@ fn hooded_bulb(at: Vec2, post: Post, stage: Stage) -> Rgba {
   enamel = if post.is_jammed { rgb(1.1, 0.04, 0.02) } else { rgb(0.015, 0.06, 0.06) }
   metal = enamel.mix(rgb(0.8, 0.52, 0.2), rim)
   shell = coverage(radius - hood_radius, stage.blur) * (1 - beam.opening(beam.at + at))
-  bulb = (beam.color * 5 + 1.2).mix(post.ink * 1.5, stage.sky.sunrise)
+  filament = if post.is_dead { rgb(0.03, 0.03, 0.04) } else { beam.color * 5 + 1.2 }
+  bulb = filament.mix(post.ink * 1.5, stage.sky.sunrise)
   paint(paint(transparent, metal, shell), bulb, coverage(radius - 0.26, stage.blur))
 }
 

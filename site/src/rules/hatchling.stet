@@ -146,6 +146,13 @@ pub proof fn only_lamps_in_view_count(turtle: Hatchling, beach: Beach, lamps: [L
   filter_all(in_view, lamp => not sight.is_hidden(lamp, turtle.at, beach.terrain))
 }
 
+pub proof fn a_dead_lamp_lures_no_hatchling(turtle: Hatchling, beach: Beach, lamps: [Lamp]) {
+  require turtle.status == :crawling
+  claim if turtle.crawled(beach, lamps).lure is some(source) {
+    any lamp in lamps { lamp.source == source and not lamp.is_dead() }
+  }
+}
+
 // The lamp that it followed for longest.
 pub fn Hatchling.misled_by(self) -> Source? {
   claim (result is none) == @lures.is_empty()

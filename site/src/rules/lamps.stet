@@ -31,6 +31,8 @@ pub data Lamp {
   is_jammed: Bool = false,
 }
 
+pub fn Lamp.is_dead(self) -> Bool { @power == 0 }
+
 fn street_lamp(source: Source, at: Spot, aim: Bearing) -> Lamp {
   Lamp { source, at, height: 3000, power: 100, hood: aim }
 }
@@ -70,5 +72,7 @@ pub fn lantern(at: Spot, terrain: Terrain) -> Lamp {
 // How bright the lamp looks from a spot, if nothing is in the way. At ten meters, that's about its
 // power.
 pub fn Lamp.brightness_at(self, spot: Spot) -> Size {
+  claim if @is_dead() { result == 0 }
+
   Int(@power) * 1_100_000 / (@at.distance_squared(spot) + 100_000)
 }

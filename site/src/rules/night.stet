@@ -57,10 +57,14 @@ pub type Night {
       lamp.hood is none and lamp.height == @beach.terrain.height(lamp.at) + lamps.lantern_height
     }
   }
-  // Nothing frees or turns a jammed hood.
+  // Nothing moves a lamp, lights a dead one, or frees or turns a jammed hood.
   claim every method {
     @lamps.size == old @lamps.size and every k, lamp in old @lamps {
-      if lamp.is_jammed { @lamps[k].is_jammed and @lamps[k].hood == lamp.hood }
+      @lamps[k] == Lamp {
+        ..lamp,
+        height: @lamps[k].height,
+        hood: if lamp.is_jammed { lamp.hood } else { @lamps[k].hood },
+      }
     }
   }
   // Only the rake takes a footprint away.
@@ -111,6 +115,9 @@ pub fn Night.at_dusk(number: Size, layout: Layout) -> Night {
   for tonights in trouble.on_night(number) {
     match tonights {
       :lantern(at) => town_lamps.push(lamps.lantern(at, terrain))
+      :dead(source) => for edit lamp in town_lamps {
+        if lamp.source == source { lamp.power = 0 }
+      }
       :jammed(source, facing) => for edit lamp in town_lamps {
         if lamp.source == source and lamp.hood is not none {
           (lamp.hood, lamp.is_jammed) = (facing, true)

@@ -3,11 +3,12 @@
 import ./geometry { Bearing, Spot, seaward, spot }
 import ./lamps { Source }
 
-pub type Trouble = lantern(at: Spot) | jammed(lamp: Source, facing: Bearing)
+pub type Trouble = lantern(at: Spot) | jammed(lamp: Source, facing: Bearing) | dead(lamp: Source)
 
 pub table on_night(number: Size) -> List<Trouble> {
   3    => [:lantern(spot(3750, 2500))]
   4    => [:jammed(:garden, seaward)]
+  6    => [:dead(:terrace)]
   8    => [:lantern(spot(2100, 2520)), :jammed(:corner, 240)]
   else => []
 }

@@ -7,6 +7,7 @@ import ./outlook { Outlook }
 import ./sight
 import ./terrain { Terrain }
 import ./town
+import ./way_home
 
 fn after_old_recipe(number: Size) -> Night {
   var night = dusk_of(number)
@@ -18,7 +19,7 @@ fn lantern_of(night: Night) -> Lamp { night.lamp(:lantern) else panic("there's n
 
 test "the old recipe earns fewer than three stars on a night that has a trouble" {
   set_time_limit(2m)
-  expect Outcome.of(after_old_recipe(each(3, 4, 8))).stars < 3
+  expect Outcome.of(after_old_recipe(each(3, 4, 6, 8))).stars < 3
 }
 
 test "a lantern stands on the sand on nights 3 and 8 alone, in different places" {
@@ -73,4 +74,23 @@ test "one hood is jammed toward the nests on nights 4 and 8, and it turns again 
     expect night.colony.nests.any(nest => sight.can_see(lamp, nest.at, Terrain()))
     expect Outlook.of(night).forecasts.any(arrows => arrows[0].lure == lamp.source)
   }
+}
+
+test "on night 6 alone a lamp is dead, and people and hatchlings fare as if it weren't there" {
+  set_time_limit(2m)
+  for number in 1..=8 {
+    dead = dusk_of(number).lamps.filter(lamp => lamp.is_dead()).map(lamp => lamp.source)
+    expect dead == if number == 6 { [Source.terrace] } else { [] }
+  }
+
+  var night = dusk_of(6)
+  night.turn_hood(:terrace, seaward)
+  others = night.lamps.filter(lamp => lamp.source != :terrace)
+  for at in way_home.checkpoints + night.colony.nests.map(nest => nest.at) {
+    expect night.beach.panorama(at, night.lamps) == night.beach.panorama(at, others)
+  }
+
+  expect Outlook.of(night).dark_spots == way_home.dark_checkpoints(others, night.beach.terrain)
+  expect not at_sunrise(night).colony.tracks.any(track => track.lure == :terrace)
+  expect after_old_recipe(6).people_left_in_the_dark() > 0
 }
