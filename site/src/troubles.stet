@@ -29,5 +29,7 @@ fn announcement(tonights: Trouble) -> Text {
     :lantern(_) => "A lantern has been left on the sand, and only land can hide it."
     :jammed(lamp, _) => "The {lamp.title.lower_ascii()}'s hood is jammed facing the beach."
     :dead(lamp) => "The {lamp.title.lower_ascii()} is dead, so other lamps must light its path."
+    :strollers =>
+      "Twelve more people will stroll between the nests and the sea, leaving deep footprints."
   }
 }

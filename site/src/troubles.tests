@@ -17,10 +17,13 @@ test "each trouble is announced at its dusk, and on no other night" {
   garden = "The garden lamp's hood is jammed facing the beach."
   corner = "The corner lamp's hood is jammed facing the beach."
   dead = "The terrace lamp is dead, so other lamps must light its path."
-  for k, words in ["", "", lantern, garden, "", dead, "", "{lantern} {corner}"] {
+  strollers =
+    "Twelve more people will stroll between the nests and the sea, leaving deep footprints."
+  for k, words in ["", "", lantern, garden, "", dead, strollers, "{lantern} {corner}"] {
     tab = open_with(flawless_season(k))
     expect tab.texts(css(".troubles")).join("")
       == if words == "" { "" } else { "Trouble tonight. {words}" }
+    expect tab.texts(css(".people dd"))[1] == if words == strollers { "0/24" } else { "0/12" }
     tab.close()
   }
 }

@@ -5,6 +5,7 @@ import ./beach { Footprint }
 import ./colony { Nest }
 import ./geometry { Spot, bearing, spot }
 import ./town { street_y }
+import ./trouble
 import ./walker { Walker }
 import ./way_home { bar_door, pier_end }
 
@@ -15,7 +16,14 @@ pub data Evening { footprints: List<Footprint>, nests: List<Nest>, walkers: List
 // A night of the season always has the same evening.
 pub fn Evening.of(night: Size) -> Evening {
   var rng = random.new(night)
-  Evening { footprints: footprints(edit rng), nests: nests(edit rng), walkers: walkers(edit rng) }
+  var evening = Evening {
+    footprints: footprints(edit rng),
+    nests: nests(edit rng),
+    walkers: walkers(edit rng),
+  }
+
+  if trouble.on_night(night).has(:strollers) { evening.walkers.append(strollers(edit rng)) }
+  evening
 }
 
 pub fn eggs_on(night: Size) -> Int { Evening.of(night).nests.sum(nest => nest.eggs) }
@@ -34,19 +42,34 @@ fn nests(edit rng: Rng) -> List<Nest> {
 // People leave the pier, the beach bar and the water's edge in turn.
 fn walkers(edit rng: Rng) -> List<Walker> {
   List.filled_by(12, k => {
-    var route = match k % 3 {
+    way_to_the_street = match k % 3 {
       0 => from_venue(pier_end, edit rng)
       1 => from_venue(bar_door, edit rng)
       else => from_the_water(edit rng)
     }
 
-    // Nobody lives next door, so that every walk passes a few lamps.
-    start = route.remove(0)
-    distant = doors.filter(door => (door.x - start.x).abs() > 1500)
-    home = rng.choice(distant) else panic("the town is wider than thirty meters")
-    route.extend([spot(home.x, street_y), home])
-    Walker(start, route, (8 + 4 * k) * ticks_per_second)
+    going_home(way_to_the_street, k, edit rng)
   })
+}
+
+// They set out in turn from the two ends of the beach, and pass between every nest and the sea.
+fn strollers(edit rng: Rng) -> List<Walker> {
+  List.filled_by(12, k => {
+    lane = 1530 + 40 * (k * 5 % 12)
+    var stroll = List.filled_by(5, leg => spot(1400 + 1060 * leg, lane + rng.between(-50, 50)))
+    if k % 2 == 1 { stroll.reverse() }
+    stroll.push(spot(stroll[4].x, street_y))
+    going_home(stroll, k, edit rng)
+  })
+}
+
+// Nobody lives next door, so that every walk passes a few lamps.
+fn going_home(take route: List<Spot>, turn: Size, edit rng: Rng) -> Walker {
+  start = route.remove(0)
+  distant = doors.filter(door => (door.x - start.x).abs() > 1500)
+  home = rng.choice(distant) else panic("the town is wider than thirty meters")
+  route.extend([spot(home.x, street_y), home])
+  Walker(start, route, (8 + 4 * turn) * ticks_per_second)
 }
 
 // The front door of each home that's on the way.

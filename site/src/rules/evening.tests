@@ -24,7 +24,7 @@ test "everyone gets to a front door, and nobody treads on a nest" (seed: u32) {
   set_time_limit(2m)
   var rng = random.new(seed)
   (laid, flat) = (nests(edit rng), Terrain())
-  for start in walkers(edit rng) {
+  for start in walkers(edit rng) + strollers(edit rng) {
     var walker = copy start
     for tick in 0..150 * ticks_per_second {
       footprint = walker.walk(tick, [], flat) else continue

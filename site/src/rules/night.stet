@@ -118,6 +118,7 @@ pub fn Night.at_dusk(number: Size, layout: Layout) -> Night {
       :dead(source) => for edit lamp in town_lamps {
         if lamp.source == source { lamp.power = 0 }
       }
+      :strollers => {}  // They come with the evening.
       :jammed(source, facing) => for edit lamp in town_lamps {
         if lamp.source == source and lamp.hood is not none {
           (lamp.hood, lamp.is_jammed) = (facing, true)

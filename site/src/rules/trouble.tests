@@ -19,7 +19,7 @@ fn lantern_of(night: Night) -> Lamp { night.lamp(:lantern) else panic("there's n
 
 test "the old recipe earns fewer than three stars on a night that has a trouble" {
   set_time_limit(2m)
-  expect Outcome.of(after_old_recipe(each(3, 4, 6, 8))).stars < 3
+  expect Outcome.of(after_old_recipe(each(3, 4, 6, 7, 8))).stars < 3
 }
 
 test "a lantern stands on the sand on nights 3 and 8 alone, in different places" {
@@ -93,4 +93,19 @@ test "on night 6 alone a lamp is dead, and people and hatchlings fare as if it w
   expect Outlook.of(night).dark_spots == way_home.dark_checkpoints(others, night.beach.terrain)
   expect not at_sunrise(night).colony.tracks.any(track => track.lure == :terrace)
   expect after_old_recipe(6).people_left_in_the_dark() > 0
+}
+
+test "on night 7 alone, twelve strollers trample the way to the sea, and the sun waits for them" {
+  set_time_limit(2m)
+  expect List.filled_by(8, k => dusk_of(k + 1).walkers.size) == [12, 12, 12, 12, 12, 12, 24, 12]
+
+  (dusk, morning) = (dusk_of(7), after_old_recipe(7))
+  fresh = morning.beach.footprints[dusk.beach.footprints.size..]
+  for nest in dusk.colony.nests {
+    expect fresh.count(print => (print.at.x - nest.at.x).abs() <= 22 and print.at.y < nest.at.y)
+      >= 10
+  }
+
+  expect morning.walkers.count(walker => walker.is_home()) == 24
+  expect morning.people_left_in_the_dark() == 0 and morning.colony.blame()[0].source is none
 }
