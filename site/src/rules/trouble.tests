@@ -1,9 +1,11 @@
 import ./fixtures { at_sunrise, dusk_of, shade_well }
+import ./evening { ticks_per_second }
 import ./hatchling { Hatchling }
 import ./lamps { Lamp }
 import ./night { Night }
 import ./outcome { Outcome }
 import ./outlook { Outlook }
+import ./season { Season }
 import ./sight
 import ./terrain { Terrain }
 import ./town
@@ -108,4 +110,61 @@ test "on night 7 alone, twelve strollers trample the way to the sea, and the sun
 
   expect morning.walkers.count(walker => walker.is_home()) == 24
   expect morning.people_left_in_the_dark() == 0 and morning.colony.blame()[0].source is none
+}
+
+// One sweep of the shovel, which piles sand every `step` centimeters.
+fn ridge(edit night: Night, from: Spot, to: Spot, step: Int = 20) {
+  piles = from.distance(to) / step
+  for k in 0..=piles { night.pile(from.part_way(to, k, piles)) }
+}
+
+// A low bank round the lantern's seaward half.
+fn screen_the_lantern(edit night: Night) {
+  for toward in 170..=370 by 10 {
+    night.pile(lantern_of(night).at.moved(geometry.bearing(toward), 330))
+  }
+}
+
+// Takes back all the sand, and then builds just what the night needs.
+fn prepare(edit night: Night) {
+  for x in 100..7200 by 100 {
+    for y in 2100..2900 by 100 {
+      for _ in 0..4 { night.rake(spot(x, y)) }
+    }
+  }
+
+  for (source, toward) in fixtures.old_aims { night.turn_hood(source, toward) }
+  ridge(edit night, spot(3580, 2830), spot(4860, 2830))
+
+  // The jammed lamp is taller than a sign, so this ridge has to be higher, and nearer to the nests.
+  if night.number == 4 {
+    ridge(edit night, spot(2100, 2650), spot(3600, 2650), step: 10)
+  } else {
+    ridge(edit night, spot(2020, 2830), spot(3300, 2830))
+  }
+
+  if night.number is 3 | 8 { screen_the_lantern(edit night) }
+  if night.number == 6 { night.turn_hood(:bar, 60) }
+  if night.number == 8 { ridge(edit night, spot(5450, 2600), spot(5550, 2400)) }
+}
+
+// As each nest erupts, two taps of the rake clear its way to the sea.
+fn rake_for_each_nest(edit night: Night) {
+  for nest in copy night.colony.nests {
+    while night.tick < nest.due { night.step() }
+    for y in [1550, 1900] { night.rake(spot(nest.at.x, y)) }
+  }
+}
+
+test "with the shovel, the rake and the hoods, a player can earn all 24 stars in one season" {
+  set_time_limit(5m)
+  var season = Season.first()
+  while not season.is_finished() {
+    var night = season.dusk()
+    prepare(edit night)
+    if night.number == 7 { rake_for_each_nest(edit night) }
+    season.enter(at_sunrise(night))
+  }
+
+  expect season.outcomes.map(outcome => outcome.stars) == [3, 3, 3, 3, 3, 3, 3, 3]
 }
