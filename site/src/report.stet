@@ -8,11 +8,14 @@ import ./rules/outcome { Outcome, Stars, most_stars }
 import ./rules/season { night_count }
 
 pub view Report() {
-  live causes = game.tonight.colony.blame()
+  // The tracks are finished, so there's no need to go through them again on each tick.
+  var causes = game.tonight.colony.legend()
   live outcome = Outcome.of(game.tonight)
 
   for k, cause in @causes key k {
-    if cause.source is some(source) and game.tonight.lamp(source) is some(lamp) {
+    if cause.stranded > 0
+        and cause.source is some(source)
+        and game.tonight.lamp(source) is some(lamp) {
       <Caption above={lamp.at.moved(inland, 330)}><Swatch cause={cause}/>{source.title}</Caption>
     }
   }
@@ -26,7 +29,7 @@ pub view Report() {
     <p>{how_people_fared(game.tonight.people_left_in_the_dark())}</p>
     <ul>
       for k, cause in @causes key k {
-        <li><Swatch cause={cause}/>"{culprit(cause)} stranded {cause.stranded}"</li>
+        <li><Swatch cause={cause}/>{explain(cause)}</li>
       }
     </ul>
     <footer>
@@ -54,7 +57,14 @@ view Swatch(cause: Blame) {
   ></i>
 }
 
-fn culprit(cause: Blame) -> Str { cause.source?.title else "Dunes and footprints" }
+fn explain(cause: Blame) -> Text {
+  match (cause.source, cause.stranded) {
+    (some(source), 0) => "{source.title} stranded nobody"
+    (some(source), stranded) => "{source.title} stranded {stranded}"
+    (none, 0) => "Teal follows no lamp"
+    (none, stranded) => "Teal follows no lamp. Dunes and footprints stranded {stranded}"
+  }
+}
 
 fn how_people_fared(in_the_dark: Int) -> Text {
   if in_the_dark == 0 { return "Everyone walked home by lamplight." }

@@ -3,7 +3,9 @@ import ./page_steps { color, drag, look, night_after, open_beach }
 import ./rules/geometry { spot }
 
 expect how_people_fared(1) == "1 person needed a flashlight."
-expect culprit(Blame { source: none, stranded: 2 }) == "Dunes and footprints"
+
+expect explain(Blame { source: none, stranded: 2 })
+  == "Teal follows no lamp. Dunes and footprints stranded 2"
 
 test "the morning counts the turtles and names the lamps, and then the next night begins"
     with test_tabs {
@@ -15,8 +17,13 @@ test "the morning counts the turtles and names the lamps, and then the next nigh
   wait(40s)
 
   expect tab.texts(css(".report h2")) == ["{colony.tally().swimming} of 172 reached the sea"]
-  expect tab.texts(css(".report li"))
-    == colony.blame().map(cause => "{culprit(cause)} stranded {cause.stranded}")
+  expect tab.texts(css(".report li")) == [
+    "Terrace lamp stranded 44", "Corner lamp stranded 31", "Garden lamp stranded 27",
+    "Market lamp stranded 4", "Beach bar lamp stranded 1",
+    "Boardwalk lamp stranded nobody", "Hotel sign stranded nobody", "Pier lamp stranded nobody",
+    "Teal follows no lamp",
+  ]
+  expect tab.count(css(".report .swatch")) == Set.of(colony.tracks.map(track => track.lure)).size
   expect tab.texts(css(".stars")) == ["☆☆☆"]
     and tab.is_visible("Everyone walked home by lamplight.")
   expect tab.texts(css(".caption")).has("Terrace lamp")

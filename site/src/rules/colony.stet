@@ -165,3 +165,19 @@ pub fn Colony.blame(self) -> List<Blame> {
 spec fn stranded_by(source: Source?, turtles: [Hatchling]) -> Int {
   turtles.count(turtle => turtle.status == :waiting and turtle.misled_by() == source)
 }
+
+// The blame, and then each other lure that has left a track, though it stranded nobody.
+pub fn Colony.legend(self) -> List<Blame> {
+  claim every track in @tracks {
+    any entry in result { entry.source == track.lure }
+  }
+
+  var entries = @blame()
+  for track in @tracks {
+    if not entries.any(entry => entry.source == track.lure) {
+      entries.push(Blame { source: track.lure, stranded: 0 })
+    }
+  }
+
+  entries
+}

@@ -98,3 +98,14 @@ test "turtles that wear themselves out are blamed on no lamp, and swimmers on no
   ) == 3
   expect colony.blame() == [Blame { source: none, stranded: 2 }]
 }
+
+test "the legend has the blame, and then the lures that stranded nobody" {
+  at_sea = lamp_at(spot(2600, 1100), source: :pier)
+  colony = after_ticks(1500, [at_sea, lamp_at(spot(5300, 3250), source: :corner)])
+  expect colony.legend()[0] == Blame { source: :corner, stranded: 3 }
+  expect colony.legend()[1..]
+      .map(entry => (entry.source?.name else "none", entry.stranded))
+      .sorted()
+    == [("none", 0), ("pier", 0)]
+  expect after_ticks(0, []).legend().is_empty()
+}
