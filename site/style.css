@@ -85,9 +85,9 @@ canvas.over-lamp { cursor: grab; }
 
 @keyframes appear { from { opacity: 0; } }
 
-.report header, .report footer { display: flex; align-items: center; justify-content: space-between; }
-.report h2 { margin: 0; font: 500 1.3rem/1.3 var(--font-heading); }
-.report p { margin: 0; }
+.report header, .report footer { display: flex; align-items: center; gap: 0.4rem; }
+.report h2 { flex: 1; margin: 0; font: 500 1.3rem/1.3 var(--font-heading); }
+.report p { flex: 1; margin: 0; line-height: 1.2; }
 .report ul { display: flex; flex-wrap: wrap; gap: 0 0.9rem; margin: 0.3rem 0 0.5rem; padding: 0; list-style: none; }
 .report li { margin: 0; }
 .stars { color: #ffdc94; font-size: 1.2rem; }

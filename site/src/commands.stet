@@ -15,6 +15,7 @@ pub type Action =
   | next_lamp
   | turn(Int)
   | try_again
+  | fold
   | go_on
   | new_season
   | help
@@ -39,6 +40,7 @@ pub const all: List<Command<Action>> = [
   Command { id: :pause, label: "Pause", keys: "p" },
   Command { id: :hurry, label: "Fast forward", keys: "f" },
   Command { id: :try_again, label: "Try the night again", keys: "t" },
+  Command { id: :fold, label: "Fold or unfold the report", keys: "m" },
   Command { id: :go_on, label: "Go on from the morning", keys: "n" },
   Command { id: :new_season, label: "Begin a new season", keys: "b" },
   Command { id: :help, label: "Help", keys: "?" },
@@ -65,6 +67,7 @@ pub fn run(chosen: Action) {
     :next_lamp => controls.pick_next_lamp()
     :turn(degrees) => if controls.picked is some(source) { game.nudge_hood(source, degrees) }
     :try_again => game.return_to_dusk()
+    :fold => game.fold_report()
     :go_on => game.go_on()
     :new_season => begin_new_season()
     :help => @shows_help = not @shows_help

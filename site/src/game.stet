@@ -28,6 +28,7 @@ pub var forecast = Outlook.of(@tonight)
 // Counts the dusks, so that what's remembered of one attempt isn't used in the next.
 pub var attempt: Size = 0
 
+pub var is_report_folded = false
 pub live shows_report = @tonight.ticks_since_sunrise() >= ticks_before_report
 
 // The outlook takes some working out, so that's done at most once a frame, after a change.
@@ -51,9 +52,13 @@ pub fn tick() {
 }
 
 pub fn return_to_dusk() {
-  (@tonight, @pace) = (@season.dusk(), :normal)
+  (@tonight, @pace, @is_report_folded) = (@season.dusk(), :normal, false)
   @forecast = Outlook.of(@tonight)
   @attempt += 1
+}
+
+pub fn fold_report() {
+  if @shows_report { @is_report_folded = not @is_report_folded }
 }
 
 pub fn go_on() {

@@ -62,6 +62,16 @@ pub fn night_after(seconds: Size) -> Night {
   night
 }
 
+// Whether any of these places is under something that lies over the map. The window must have the
+// map's shape.
+pub fn covers_any(tab: BrowserTab, target: Str, places: [Spot]) -> Bool {
+  (box, scale) = (tab.bounding_box(target), tab.bounding_box(css("canvas")).width / 7200.0)
+  places.any(
+    at => box.x <= F64(at.x) * scale <= box.x + box.width
+      and box.y <= F64(at.y) * scale <= box.y + box.height
+  )
+}
+
 pub fn point_at(tab: BrowserTab, at: Spot) {
   tab.point_at(css("canvas"), in_pixels(at.x), in_pixels(at.y))
 }

@@ -1,5 +1,5 @@
 import test_tabs { becomes_true, css, wait }
-import ./page_steps { color, drag, look, night_after, open_beach }
+import ./page_steps { color, covers_any, drag, look, night_after, open_beach, reach_morning }
 import ./rules/geometry { spot }
 
 expect how_people_fared(1) == "1 person needed a flashlight."
@@ -63,4 +63,35 @@ test "the report waits for the sun, and has no button to press by accident until
   expect tab.count(css(".report")) == 0 and tab.texts(css(".caption")).has("Terrace lamp")
   wait(1500ms)
   expect tab.is_visible("Next night")
+}
+
+test "at 1260 by 700 the report and the bar's label are off the tracks, and the report folds away"
+    with test_tabs {
+  set_time_limit(20m)
+  tracks = night_after(150).colony.tracks.map(track => track.to)
+  tab = open_beach()
+  reach_morning(tab)
+  tab.resize(1260, 700)
+  wait(1s)
+  expect not covers_any(tab, css(".report"), tracks)
+  expect not covers_any(tab, css(".caption", text: "Beach bar lamp"), tracks)
+
+  tab.resize(360, 740)
+  for part in [".report", ".season"] {
+    box = tab.bounding_box(css(part))
+    expect box.x >= 0.0 and box.x + box.width <= 360.0
+  }
+
+  tab.click("Details")
+  expect tab.count(css(".report li")) == 0 and tab.bounding_box(css(".report")).height < 60.0
+  tab.press("m")
+  expect tab.is_visible("Next night")
+}
+
+test "a label on the beach goes to a side that's free of tracks" {
+  (lamp, toward) = (spot(3750, 2100), each(0, 45, 90, 135, 180, 225, 270, 315))
+  tracks =
+    List.filled_by(60, k => Track { from: lamp, to: lamp.moved(toward, k * 13), lure: :lantern })
+  place = label_place(lamp, tracks)
+  expect place.is_within(600, lamp) and not tracks.any(track => is_under_label(track.to, place))
 }

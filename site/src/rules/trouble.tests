@@ -1,5 +1,4 @@
 import ./fixtures { at_sunrise, dusk_of, shade_well }
-import ./evening { ticks_per_second }
 import ./hatchling { Hatchling }
 import ./lamps { Lamp }
 import ./night { Night }
