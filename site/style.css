@@ -64,7 +64,7 @@ canvas.over-lamp { cursor: grab; }
 }
 
 .caption { translate: -50% calc(-100% - 4px); white-space: nowrap; }
-.pin { margin: 0; padding: 0 0.45rem; translate: -50% 0; border-radius: 1rem; background: #ffdc94; color: #1c1630; font-size: 0.7rem; font-weight: 600; white-space: nowrap; }
+.pin { margin: 0; padding: 0 0.45rem; translate: 0 -50%; border-radius: 1rem; background: #ffdc94; color: #1c1630; font-size: 0.7rem; font-weight: 600; white-space: nowrap; }
 .key-cursor { width: 10px; height: 10px; translate: -50% -50%; border: 2px solid; border-radius: 50%; outline: 1px solid #0b1430; }
 
 /* These lie over the sky and the open sea, where there are no tracks. */

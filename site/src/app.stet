@@ -5,7 +5,7 @@ import graphics
 import widgets/dialog
 import widgets/toasts
 import widgets/tooltips
-import ./captions { FocusCaption, KeyCursor }
+import ./captions { FocusCaption, KeyCursor, NextNest }
 import ./commands
 import ./controls
 import ./game
@@ -90,6 +90,7 @@ view Page() {
     if game.season.is_finished() {
       <Summary/>
     } else {
+      <NextNest/>
       <Scoreboard/>
       if game.tonight.sunrise is not none { <Report/> } else { <Troubles/> }
       <Toolbar/>

@@ -1,5 +1,6 @@
 // Words that are pinned to places on the map.
 import ./controls
+import ./game
 import ./picture/focus { Focus }
 import ./rules/geometry { Spot, seaward }
 import ./rules/lamps { Source }
@@ -22,11 +23,17 @@ pub view Caption(above: Spot, children: view()) {
   <p class="caption" style.left="{x}px" style.top="{y}px">children()</p>
 }
 
-// A small tag that stays on something, to make it easy to find.
-pub view Pin(below: Spot, children: view()) {
-  (x, y) = controls.viewport.in_window(below)
+// A small tag that stays on something, to make it easy to find. `clearance` is in centimeters.
+pub view Pin(beside: Spot, clearance: Int, children: view()) {
+  (x, y) = controls.viewport.in_window(beside.moved(0, clearance))
 
   <p class="pin" style.left="{x}px" style.top="{y}px">children()</p>
+}
+
+pub view NextNest() {
+  if game.tonight.next_nest() is some(nest) {
+    <Pin beside={nest.at} clearance={145}>"Next nest"</Pin>
+  }
 }
 
 fn describe(thing: Focus) -> Text? {

@@ -36,3 +36,24 @@ test "a hatchling that's tapped is followed, and its yolk is shown as it's spent
   wait(2s)
   expect tab.texts(css(".caption")) == ["Heading for the garden lamp · yolk {later.yolk}"]
 }
+
+test "the nest that erupts next is ringed and tagged" {
+  set_time_limit(20m)
+  nests = night_after(0).colony.nests.map(nest => nest.at)
+  tab = open_beach()
+  for next in nests[..2] {
+    look(tab)
+    ringed = nests.filter(
+      at => [115, 120, 125, 130, 135].any(
+        radius => warmth(tab, at.moved(315, radius)) > 80
+          and brightness(tab, at.moved(315, radius)) > 450
+      )
+    )
+    expect ringed == [next]
+
+    tag = tab.bounding_box(css(".pin", text: "Next nest"))
+    expect spot((tag.x * 8.0).to_int_clamped(), ((tag.y + tag.height / 2.0) * 8.0).to_int_clamped())
+      .is_within(160, next)
+    wait(18s)
+  }
+}

@@ -43,7 +43,6 @@ view SeasonBar() {
 
 fn what_comes_next(night: Night) -> Text {
   if night.sunrise is not none { return "Sunrise" }
-  nest =
-    night.colony.nests.first_where(nest => nest.due > night.tick) else return "The last nest is out"
+  nest = night.next_nest() else return "The last nest is out"
   "Next nest in {(nest.due - night.tick).ceil_div(ticks_per_second)} s"
 }

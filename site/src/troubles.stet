@@ -1,7 +1,6 @@
 // What the page says of tonight's troubles, from dusk until sunrise.
 import ./captions { Pin }
 import ./game
-import ./rules/geometry { inland }
 import ./rules/lamps { Lamp }
 import ./rules/trouble { Trouble }
 
@@ -14,7 +13,7 @@ pub view Troubles() {
     {@tonights.map(announcement).join(" ")}
   </p>
   for lamp in game.tonight.lamps key lamp.source {
-    if tag_for(lamp) is some(tag) { <Pin below={lamp.at.moved(inland, 80)}>{tag}</Pin> }
+    if tag_for(lamp) is some(tag) { <Pin beside={lamp.at} clearance={80}>{tag}</Pin> }
   }
 }
 

@@ -1,4 +1,5 @@
-// Marks that help the player: where each nest is likely to go, and where the paths are too dark.
+// Marks that help the player: which nest is next, where each is likely to go, and where the paths
+// are too dark.
 import gpu
 import graphics { RenderPass }
 import shading { Quad, Rgb, Vec2, rgb, sin, smoothstep, vec2 }
@@ -12,6 +13,19 @@ const warning = rgb(1.6, 0.06, 0.03)
 
 pub fn heading_color(lure: Source?) -> Rgb {
   if lure is none { rgb(0.2, 1.3, 1.4) } else { warning }
+}
+
+pub fn ring_next_nest(edit pass: RenderPass, nest: Nest, stage: Stage) {
+  (blur, radius) = (stage.blur, 1.25 + 0.06 * sin(stage.sky.time * 4))
+  pass.draw_quads(
+    gpu.Buffer.of([meters(nest.at)]),
+    :alpha,
+    at => Quad.square(at, 1.6),
+    (pixel, at) => {
+      ring = ((pixel.position_2d() - at).length() - radius).abs() - 0.05
+      rgb(2.6, 1.3, 0.3).with_alpha(coverage(ring, blur))
+    },
+  )
 }
 
 // `number` counts from the nest.

@@ -98,6 +98,7 @@ fn Painter.draw_scene(self, edit pass: RenderPass, night: Night, outlook: Outloo
   @marks.draw(edit pass, night.colony.tracks, stage)
   turtles.draw_nests(edit pass, night.colony, stage)
   plants.draw_sea_oats(edit pass, @seed_bed, stage)
+  if night.next_nest() is some(nest) { guides.ring_next_nest(edit pass, nest, stage) }
   guides.draw_forecasts(edit pass, outlook, night.colony.nests, stage)
   guides.draw_dark_spots(edit pass, outlook, stage)
   turtles.draw_ashore(edit pass, night.colony, stage)

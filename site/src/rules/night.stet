@@ -1,7 +1,7 @@
 // One night on the beach, from dusk to sunrise, and all that the player can do in it.
 import random { Rng }
 import ./beach { Beach }
-import ./colony { Colony, ticks_since_turn, tracks_between }
+import ./colony { Colony, Nest, ticks_since_turn, tracks_between }
 import ./evening { Evening }
 import ./geometry { Bearing, Spot, spot }
 import ./lamps { Lamp, Source }
@@ -196,6 +196,8 @@ pub fn Night.step(edit self) {
 }
 
 pub fn Night.ticks_since_sunrise(self) -> Int { @tick - (@sunrise else @tick) }
+
+pub fn Night.next_nest(self) -> Nest? { @colony.nests.first_where(nest => nest.due > @tick) }
 
 pub fn Night.people_left_in_the_dark(self) -> Int {
   @walkers.count(walker => walker.needed_flashlight)
