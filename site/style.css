@@ -25,7 +25,6 @@ canvas.over-lamp { cursor: grab; }
 .scoreboard {
   inset: 0 0 auto;
   display: flex;
-  flex-wrap: wrap;
   justify-content: space-between;
   gap: 0.4rem 2rem;
   padding: 0.8rem 1.4rem 2rem;
@@ -37,12 +36,14 @@ canvas.over-lamp { cursor: grab; }
 
 .scoreboard h1 { margin: 0; font: italic 500 1.6rem/1.15 var(--font-heading); }
 .scoreboard p { margin: 0; color: inherit; font-size: 0.85rem; font-variant-numeric: tabular-nums; }
+.scoreboard .figures { flex: none; }
 .scoreboard dl { display: flex; gap: 1.5rem; margin: 0; }
 .scoreboard dl div { display: flex; flex-direction: column-reverse; justify-content: flex-end; text-align: center; }
 .scoreboard dt { color: inherit; font-size: 0.75rem; }
 .scoreboard dd { margin: 0; font-size: 1.5rem; line-height: 1.2; font-variant-numeric: tabular-nums; }
-.season { display: flex; align-items: center; gap: 0.4rem; margin-top: 0.3rem; font-size: 0.85rem; }
-.season span { margin-right: 0.3rem; color: #ffdc94; }
+/* Its buttons are on the right, since on the left they could lie over the pier's lamp. */
+.season { display: flex; align-items: center; justify-content: flex-end; gap: 0.4rem; margin-top: 0.3rem; font-size: 0.85rem; }
+.season span { padding: 0.1rem 0.6rem; border-radius: 1rem; background: rgb(9 16 38 / 60%); color: #ffdc94; white-space: nowrap; }
 .season button { background: rgb(9 16 38 / 70%); color: inherit; pointer-events: auto; }
 .swimming dd { color: #7fe9ee; }
 .waiting dd { color: #ffa184; }
@@ -69,19 +70,23 @@ canvas.over-lamp { cursor: grab; }
 
 /* These lie over the sky and the open sea, where there are no tracks. */
 .report, .troubles {
+  --top: 6.2rem;
   position: fixed;
-  top: 0.6rem;
-  left: max(23.5rem, 53% - 27rem);
-  width: 27rem;
-  margin: 0;
+  inset: var(--top) 1.2rem auto auto;
+  max-height: calc(100dvh - var(--top) - 4rem);
+  overflow-y: auto;
   padding: 0.6rem 0.9rem;
   color: #eef3ff;
   font-size: 0.8rem;
   animation: appear 0.6s ease-out;
 }
 
-.troubles { border-color: #ffa184; font-size: 0.85rem; }
+.report { width: 27rem; }
+.report footer button:not(.primary) { background: rgb(255 255 255 / 15%); }
+.troubles { display: flex; align-items: start; width: 22rem; padding-right: 0.4rem; border-color: #ffa184; }
+.troubles p { flex: 1; margin: 0; }
 .troubles strong { color: #ffa184; }
+.troubles button { pointer-events: auto; }
 
 @keyframes appear { from { opacity: 0; } }
 
@@ -97,27 +102,30 @@ dialog { width: min(40rem, 100vw - 2rem); max-width: none; background: #0f1834; 
 dialog h2 { outline: none; }
 .summary { width: min(26rem, 100vw - 1rem); }
 .summary h2 { font: 500 1.4rem/1.2 var(--font-heading); }
-.summary :is(th, td) { padding: 0.2rem 0.5rem; }
+.summary :is(th, td) { height: auto; padding: 0.15rem 0.5rem; background: #0f1834; box-shadow: none; }
 .summary dl { display: flex; justify-content: space-between; margin: 0; text-align: center; }
 .summary dt { font-size: 0.75rem; }
 .summary dd { margin: 0; color: #ffdc94; font-size: 1.3rem; }
 .summary p { margin: 0; text-align: center; }
 dl.shortcuts { display: block; columns: 14rem; column-gap: 2rem; }
 
-@media (max-width: 1250px) {
-  .report, .troubles { inset: 4.4rem 1.2rem auto auto; }
+/* There's room for the report between the title and the sun. */
+@media (min-width: 1160px) {
+  .report { --top: 0.6rem; right: auto; left: max(16.7rem, 54% - 27rem); }
 }
 
 @media (max-width: 840px) {
-  .report, .troubles { top: 9.6rem; }
+  .scoreboard h1, .scoreboard dd { font-size: 1.15rem; }
+  .scoreboard dl { justify-content: space-between; gap: 0.6rem; }
+  .scoreboard dt { font-size: 0.65rem; }
 }
 
 @media (max-width: 600px) {
-  .report, .troubles { inset: 8.6rem 0.6rem auto; width: auto; }
-  .scoreboard { padding-inline: 0.8rem; background: linear-gradient(rgb(6 10 32 / 70%) 70%, transparent); }
-  .scoreboard h1, .scoreboard dd { font-size: 1.15rem; }
-  .scoreboard dl { flex: 1 0 100%; justify-content: space-between; gap: 0.3rem; }
-  .scoreboard dt { font-size: 0.65rem; }
+  .report, .troubles { --top: 8.4rem; inset-inline: 0.6rem; width: auto; }
+  .toasts { --toasts-inset: auto 0.6rem 4rem 0.6rem; }
+  .scoreboard { flex-direction: column; padding-inline: 0.8rem; background: linear-gradient(rgb(6 10 32 / 70%) 70%, transparent); }
+  .scoreboard dl { gap: 0.3rem; }
+  .season span { margin-right: auto; }
   .toolbar button:not(.icon) svg { display: none; }
   .sand { width: 2.6rem; line-height: 1.1; }
 }

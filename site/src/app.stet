@@ -92,7 +92,7 @@ view Page() {
     } else {
       <NextNest/>
       <Scoreboard/>
-      if game.tonight.sunrise is not none { <Report/> } else { <Troubles/> }
+      if game.tonight.sunrise is not none { <Report/> } else { <Troubles key={game.attempt}/> }
       <Toolbar/>
     }
     <dialog.ConfirmDialog/>

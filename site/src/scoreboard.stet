@@ -11,23 +11,23 @@ pub view Scoreboard() {
   live home = game.tonight.walkers.count(walker => walker.is_home())
 
   <header class="scoreboard">
-    <div>
-      <hgroup>
-        <h1>"The Brightest Horizon"</h1>
-        <p>
-          "Night {game.tonight.number} of {night_count} · {game.tonight.beach.moon.title} · "
-          {what_comes_next(game.tonight)}
-        </p>
-      </hgroup>
+    <hgroup>
+      <h1>"The Brightest Horizon"</h1>
+      <p>
+        "Night {game.tonight.number} of {night_count} · {game.tonight.beach.moon.title} · "
+        {what_comes_next(game.tonight)}
+      </p>
+    </hgroup>
+    <div class="figures">
+      <dl>
+        <div><dt>"Crawling"</dt><dd>"{@tally.crawling}"</dd></div>
+        <div class="swimming"><dt>"Swimming"</dt><dd>"{@tally.swimming}"</dd></div>
+        <div class="waiting"><dt>"Awaiting rescue"</dt><dd>"{@tally.waiting}"</dd></div>
+        <div class="people"><dt>"Paths lit"</dt><dd>"{game.forecast.percent_lit()}%"</dd></div>
+        <div class="people"><dt>"People home"</dt><dd>"{@home}/{@walkers}"</dd></div>
+      </dl>
       <SeasonBar/>
     </div>
-    <dl>
-      <div><dt>"Crawling"</dt><dd>"{@tally.crawling}"</dd></div>
-      <div class="swimming"><dt>"Swimming"</dt><dd>"{@tally.swimming}"</dd></div>
-      <div class="waiting"><dt>"Awaiting rescue"</dt><dd>"{@tally.waiting}"</dd></div>
-      <div class="people"><dt>"Paths lit"</dt><dd>"{game.forecast.percent_lit()}%"</dd></div>
-      <div class="people"><dt>"People home"</dt><dd>"{@home}/{@walkers}"</dd></div>
-    </dl>
   </header>
 }
 

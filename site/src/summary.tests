@@ -1,5 +1,5 @@
 import json
-import test_tabs { BrowserTab, css, wait }
+import test_tabs { BrowserTab, css, open_blank_tab, wait }
 import ./page_steps { first_dusk, open_beach, open_with, reach_morning, standing }
 import ./rules/fixtures { at_sunrise, flawless_season }
 import ./rules/season { Season }
@@ -82,4 +82,30 @@ test "the night waits for the answer" {
   wait(3s)
   tab.click("Keep playing")
   expect standing(tab)[0] == "Night 2 of 8 · Gibbous moon · Next nest in 18 s"
+}
+
+test "on a phone, a finger can leave the summary and give up a season" {
+  set_time_limit(20m)
+  tab = open_blank_tab()
+  tab.add_touch_screen()
+  tab.resize(360, 640)
+  tab.store(:local, "season", json.encode(flawless_season(8)))
+  tab.visit("/")
+  box = tab.bounding_box(css(".summary button"))
+  expect box.y + box.height <= 640.0 and not tab.overflows_horizontally(css(".summary"))
+  tab.tap("New season")
+  expect standing(tab) == first_dusk
+
+  tab.store(:local, "season", json.encode(flawless_season(7)))
+  for target in [
+    "Dismiss the warning",
+    "Try again",
+    "Dismiss the warning",
+    "New season",
+    "Give it up",
+  ] {
+    tab.tap(target)
+  }
+
+  expect standing(tab) == first_dusk
 }

@@ -70,6 +70,10 @@ pub view Help() {
         "Climbing and footprints use up a hatchling's yolk. And if you leave the paths dark, people "
         "will switch on flashlights."
       </p>
+      <p>
+        "A season has eight nights, and five of them bring a trouble. Try a night as often as you "
+        "like. It only counts once you go on from its morning."
+      </p>
       <p>"Scroll or pinch to look closer. You can go on working while the night is paused."</p>
       <shortcuts.Sheet commands={commands.all}/>
       <button class="primary" on.click={commands.run(:help)}>"Back to the beach"</button>

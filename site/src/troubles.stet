@@ -1,17 +1,30 @@
 // What the page says of tonight's troubles, from dusk until sunrise.
+import icons { Icon }
 import ./captions { Pin }
 import ./game
 import ./rules/lamps { Lamp }
 import ./rules/trouble { Trouble }
 
 pub view Troubles() {
+  // On a phone, the announcement can lie over the pier's lamp.
+  var is_dismissed = false
   live tonights = trouble.on_night(game.tonight.number)
 
   if @tonights.is_empty() { return }
-  <p class="troubles glass" role="status">
-    <strong>"Trouble tonight. "</strong>
-    {@tonights.map(announcement).join(" ")}
-  </p>
+  if not @is_dismissed {
+    <aside class="troubles glass">
+      <p role="status">
+        <strong>"Trouble tonight. "</strong>{@tonights.map(announcement).join(" ")}
+      </p>
+      <button
+        class="ghost icon small"
+        aria-label="Dismiss the warning"
+        on.click={@is_dismissed = true}
+      >
+        <Icon name={icons.x}/>
+      </button>
+    </aside>
+  }
   for lamp in game.tonight.lamps key lamp.source {
     if tag_for(lamp) is some(tag) { <Pin beside={lamp.at} clearance={80}>{tag}</Pin> }
   }

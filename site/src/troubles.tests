@@ -21,11 +21,19 @@ test "each trouble is announced at its dusk, and on no other night" {
     "Twelve more people will stroll between the nests and the sea, leaving deep footprints."
   for k, words in ["", "", lantern, garden, "", dead, strollers, "{lantern} {corner}"] {
     tab = open_with(flawless_season(k))
-    expect tab.texts(css(".troubles")).join("")
+    expect tab.texts(css(".troubles p")).join("")
       == if words == "" { "" } else { "Trouble tonight. {words}" }
     expect tab.texts(css(".people dd"))[1] == if words == strollers { "0/24" } else { "0/12" }
     tab.close()
   }
+}
+
+test "an announcement that's dismissed is made again at the next dusk" {
+  tab = open_with(flawless_season(3))
+  tab.click("Dismiss the warning")
+  expect tab.count(css(".troubles")) == 0 and tab.is_visible("Jammed")
+  tab.click("Try again")
+  expect tab.count(css(".troubles")) == 1
 }
 
 test "the lantern is drawn alight, and the panorama shows its pull" {
