@@ -8,8 +8,8 @@ Each day the wind swings a few hoods round and wears down your dunes, and the mo
 - **Raise dunes** to hide the neon signs, which have no hoods. There's only so much sand.
 - **Rake** away deep footprints, or a dune whose sand you need.
 - **Look** through a hatchling's eyes. Point at the sand to see the panorama from there, or tap a hatchling to follow it. Scroll or pinch to get closer.
-- **Pause** to think, or fast forward.
-- **The keys** can do all of that. W, A, S and D move a pointer, E uses the tool there, and `?` lists the rest.
+- **Pause** to think, or fast forward. A ring marks the nest that erupts next.
+- **The keys** can do all of that. W, A, S and D move a pointer, E uses the tool there, T tries the night again, N goes on from the morning, and `?` lists the rest.
 
 It's written in Stet, and needs a browser that has WebGPU.
 
@@ -24,10 +24,10 @@ A season has eight nights. Five bring a trouble, which is announced from dusk to
 | Night | Trouble |
 |-|-|
 | 3 | A lantern stands low on the sand. It has no hood, so only land can hide it, and it rides up on a dune. |
-| 4 | One hood is jammed facing the beach, and nothing turns it. |
-| 6 | One lamp is dead, and gives no light to people or hatchlings. |
+| 4 | The garden lamp's hood is jammed facing the beach, and nothing turns it. |
+| 6 | The terrace lamp is dead, and gives no light to people or hatchlings. |
 | 7 | Twelve more people stroll between the nests and the sea, leave deep footprints, and walk home. |
-| 8 | A lantern and a jammed hood, both in new places. |
+| 8 | A lantern stands further west, and the corner lamp's hood is jammed. |
 
 - **Try again,** by night or in the morning, returns to that night's dusk exactly as it began. The abandoned attempt counts for nothing.
 - **The morning lasts until you go on.** "Next night" enters its result in the season for good, and carries on its hoods and dunes. Its legend names every color of track on the sand, and it can be folded away.
@@ -44,7 +44,7 @@ A season has eight nights. Five bring a trouble, which is announced from dusk to
 
 ## The rules that it keeps
 
-These are proved, for every call that returns. What's said of one crawl holds for the night that's played: a turtle only ever changes by crawling on its turn, on the night's own beach, under the town's lamps and the people's flashlights.
+These are proved, for every call that returns. What's said of one crawl holds for the night that's played: a turtle only ever changes by crawling on its turn, on the night's own beach, under that night's lamps and the people's flashlights.
 
 - **A hatchling is never influenced by a lamp that's hidden from it.** Adding or removing such a lamp changes nothing about its crawl. A lamp is hidden if its hood is in the way, or if the land rises above the line to its bulb anywhere along it, to the centimeter. A flashlight is a lamp whose hood faces the same way as its owner. The hood's angle is only tested, and so is that people face the way that they walk.
 - **Light draws a hatchling, and tall, dark shapes turn it away.** It picks the most inviting of 24 headings in its panorama, where glare comes from the lamps in view and darkness from the steepest skyline at seven distances, so a dune that's over ten meters off may be missed. More light in one sector, such as one more lamp, can only turn that heading toward it, and more darkness only away. On a horizon that's otherwise even, it heads straight for a light, and puts a dark shape out of sight. How light fades with distance, and most of the shape of the sea's glow, are only tested.
@@ -56,12 +56,18 @@ These are proved, for every call that returns. What's said of one crawl holds fo
 - **The morning blames the light that each waiting turtle followed longest,** and no light if it followed none. Each cause is listed once, worst first, with just the turtles that it stranded, and the list adds up to the turtles that are waiting.
 - **The sun waits until everyone is home,** every egg has hatched and no turtle is crawling, and then it rises at once. Only someone who's at the end of their route counts as home.
 - **Sand is only moved.** The dunes and the spare sand always add up to the same supply. The shovel can only raise the land and the rake can only lower it, each at the posts inside its ring. The land's height between its posts is their blend, to within 2 mm.
+- **The season counts each night once.** Only a morning of the current night is entered, with the turtles that swam and waited in it, and any other attempt changes nothing. An entry then stands until a new season. Each entry's swimming and waiting add up to its night's eggs, and a save where they don't is unreadable. That the night being entered has that many eggs is checked on every call.
+- **The record** changes only when a season is finished, to that season's total if it's higher. A new season keeps it, has no entries, and begins at the very first dusk.
+- **A saved season reads back the same,** and a dusk is made from the season alone, with its saved dunes and no turtle or track. That the page begins every attempt from there, and that the morning's hoods and dunes carry on, are only tested.
+- **A trouble holds all night.** Nothing turns a jammed hood or lights a dead lamp. A dead lamp has no brightness anywhere, and is never a lure. A lantern has no hood, and is always 30 cm above the sand where it stands. Which nights have which troubles is only tested.
+- **The legend has an entry for every track's lure,** or for its having none. Its words and colors are only tested.
 
 The proofs take bearings, distances, the shoreline and the bare town's heights as the code works them out. Those are only tested, and so is everything else. That includes:
 
 - that hatchlings do reach the sea on a dark beach;
 - that nests lie on the sand and come due during the night, that people do get home, and so that the sun comes up;
-- that the first night can be won outright, and the moonless one with nine hatchlings in ten;
+- that one season can earn all 24 stars, and that the same eight aims, with a ridge before each sign, earn fewer than three on each night that has a trouble;
+- what happens with two tabs, a save that can't be read and a browser that can't save, and that a new season asks first;
 - what the mouse, a finger and the keys do;
 - when people reach for a flashlight, how hoods turn, how much sand the tools move, what the day's wind does, the forecasts and the stars;
 - all that's drawn or written on the page, such as which way a track's arrowhead points. The shaders work out lamplight for themselves, with softer edges and a quicker fade than the rules have. The tests look in the picture for each kind of thing, on a GPU that's simulated in software.
@@ -77,12 +83,17 @@ That nothing panics isn't proved. Any index or sum that the compiler can't show 
 - People will cross three dark meters of path before they reach for a flashlight. They need no light on the sand.
 - The sun waits until every hatchling has stopped crawling and everyone is home.
 - A night earns a star for getting half of its hatchlings to sea. It can then earn one for nine in ten, and one if nobody needed a flashlight.
+- A jammed hood is free again the next night, and points where it was stuck unless the wind swings it. A dead lamp's hood can still be turned. A lantern lights the paths as any lamp does.
+- Trying again also ends a pause or a fast forward, and doesn't ask first. The night waits while a new season asks.
+- A second tab joins as soon as the first goes on or begins a new season, and its own attempt is dropped. Browsers have no lock on this storage, so if two go on within a few milliseconds, the later may be the one that counts.
+- The record is part of the save, so it's lost if that can't be read. The page says so on each visit until something new is saved.
 - A finger digs or rakes after a sixth of a second, or as it lifts, so that a pinch moves no sand.
 
 ## The code
 
-- site/src/rules has the world, whose state is all whole numbers. Start with night.stet, and then hatchling.stet. Claims stand beside the code that they're about, but the longer proofs about light and sight are in its proofs/ folder.
+- site/src/rules has the world, whose state is all whole numbers. Start with night.stet, and then hatchling.stet and season.stet. trouble.stet places the troubles, and its tests have a play that earns every star. Claims stand beside the code that they're about, but the longer proofs about light and sight are in its proofs/ folder.
 - site/src/picture has the shaders, which painter.stet puts in order. There are no images.
-- The rest of site/src is the page. game.stet holds the night, and controls.stet follows the pointer.
+- The rest of site/src is the page. game.stet holds the night and saves the season, and controls.stet follows the pointer.
+- saved/ records the layout of a saved season. Run `stet accept` after changing that.
 
-The page uses Stet's look, icons, dialog, shortcuts, tooltips, toasts and gestures. It leaves out two parts that might seem to fit. extra/zoomable moves a finished picture and takes drags for itself, where this canvas is redrawn at each zoom and needs drags for its tools. extra/data_table is for rows to sort and filter, and the morning's report is only a legend of a few colored dots.
+The page uses Stet's look, icons, dialog, shortcuts, tooltips, toasts, gestures and storage, and extra/data_table for the season's summary. It leaves out extra/zoomable, which moves a finished picture and takes drags for itself, where this canvas is redrawn at each zoom and needs drags for its tools. The morning's report is a legend of colored dots, and not a table.
