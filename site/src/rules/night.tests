@@ -163,7 +163,9 @@ test "the next night has less moon, lower dunes, a new sign and three hoods astr
   (first, second) = (Night.first(), Night.first().next())
   expect second.number == 2 and second.beach.moon == :gibbous
   expect second.beach.terrain.spare_sand > first.beach.terrain.spare_sand
-  expect second.lamps.last() == lamps.kiosk_sign and second.next().lamps.size == second.lamps.size
+  expect second.lamps.last() == lamps.kiosk_sign
+  expect second.next().lamps.map(lamp => lamp.source)
+    == second.lamps.map(lamp => lamp.source) + [Source.lantern]
   expect first.lamps.count(lamp => not second.lamps.has(lamp)) == 3
 }
 
