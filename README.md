@@ -35,6 +35,17 @@ A season has eight nights. Five bring a trouble, which is announced from dusk to
 - **New season** returns to the very first dusk and keeps that record. It asks first if it would discard an unfinished season's results.
 - **A reload** returns to the current night's dusk, or to the summary. If two tabs play the same night, the first to go on counts, and the other joins it. An unreadable save starts a new season and says so, and a browser that can't save still plays.
 
+## Rescues
+
+With Look in hand, a tap, a click or E chooses the nearest waiting or crawling turtle in reach, or in a tie the first hatched. A hood under the pointer comes first. A crawling turtle is followed, and a waiting one is rescued, even while the night is paused.
+
+- **It's carried straight seaward,** leaving no track, and let go facing the sea, at most a meter up the beach. With no light, dune or footprint in its way, it reaches the sea, and counts like any swimmer.
+- **It's a hatchling like any other,** so a lamp can lure it away, and it can be stranded and rescued again.
+- **There are ten rescues a night,** and nothing else ends a turtle's wait. Unused ones don't carry over. With none left, or after sunrise, the tap changes nothing and says why.
+- **A rescue gives no yolk.** The less a turtle has, the nearer to the water it's let go. One that can't pay for a single stride is put just into the water, and swims at once.
+
+**A question for the owner:** should a rescue give a spent turtle some yolk? You asked to watch each one crawl in, but yolk is never gained and every crawl costs some. Those rules were kept, so a turtle with less than two units reaches the sea without crawling.
+
 ## Rules that the owner has settled
 
 - **A hidden lamp may keep a flashlight off.** It still lights the paths. "Never influenced" is about the light that reaches the hatchling.
@@ -87,6 +98,9 @@ That nothing panics isn't proved. Any index or sum that the compiler can't show 
 - Trying again also ends a pause or a fast forward, and doesn't ask first. The night waits while a new season asks.
 - A second tab joins as soon as the first goes on or begins a new season, and its own attempt is dropped. Browsers have no lock on this storage, so if two go on within a few milliseconds, the later may be the one that counts.
 - The record is part of the save, so it's lost if that can't be read. The page says so on each visit until something new is saved.
+- A rescued turtle remembers the lamps that it followed. If it's stranded again, the blame goes to the one that it followed longest in the whole night.
+- A rescue moves neither the map nor the panorama. Holding E rescues one turtle, and only the mouse's main button rescues. A tap on empty sand still stops following a hatchling.
+- No two of the morning's labels overlap. The lamp that stranded more has first choice of place.
 - A finger digs or rakes after a sixth of a second, or as it lifts, so that a pinch moves no sand.
 
 ## The code
