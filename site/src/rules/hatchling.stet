@@ -1,6 +1,6 @@
 // One turtle's crawl from its nest.
 import ./beach { Beach }
-import ./geometry { Bearing, Spot, bearing, turn_between }
+import ./geometry { Bearing, Spot, bearing, seaward, spot, turn_between }
 import ./lamps { Lamp, Source }
 import ./panorama { Panorama }
 import ./sight
@@ -15,6 +15,17 @@ const steepest_climb = 220
 
 // On average, it takes this many tries to get out of a footprint.
 const tries_to_escape = 6
+
+// A rescued turtle is let go at most this many centimeters up the beach. It's drawn finishing a
+// stride, and even that begins within a meter of the water.
+const furthest_release = 85
+
+// From this many centimeters up a dark beach, one stride is sure to end in the sea without rising.
+// Any nearer, the sand is so flat that it may rise by a millimeter.
+const last_stride = 8
+
+// However it wobbles, a hatchling gets this much nearer to the sea with each stride.
+const least_headway = 6
 
 pub type Yolk = Int where 0 <= it <= most_yolk
 type Veer = Int where -30 <= it <= 30
@@ -59,7 +70,7 @@ pub proof fn steeper_never_costs_less(gentle: Int, steep: Int) {
 
 // Looks around, turns, and tries one stride.
 pub fn Hatchling.crawled(self, beach: Beach, lamps: [Lamp]) -> Hatchling {
-  // A turtle that's swimming or waiting is done with crawling for good.
+  // A turtle that's swimming or waiting doesn't crawl.
   claim if @status != :crawling { result == self }
 
   // Yolk is never gained, and no turtle goes on crawling without spending some.
@@ -150,6 +161,38 @@ pub proof fn a_dead_lamp_lures_no_hatchling(turtle: Hatchling, beach: Beach, lam
   require turtle.status == :crawling
   claim if turtle.crawled(beach, lamps).lure is some(source) {
     any lamp in lamps { lamp.source == source and not lamp.is_dead() }
+  }
+}
+
+// Carried to the water's edge. It gains no yolk, so it's let go no further up the beach than its
+// own will take it, and just in the water if it can't pay for a single stride.
+pub fn Hatchling.rescued(self) -> Hatchling {
+  // It goes straight seaward, to within a meter of the water's edge, and faces the sea.
+  claim result.at.x == @at.x and result.at.y <= @at.y and result.heading == seaward
+  claim if not town.is_sea(@at) { (result.at.y - town.shore_at(@at.x)).abs() <= 100 }
+
+  // Its yolk, its memory of lamps and its habits are as they were.
+  claim result == Hatchling { ..self, at: result.at, heading: seaward, status: result.status }
+
+  // It swims if it's in the sea, and is only put there if it's down to its last stride's yolk.
+  claim result.status == if town.is_sea(result.at) { Status.swimming } else { Status.crawling }
+  claim if @yolk < 2 { result.status == :swimming }
+  claim if @yolk > 2 and not town.is_sea(@at) { result.status == :crawling }
+
+  shore = town.shore_at(@at.x)
+  spare_yolk = @yolk - yolk_cost(if @at.y - shore < last_stride { 1 } else { 0 })
+  up_the_beach = if spare_yolk < 0 {
+    -last_stride
+  } else {
+    min(last_stride + spare_yolk / yolk_cost(1) * least_headway, furthest_release)
+  }
+
+  at = spot(@at.x, min(@at.y, shore + up_the_beach))
+  Hatchling {
+    ..self,
+    at,
+    heading: seaward,
+    status: if town.is_sea(at) { :swimming } else { :crawling },
   }
 }
 

@@ -1,12 +1,16 @@
 import ./beach { Footprint }
 import ./fixtures { lamp_at, smooth_beach, with_mound }
-import ./geometry { inland, seaward, spot }
+import ./geometry { inland, map_width, seaward, spot }
+import ./panorama { Moon }
 
 const nest = spot(3000, 2200)
 const post = spot(3000, 3250)
 
 fn journey(beach: Beach, lamps: [Lamp], seed: u32) -> Hatchling {
-  var turtle = Hatchling(nest, seed)
+  at_rest(Hatchling(nest, seed), beach, lamps)
+}
+
+fn at_rest(take turtle: Hatchling, beach: Beach, lamps: [Lamp]) -> Hatchling {
   while turtle.status == :crawling { turtle = turtle.crawled(beach, lamps) }
   turtle
 }
@@ -106,4 +110,48 @@ test "a lamp that's followed for longer takes the blame from the first and the l
   }
 
   expect turtle.lure == :bar and turtle.misled_by() == :hotel
+}
+
+fn stranded(at: Spot, yolk: Yolk) -> Hatchling {
+  Hatchling { ..Hatchling(at, u32(at.x + yolk)), yolk, status: :waiting }
+}
+
+test "a rescued turtle is let go nearer to the water the less yolk it has, or in it if it's spent" {
+  (yolk, up_the_beach, status) = each(
+    (520, 85, Status.crawling),
+    (20, 44, Status.crawling),
+    (2, 8, Status.crawling),
+    (1, -8, Status.swimming),
+    (0, -8, Status.swimming),
+  )
+  turtle = stranded(post, yolk).rescued()
+  expect turtle.at == spot(3000, town.shore_at(3000) + up_the_beach) and turtle.heading == seaward
+  expect turtle.status == status and turtle.yolk == yolk
+}
+
+test "a turtle that's stranded at the water's edge isn't carried inland" {
+  edge = spot(3000, town.shore_at(3000) + 10)
+  expect stranded(edge, 100).rescued().at == edge
+}
+
+test "all along a dark beach, a rescued turtle reaches the sea, however little yolk it has" {
+  set_time_limit(2m)
+  beach = Beach { ..smooth_beach(), moon: each(Moon.full, Moon.dark) }
+  is_near_the_water = each(false, true)
+  for x in 0..map_width {
+    at = spot(x, if is_near_the_water { town.shore_at(x) + x % 11 } else { 3100 })
+    for yolk in [0, 1, 2, 3, 4, 5, 6 + x % 46, most_yolk] {
+      turtle = Hatchling { ..stranded(at, yolk), veer: [-30, 0, 30][x % 3] }
+      expect at_rest(turtle.rescued(), beach, []).status == :swimming
+    }
+  }
+}
+
+test "a rescued turtle can be lured away again, and the blame goes by its whole night" {
+  beach = smooth_beach()
+  turtle = Hatchling { ..stranded(post, 100), lures: List.filled(70, Source.garden) }
+  again = at_rest(turtle.rescued(), beach, [lamp_at(spot(3000, 2400), source: :bar)])
+  expect again.status == :waiting and again.lure == :bar and again.misled_by() == :garden
+  expect again.at.y > town.shore_at(again.at.x) + 200
+  expect at_rest(again.rescued(), beach, []).status == :swimming
 }
