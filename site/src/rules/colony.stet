@@ -16,7 +16,7 @@ pub data Track { from: Spot, to: Spot, lure: Source? }
 
 pub data Tally { crawling: Int = 0, swimming: Int = 0, waiting: Int = 0 }
 
-// `last_moved` has the tick of each turtle's latest stride.
+// `last_moved` has the tick of each turtle's latest stride, or of its rescue.
 pub type Colony {
   pub readonly nests: List<Nest>,
   pub readonly turtles: List<Hatchling> = [],
@@ -106,6 +106,18 @@ pub spec fn tracks_between(before: [Hatchling], after: [Hatchling]) -> [Track] {
 }
 
 pub fn ticks_since_turn(turtle: Size, tick: Size) -> Int { (tick + turtle) % ticks_per_crawl }
+
+// Carries one turtle to the water, which leaves no track.
+pub fn Colony.rescue(edit self, turtle: Size, tick: Size) {
+  require turtle < @turtles.size
+  claim @laid == old @laid and @nests == old @nests and @tracks == old @tracks
+  claim @turtles.size == old @turtles.size and every k, before in old @turtles {
+    @turtles[k] == if k == turtle { before.rescued() } else { before }
+  }
+
+  @turtles[turtle] = @turtles[turtle].rescued()
+  @last_moved[turtle] = tick
+}
 
 pub fn Colony.tally(self) -> Tally {
   claim result.crawling == @turtles.count(turtle => turtle.status == :crawling)

@@ -14,9 +14,14 @@ import ./walker { Walker }
 // The rake is as wide as a dune, so that it can take back all of one.
 pub const rake_radius = dune_radius
 
+pub const rescues_a_night = 10
+
 const hoods_turned_by_wind = 3
 
 const moons: List<Moon> = [:full, :gibbous, :half, :crescent, :dark, :crescent, :half, :gibbous]
+
+pub type Rescues = Int where 0 <= it <= rescues_a_night
+pub type Refusal = after_sunrise | none_left
 
 // `sunrise` is the tick at which the sun came up, once it has.
 pub type Night {
@@ -27,6 +32,7 @@ pub type Night {
   pub readonly walkers: List<Walker>,
   pub readonly tick: Size = 0,
   pub readonly sunrise: Size? = none,
+  pub readonly rescues_left: Rescues = rescues_a_night,
 }
   // The morning's count is final, since no egg is left to hatch and no turtle is still crawling.
   claim if @sunrise is not none {
@@ -37,13 +43,27 @@ pub type Night {
   claim if @sunrise is not none {
     every walker in @walkers { walker.is_home() }
   }
-  // Whatever the player does, a turtle that's counted as swimming or waiting stays that way.
+  // Whatever the player does, a turtle that's counted as swimming stays that way.
   claim every method {
     @colony.laid == old @colony.laid
       and @colony.turtles.size >= old @colony.turtles.size
       and every k, turtle in old @colony.turtles {
-        turtle.status == :crawling or @colony.turtles[k] == turtle
+        turtle.status != :swimming or @colony.turtles[k] == turtle
       }
+  }
+  // Nothing but a rescue ends a turtle's wait, or changes how many rescues are left.
+  claim every method except [rescue] {
+    @rescues_left == old @rescues_left and every k, turtle in old @colony.turtles {
+      turtle.status != :waiting or @colony.turtles[k] == turtle
+    }
+  }
+  // Each wait that ends uses up a rescue, so a night has no more than it began with.
+  claim every method {
+    @colony.tally().waiting - @rescues_left >= old (@colony.tally().waiting - @rescues_left)
+  }
+  // No turtle ever gains yolk, even by being rescued.
+  claim every method {
+    every k, turtle in old @colony.turtles { @colony.turtles[k].yolk <= turtle.yolk }
   }
   claim every method { @number == old @number }
   // Nobody vanishes, or settles for another door.
@@ -75,10 +95,12 @@ pub type Night {
   claim every method {
     if old @sunrise is not none { @sunrise == old @sunrise and @colony == old @colony }
   }
-  // The player can't move a turtle or a person, touch a track, or hurry the sun.
+  // The player can't move a person, touch a track or hurry the sun, and only moves a turtle by
+  // rescuing it.
   claim every method except [step] {
-    @colony == old @colony and @walkers == old @walkers and @sunrise == old @sunrise
+    @colony.tracks == old @colony.tracks and @walkers == old @walkers and @sunrise == old @sunrise
   }
+  claim every method except [step, rescue] { @colony == old @colony }
 
 pub fn Night.first() -> Night {
   var terrain = Terrain()
@@ -106,6 +128,7 @@ pub fn Night.at_dusk(number: Size, layout: Layout) -> Night {
   claim result.beach.terrain.dunes == layout.dunes
   claim result.colony.turtles.is_empty() and result.colony.tracks.is_empty()
   claim result.colony.laid == evening.eggs_on(number)
+  claim result.rescues_left == 10
 
   Evening { footprints, nests, walkers } = take Evening.of(number)
   var town_lamps = lamps.at_first
@@ -219,6 +242,28 @@ pub fn Night.all_lights(self) -> List<Lamp> {
   claim result == @lamps + @walkers.filter_map(walker => walker.flashlight(@beach.terrain))
 
   @lamps + @flashlights()
+}
+
+// Carries a waiting turtle to the water, or fails with a Refusal.
+pub fn Night.rescue(edit self, turtle: Size) {
+  require turtle < @colony.turtles.size and @colony.turtles[turtle].status == :waiting
+  claim succeeds == (old @sunrise is none and old @rescues_left > 0)
+  claim if fails { identical(self, old self) }
+
+  // It takes one rescue, and changes just that turtle.
+  claim if succeeds {
+    self == Night { ..old self, colony: @colony, rescues_left: old @rescues_left - 1 }
+      and @colony.nests == old @colony.nests
+      and @colony.turtles.size == old @colony.turtles.size
+      and every k, before in old @colony.turtles {
+        @colony.turtles[k] == if k == turtle { before.rescued() } else { before }
+      }
+  }
+
+  if @sunrise is not none { fail Refusal.after_sunrise }
+  if @rescues_left == 0 { fail Refusal.none_left }
+  @colony.rescue(turtle, @tick)
+  @rescues_left -= 1
 }
 
 pub fn Night.turn_hood(edit self, source: Source, toward: Bearing) {

@@ -1,6 +1,9 @@
-import ./colony { Nest, Tally }
+import ./colony { Blame, Nest, Tally }
 import ./fixtures { at_sunrise, lamp_at, shade_well, smooth_beach }
 import ./geometry { inland, seaward }
+import ./outcome { Outcome }
+import ./season { Season }
+import ./town
 import ./way_home
 
 test "left alone, the town strands many hatchlings, and blames its lamps" {
@@ -179,7 +182,109 @@ test "each dusk can be begun again from its number and its layout" {
   }
 }
 
-type Move = turn(Source, Bearing) | pile(Spot) | rake(Spot) | watch(ticks: u8)
+// The first night, left untouched for 45 seconds.
+fn with_fourteen_waiting() -> Night {
+  var night = Night.first()
+  for _ in 0..45 * evening.ticks_per_second { night.step() }
+  expect night.colony.tally() == Tally { crawling: 44, waiting: 14 } and night.rescues_left == 10
+  night
+}
+
+fn waiting_in(night: Night) -> List<Size> {
+  var waiting = List<Size>()
+  for k, turtle in night.colony.turtles {
+    if turtle.status == :waiting { waiting.push(k) }
+  }
+
+  waiting
+}
+
+test "a rescued turtle is let go by the water with no track, and a lamp can lure it again" {
+  var night = with_fourteen_waiting()
+  tracks = copy night.colony.tracks
+  first = waiting_in(night).min_by(k => night.colony.last_moved[k]) else panic("none is waiting")
+  night.rescue(first)
+  turtle = copy night.colony.turtles[first]
+  expect turtle.at.x == 2984 and 0 < turtle.at.y - town.shore_at(2984) <= 100
+  expect turtle.heading == seaward and night.colony.tracks == tracks
+  expect night.colony.tally() == Tally { crawling: 45, waiting: 13 } and night.rescues_left == 9
+
+  for _ in 0..colony.ticks_per_crawl { night.step() }
+  expect night.colony.tracks.filter(track => track.from == turtle.at).map(track => track.lure)
+    == [some(Source.garden)]
+}
+
+test "shading the lamps late, with no rescue, saves 131" {
+  var night = with_fourteen_waiting()
+  shade_well(edit night)
+  colony = at_sunrise(night).colony
+  expect colony.tally() == Tally { swimming: 131, waiting: 41 }
+  expect colony.blame()
+    == [Blame { source: :garden, stranded: 31 }, Blame { source: :terrace, stranded: 10 }]
+}
+
+test "any ten that are then rescued crawl into the sea, and count for the stars and the season" {
+  set_time_limit(2m)
+  var night = with_fourteen_waiting()
+  shade_well(edit night)
+  skipped = each(0, 4)
+  rescued = waiting_in(night)[skipped..skipped + 10].map(k => k)
+  for k in rescued { night.rescue(k) }
+
+  // Turtles don't affect each other, so these two tens cover any other.
+  morning = at_sunrise(night)
+  for k in rescued {
+    var at = night.colony.turtles[k].at, strides = 0
+    for track in morning.colony.tracks[night.colony.tracks.size..] {
+      if track.from != at or town.is_sea(at) { continue }
+      expect track.lure is none
+      (at, strides) = (track.to, strides + 1)
+    }
+
+    expect town.is_sea(at) and 5 <= strides <= 10
+  }
+
+  expect Outcome.of(morning) == Outcome { swimming: 141, waiting: 31, stars: 2 }
+  expect morning.colony.blame()
+    == [Blame { source: :garden, stranded: 21 }, Blame { source: :terrace, stranded: 10 }]
+
+  var season = Season.first()
+  season.enter(morning)
+  expect season.saved() == 141 and season.dusk().rescues_left == 10
+}
+
+test "an eleventh rescue is refused, and so is one after sunrise" {
+  var night = with_fourteen_waiting()
+  var morning = at_sunrise(night)
+  expect morning.rescue(waiting_in(morning)[0]) fails Refusal.after_sunrise
+  expect morning.rescues_left == 10 and morning.next().rescues_left == 10
+
+  for k in waiting_in(night)[..10].map(k => k) { night.rescue(k) }
+  expect night.rescue(waiting_in(night)[0]) fails Refusal.none_left
+  expect night.colony.tally() == Tally { crawling: 54, waiting: 4 } and night.rescues_left == 0
+}
+
+test "a turtle that's stranded again can be rescued again, and reaches the sea though it's spent" {
+  // A second nest keeps the sun down.
+  nests = [0, 9000].map(due => Nest { at: spot(3600, 2400), due, eggs: 1 })
+  lamp = lamp_at(spot(3600, 3250))
+  var night = Night {
+    ..blackout([]),
+    colony: Colony(nests),
+    lamps: [lamp],
+    beach: Beach { ..smooth_beach(), moon: :dark },
+  }
+
+  for _ in 0..3000 {
+    night.step()
+    if not waiting_in(night).is_empty() { night.rescue(0) }
+  }
+
+  expect night.rescues_left == 8 and night.colony.tally() == Tally { swimming: 1 }
+  expect night.colony.turtles[0].yolk < 2 and night.colony.blame().is_empty()
+}
+
+type Move = turn(Source, Bearing) | pile(Spot) | rake(Spot) | watch(ticks: u8) | rescue(which: u8)
 
 test "whatever the player does, the sun rises and every stranding has a cause" (moves: List<Move>) {
   set_time_limit(5m)
@@ -192,6 +297,11 @@ test "whatever the player does, the sun rises and every stranding has a cause" (
       :pile(at) => for _ in 0..10 { night.pile(at) }
       :rake(at) => night.rake(at)
       :watch(ticks) => for _ in 0..ticks { night.step() }
+      :rescue(which) => {
+        waiting = waiting_in(night)
+        if waiting.is_empty() or night.sunrise is not none or night.rescues_left == 0 { continue }
+        night.rescue(waiting[Int(which) % waiting.size])
+      }
     }
   }
 
