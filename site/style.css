@@ -43,7 +43,8 @@ canvas.over-lamp { cursor: grab; }
 .scoreboard dd { margin: 0; font-size: 1.5rem; line-height: 1.2; font-variant-numeric: tabular-nums; }
 /* Its buttons are on the right, since on the left they could lie over the pier's lamp. */
 .season { display: flex; align-items: center; justify-content: flex-end; gap: 0.4rem; margin-top: 0.3rem; font-size: 0.85rem; }
-.season span { padding: 0.1rem 0.6rem; border-radius: 1rem; background: rgb(9 16 38 / 60%); color: #ffdc94; white-space: nowrap; }
+.season span, .rescues { padding: 0.1rem 0.6rem; border-radius: 1rem; background: rgb(9 16 38 / 60%); color: #ffdc94; white-space: nowrap; }
+.rescues { display: inline-block; margin-top: 0.3rem; color: #ffa184; font-size: 0.85rem; }
 .season button { background: rgb(9 16 38 / 70%); color: inherit; pointer-events: auto; }
 .swimming dd { color: #7fe9ee; }
 .waiting dd { color: #ffa184; }
@@ -98,6 +99,9 @@ canvas.over-lamp { cursor: grab; }
 .stars { color: #ffdc94; font-size: 1.2rem; }
 .swatch { display: inline-block; width: 0.65rem; height: 0.65rem; margin-right: 0.35rem; border-radius: 50%; outline: 1px solid rgb(255 255 255 / 50%); }
 
+/* A refused rescue's toast mustn't cover Pause. */
+.toasts { --toasts-inset: auto 1rem 4.2rem auto; }
+
 dialog { width: min(40rem, 100vw - 2rem); max-width: none; background: #0f1834; }
 dialog h2 { outline: none; }
 .summary { width: min(26rem, 100vw - 1rem); }
@@ -126,6 +130,7 @@ dl.shortcuts { display: block; columns: 14rem; column-gap: 2rem; }
   .scoreboard { flex-direction: column; padding-inline: 0.8rem; background: linear-gradient(rgb(6 10 32 / 70%) 70%, transparent); }
   .scoreboard dl { gap: 0.3rem; }
   .season span { margin-right: auto; }
+  .rescues { position: absolute; top: 0.8rem; right: 0.8rem; margin: 0; font-size: 0.75rem; }
   .toolbar button:not(.icon) svg { display: none; }
   .sand { width: 2.6rem; line-height: 1.1; }
 }

@@ -53,14 +53,14 @@ var listener = Listener()
 pub live is_in_dialog = @shows_help or begin_new_season.running or game.season.is_finished()
 
 pub fn press(event: KeyEvent) {
-  if @listener.press(event, all) is some(chosen) { run(chosen) }
+  if @listener.press(event, all) is some(chosen) { run(chosen, is_held: event.repeat) }
 }
 
-pub fn run(chosen: Action) {
+pub fn run(chosen: Action, is_held: Bool = false) {
   match chosen {
     :choose(tool) => controls.choose(tool)
     :steer(toward) => controls.steer(toward)
-    :tap => controls.tap_by_key()
+    :tap => controls.tap_by_key(is_held)
     :zoom(scale) => controls.zoom_by_key(scale)
     :pause => game.toggle_pace(:paused)
     :hurry => game.toggle_pace(:fast)

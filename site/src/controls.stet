@@ -64,11 +64,12 @@ pub fn steer(toward: Bearing) {
   (@cursor, @picked, @is_steered_by_keys) = (@viewport.in_window(to), none, true)
 }
 
-pub fn tap_by_key() {
+// A key that's held goes on digging, but it mustn't spend the night's rescues.
+pub fn tap_by_key(is_held: Bool) {
   if hood_under_pointer() is some(source) {
     game.nudge_hood(source, notch)
   } else if @tool == :hand {
-    @followed = crawler_under_pointer()
+    tap_turtle(may_rescue: not is_held)
   } else {
     move_sand()
   }
@@ -121,7 +122,7 @@ pub fn lift(event: PointerEvent) {
 
   // A finger can't hover, so a jammed hood stays picked, and goes on saying why it didn't turn.
   if @in_focus is some(:lamp(lamp)) and lamp.is_jammed { @picked = lamp.source }
-  if was_tap and @grip == :map { @followed = crawler_under_pointer() }
+  if was_tap and @grip == :map { tap_turtle(may_rescue: @tool == :hand and event.button == 0) }
   if @grip is some(:landing(_)) { move_sand() }
   let_go(event)
 }
@@ -171,14 +172,25 @@ fn hood_under_pointer() -> Source? {
   if lamp.hood is none { none } else { lamp.source }
 }
 
-fn crawler_under_pointer() -> Tag? {
-  at = try @pointed_at
-  turtles = game.tonight.colony.turtles
-  in_reach = turtles.filter(
-    turtle => turtle.status == :crawling and turtle.at.is_within(@viewport.reach(), at)
-  )
-  nearest = try in_reach.min_by(turtle => turtle.at.distance_squared(at))
-  Tag { attempt: game.attempt, turtle: try turtles.find(nearest) }
+// Follows a turtle that's crawling, and rescues one that's waiting.
+fn tap_turtle(may_rescue: Bool) {
+  turtle = turtle_under_pointer() else {
+    @followed = none
+    return
+  }
+
+  tag = Tag { attempt: game.attempt, turtle }
+  if game.tonight.colony.turtles[turtle].status == :crawling {
+    @followed = tag
+  } else if may_rescue {
+    // It may have been followed until it was stranded, and its panorama would hide its last crawl.
+    if @followed == tag { @followed = none }
+    game.rescue(turtle)
+  }
+}
+
+fn turtle_under_pointer() -> Size? {
+  game.tonight.colony.nearest_ashore(try @pointed_at, @viewport.reach())
 }
 
 fn find_focus() -> Focus? {

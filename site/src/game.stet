@@ -145,3 +145,12 @@ pub fn rake(at: Spot) {
   @tonight.rake(at)
   @has_changed = true
 }
+
+pub fn rescue(turtle: Size) {
+  @tonight.rescue(turtle) catch refusal {
+    toasts.show(match refusal {
+      :after_sunrise => "Rescues end at sunrise."
+      :none_left => "No rescues are left tonight."
+    })
+  }
+}

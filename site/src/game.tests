@@ -1,26 +1,18 @@
 import json
 import test_tabs { BrowserTab, css, open_tab, wait }
 import ./page_steps {
-  drag, first_dusk, hold, look, night_after, open_beach, point_at, reach_morning, standing, color,
+  drag, first_dusk, hold, look, night_after, open_beach, point_at, reach_morning, standing, color, shade_first_night,
 }
-import ./rules/fixtures { flawless_season, old_aims }
+import ./rules/fixtures { flawless_season }
 import ./rules/geometry { spot }
-import ./rules/night { Night }
 
 with test_tabs
 
 const try_again = ".season button"
 
-// Aims the hoods, and sweeps the shovel along in front of the hotel's sign.
 fn win_first_night(tab: BrowserTab) {
   tab.press("p")
-  for (source, toward) in old_aims {
-    lamp = Night.first().lamp(source) else panic("the town has no such lamp")
-    drag(tab, lamp.at, lamp.at.moved(toward, 700))
-  }
-
-  tab.press("2")
-  for x in 3580..=4860 by 80 { hold(tab, spot(x, 2800), 200ms) }
+  shade_first_night(tab)
   reach_morning(tab)
   expect tab.texts(css(".report h2")) == ["172 of 172 reached the sea"]
 }

@@ -3,7 +3,8 @@
 import json
 import test_tabs { BrowserTab, TestColor, css, open_blank_tab, wait }
 import ./rules/evening { ticks_per_second }
-import ./rules/geometry { Spot }
+import ./rules/fixtures { old_aims }
+import ./rules/geometry { Spot, spot }
 import ./rules/night { Night }
 import ./rules/season { Season }
 
@@ -76,6 +77,12 @@ pub fn point_at(tab: BrowserTab, at: Spot) {
   tab.point_at(css("canvas"), in_pixels(at.x), in_pixels(at.y))
 }
 
+pub fn click_at(tab: BrowserTab, at: Spot) {
+  point_at(tab, at)
+  tab.pointer_down()
+  tab.pointer_up()
+}
+
 pub fn touch(tab: BrowserTab, at: Spot, finger: Int = 1) {
   tab.finger_down(css("canvas"), in_pixels(at.x), in_pixels(at.y), finger: finger)
 }
@@ -95,6 +102,17 @@ pub fn hold(tab: BrowserTab, at: Spot, time: Duration) {
 
   // The pointer is moved to the sky, where it doesn't show in the picture.
   point_at(tab, Spot { x: 3000, y: 500 })
+}
+
+// Aims the hoods, and sweeps the shovel along in front of the hotel's sign.
+pub fn shade_first_night(tab: BrowserTab) {
+  for (source, toward) in old_aims {
+    lamp = Night.first().lamp(source) else panic("the town has no such lamp")
+    drag(tab, lamp.at, lamp.at.moved(toward, 700))
+  }
+
+  tab.press("2")
+  for x in 3580..=4860 by 80 { hold(tab, spot(x, 2800), 200ms) }
 }
 
 // Hurries through the rest of the night, until the report is up.

@@ -71,6 +71,11 @@ pub view Help() {
         "will switch on flashlights."
       </p>
       <p>
+        "With Look in hand, tap a waiting turtle to rescue it. It's let go at the water's edge, where "
+        "a lamp can still lure it away, so shade the lamps first. You have ten rescues a night. They "
+        "end at sunrise, and don't carry over."
+      </p>
+      <p>
         "A season has eight nights, and five of them bring a trouble. Try a night as often as you "
         "like. It only counts once you go on from its morning."
       </p>

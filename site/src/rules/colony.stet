@@ -107,6 +107,37 @@ pub spec fn tracks_between(before: [Hatchling], after: [Hatchling]) -> [Track] {
 
 pub fn ticks_since_turn(turtle: Size, tick: Size) -> Int { (tick + turtle) % ticks_per_crawl }
 
+// The nearest turtle in reach that's waiting or crawling, or in a tie the first hatched.
+pub fn Colony.nearest_ashore(self, at: Spot, reach: Int) -> Size? {
+  claim (result is none) == not any turtle in @turtles { is_in_reach(turtle, at, reach) }
+  claim if result is some(chosen) {
+    chosen < @turtles.size
+      and is_in_reach(@turtles[chosen], at, reach)
+      and every k, turtle in @turtles {
+        if is_in_reach(turtle, at, reach) {
+          (@turtles[chosen].at.distance_squared(at), chosen) <= (turtle.at.distance_squared(at), k)
+        }
+      }
+  }
+
+  var nearest: Size? = none
+  for k, turtle in @turtles {
+    if turtle.status == :swimming or not turtle.at.is_within(reach, at) { continue }
+    if nearest is some(best)
+        and @turtles[best].at.distance_squared(at) <= turtle.at.distance_squared(at) {
+      continue
+    }
+
+    nearest = k
+  }
+
+  nearest
+}
+
+spec fn is_in_reach(turtle: Hatchling, at: Spot, reach: Int) -> Bool {
+  turtle.status is :waiting | :crawling and turtle.at.is_within(reach, at)
+}
+
 // Carries one turtle to the water, which leaves no track.
 pub fn Colony.rescue(edit self, turtle: Size, tick: Size) {
   require turtle < @turtles.size

@@ -109,3 +109,18 @@ test "the legend has the blame, and then the lures that stranded nobody" {
     == [("none", 0), ("pier", 0)]
   expect after_ticks(0, []).legend().is_empty()
 }
+
+test "the nearest turtle ashore is chosen if it's in reach, and in a tie the first hatched" {
+  (west, east) = (spot(3000, 2000), spot(3100, 2000))
+  var colony = Colony([east, west].map(at => Nest { at, due: 0, eggs: 1 }))
+  colony.hatch(0)
+  expect [3049, 3050, 3180, 3181].map(x => colony.nearest_ashore(spot(x, 2000), 80) else -1)
+    == [1, 0, 0, -1]
+
+  settled = after_ticks(1200, [lamp_at(spot(1700, 3250))])
+  expect settled.tally().swimming > 0 and settled.tally().waiting > 0
+  for k, turtle in settled.turtles {
+    expect settled.nearest_ashore(turtle.at, 80)
+      == if turtle.status == :waiting { some(k) } else { none }
+  }
+}
