@@ -66,6 +66,9 @@ canvas.over-lamp { cursor: grab; }
 }
 
 .caption { translate: -50% calc(-100% - 4px); white-space: nowrap; }
+/* labels.stet gives its size in pixels, so its type is in pixels too. */
+.caption.label { padding: 0; font-size: 13.5px; }
+.label .swatch { width: 10px; height: 10px; margin-right: 6px; }
 .pin { margin: 0; padding: 0 0.45rem; translate: 0 -50%; border-radius: 1rem; background: #ffdc94; color: #1c1630; font-size: 0.7rem; font-weight: 600; white-space: nowrap; }
 .key-cursor { width: 10px; height: 10px; translate: -50% -50%; border: 2px solid; border-radius: 50%; outline: 1px solid #0b1430; }
 

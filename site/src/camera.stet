@@ -19,11 +19,14 @@ fn scale_to_cover(width: F64, height: F64) -> F64 {
   max(max(width, 1.0) / F64(map_width), height / F64(map_depth))
 }
 
+// The scale when it's zoomed all the way out.
+pub fn Camera.least_scale(self) -> F64 { scale_to_cover(@width, @height) }
+
 pub fn Camera.fits(self, width: F64, height: F64) -> Bool { width == @width and height == @height }
 
 // Pans and zooms, as far as the map's edges allow.
 pub fn Camera.follow(edit self, motion: Motion) {
-  least = scale_to_cover(@width, @height)
+  least = @least_scale()
   @placement.follow(motion, min_scale: least, max_scale: least * most_zoom)
   @placement.x = min(max(@placement.x, @width - F64(map_width) * @placement.scale), 0.0)
   @placement.y = min(max(@placement.y, @height - F64(map_depth) * @placement.scale), 0.0)
@@ -49,8 +52,11 @@ pub fn Camera.spot_under(self, x: F64, y: F64) -> Spot {
   spot(east.round().to_int_clamped(), south.round().to_int_clamped())
 }
 
-pub fn Camera.in_window(self, at: Spot) -> (F64, F64) {
-  (@placement.x + F64(at.x) * @placement.scale, @placement.y + F64(at.y) * @placement.scale)
+pub fn Camera.in_window(self, at: Spot) -> (F64, F64) { @point_in_window(at.x, at.y) }
+
+// The point may be beyond the map's edge.
+pub fn Camera.point_in_window(self, east: Int, south: Int) -> (F64, F64) {
+  (@placement.x + F64(east) * @placement.scale, @placement.y + F64(south) * @placement.scale)
 }
 
 // How near to a thing, in centimeters, a press has to be. It's never less than a fingertip.

@@ -17,7 +17,7 @@ pub view KeyCursor() {
   }
 }
 
-pub view Caption(above: Spot, children: view()) {
+view Caption(above: Spot, children: view()) {
   (x, y) = controls.viewport.in_window(above)
 
   <p class="caption" style.left="{x}px" style.top="{y}px">children()</p>

@@ -1,7 +1,8 @@
 import json
 import test_tabs { BrowserTab, css, open_tab, wait }
 import ./page_steps {
-  drag, first_dusk, hold, look, night_after, open_beach, point_at, reach_morning, standing, color, shade_first_night,
+  drag, first_dusk, hold, look, night_after, open_beach, point_at, reach_morning, standing, color,
+  shade_first_night,
 }
 import ./rules/fixtures { flawless_season }
 import ./rules/geometry { spot }

@@ -73,6 +73,11 @@ pub fn covers_any(tab: BrowserTab, target: Str, places: [Spot]) -> Bool {
   )
 }
 
+pub fn overlap(tab: BrowserTab, one: Str, other: Str) -> Bool {
+  (a, b) = (tab.bounding_box(one), tab.bounding_box(other))
+  a.x < b.x + b.width and b.x < a.x + a.width and a.y < b.y + b.height and b.y < a.y + a.height
+}
+
 pub fn point_at(tab: BrowserTab, at: Spot) {
   tab.point_at(css("canvas"), in_pixels(at.x), in_pixels(at.y))
 }

@@ -1,28 +1,23 @@
 // What the morning finds: how the night went, and which lights were to blame.
 import icons { Icon }
-import ./captions { Caption }
+import ./controls
 import ./game
+import ./labels { Request, label_height, label_width, place_labels }
 import ./picture/tracks { ink, seaward_ink }
-import ./rules/colony { Blame, Track }
-import ./rules/geometry { Spot, spot }
-import ./rules/lamps { Lamp }
+import ./rules/colony { Blame }
+import ./rules/geometry { Rectangle }
+import ./rules/lamps { Source }
+import ./rules/night { Night }
 import ./rules/outcome { Outcome, Stars, most_stars }
 import ./rules/season { night_count }
-import ./rules/town
 
 pub view Report() {
   // The tracks are finished, so there's no need to go through them again on each tick.
   var causes = game.tonight.colony.legend()
   live outcome = Outcome.of(game.tonight)
+  live scale = controls.viewport.least_scale()
 
-  for k, cause in @causes key k {
-    if cause.stranded > 0
-        and cause.source is some(source)
-        and game.tonight.lamp(source) is some(lamp) {
-      <Label lamp={lamp} cause={cause}/>
-    }
-  }
-
+  <Labels key={"{@scale}"} causes={@causes} scale={@scale}/>
   if not game.shows_report { return }
   <section class="report glass" aria-label="The morning's count">
     <header>
@@ -41,7 +36,7 @@ pub view Report() {
     if not game.is_report_folded {
       <ul>
         for k, cause in @causes key k {
-          <li><Swatch cause={cause}/>{explain(cause)}</li>
+          <li><Swatch lure={cause.source}/>{explain(cause)}</li>
         }
       </ul>
       <footer>
@@ -55,29 +50,34 @@ pub view Report() {
   </section>
 }
 
-view Label(lamp: Lamp, cause: Blame) {
-  var place = label_place(lamp.at, game.tonight.colony.tracks)
+data Label { source: Source, box: Rectangle }
 
-  <Caption above={@place}><Swatch cause={cause}/>{lamp.source.title}</Caption>
+// They're placed for the widest view that this window has. Zooming in only draws them apart.
+view Labels(causes: [Blame], scale: F64) {
+  var placed = labels_for(causes, game.tonight, scale)
+
+  for label in @placed key label.source {
+    (x, y) =
+      controls.viewport.point_in_window((label.box.left + label.box.right) / 2, label.box.bottom)
+    <p
+      class="caption label"
+      style.left="{x}px"
+      style.top="{y}px"
+      style.width="{label_width(label.source)}px"
+      style.line-height="{label_height}px"
+    >
+      <Swatch lure={label.source}/>{label.source.title}
+    </p>
+  }
 }
 
-// Where a label may stand, in centimeters from its lamp, with the best first.
-const label_offsets: List<(Int, Int)> = [
-  (0, 330), (0, -90), (450, -90), (-450, -90), (450, 330), (-450, 330), (0, -400), (0, 600),
-]
-
-// A street lamp's label is on its town side. Out on the beach, tracks can come from any side, so a
-// label goes wherever it covers the fewest.
-fn label_place(lamp: Spot, tracks: [Track]) -> Spot {
-  places = label_offsets.map(((east, south)) => spot(lamp.x + east, lamp.y + south))
-  if places[0].y > town.promenade.top { return places[0] }
-  places.min_by(place => tracks.count(track => is_under_label(track.to, place)))
-    else panic("there are several places")
-}
-
-// In a small window, a label is about eleven meters by two.
-fn is_under_label(at: Spot, place: Spot) -> Bool {
-  (at.x - place.x).abs() <= 550 and place.y - 230 <= at.y <= place.y
+// One for each lamp that stranded a turtle.
+fn labels_for(causes: [Blame], morning: Night, scale: F64) -> List<Label> {
+  blamed =
+    causes.filter(cause => cause.stranded > 0).filter_map(cause => morning.lamp(try cause.source))
+  boxes =
+    place_labels(blamed.map(lamp => Request.of(lamp.source, lamp.at, scale)), morning.colony.tracks)
+  List.filled_by(blamed.size, k => Label { source: blamed[k].source, box: boxes[k] })
 }
 
 pub view StarRow(earned: Stars) {
@@ -87,8 +87,8 @@ pub view StarRow(earned: Stars) {
 }
 
 // A dot in the color of the tracks.
-view Swatch(cause: Blame) {
-  color = cause.source.map(ink) else seaward_ink
+view Swatch(lure: Source?) {
+  color = lure.map(ink) else seaward_ink
 
   <i
     class="swatch"

@@ -1,5 +1,8 @@
-import test_tabs { becomes_true, css, wait }
-import ./page_steps { color, covers_any, drag, look, night_after, open_beach, reach_morning }
+import test_tabs { BrowserTab, becomes_true, css, wait }
+import ./page_steps {
+  color, covers_any, drag, look, night_after, open_beach, overlap, reach_morning,
+}
+import ./rules/fixtures { at_sunrise, flawless_season }
 import ./rules/geometry { spot }
 
 expect how_people_fared(1) == "1 person needed a flashlight."
@@ -88,10 +91,36 @@ test "at 1260 by 700 the report and the bar's label are off the tracks, and the 
   expect tab.is_visible("Next night")
 }
 
-test "a label on the beach goes to a side that's free of tracks" {
-  (lamp, toward) = (spot(3750, 2100), each(0, 45, 90, 135, 180, 225, 270, 315))
-  tracks =
-    List.filled_by(60, k => Track { from: lamp, to: lamp.moved(toward, k * 13), lure: :lantern })
-  place = label_place(lamp, tracks)
-  expect place.is_within(600, lamp) and not tracks.any(track => is_under_label(track.to, place))
+test "on night 3's morning no label overlaps another, and the two by the stall cover no track"
+    with test_tabs {
+  set_time_limit(20m)
+  season = flawless_season(2)
+  tracks = at_sunrise(season.dusk()).colony.tracks
+    .flat_map(track => [track.to] + [0, 90, 180, 270].map(toward => track.to.moved(toward, 12)))
+  tab = open_beach(saved: season)
+  reach_morning(tab)
+  expect_labels_apart(tab)
+
+  tab.resize(1260, 700)
+  wait(1s)
+  expect_labels_apart(tab)
+  for title in ["Market lamp", "Ice cream sign"] {
+    label = css(".label", text: title)
+    expect not covers_any(tab, label, tracks) and not overlap(tab, label, css(".toolbar .glass"))
+    expect not tab.overflows_horizontally(label)
+  }
+
+  tab.resize(360, 640)
+  wait(1s)
+  expect_labels_apart(tab)
+  tab.press("z")
+  expect_labels_apart(tab)
+}
+
+fn expect_labels_apart(tab: BrowserTab) {
+  labels = tab.texts(css(".label")).map(title => css(".label", text: title))
+  expect labels.size == 6
+  for k, label in labels {
+    for earlier in labels[..k] { expect not overlap(tab, label, earlier) }
+  }
 }

@@ -17,7 +17,9 @@ pub view Scoreboard() {
         "Night {game.tonight.number} of {night_count} · {game.tonight.beach.moon.title} · "
         {what_comes_next(game.tonight)}
       </p>
-      <output class="rescues">"{game.tonight.rescues_left.with_noun("rescue", "rescues")} left"</output>
+      <output class="rescues">
+        "{game.tonight.rescues_left.with_noun("rescue", "rescues")} left"
+      </output>
     </hgroup>
     <div class="figures">
       <dl>
