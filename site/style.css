@@ -116,6 +116,11 @@ dialog h2 { outline: none; }
 .summary p { margin: 0; text-align: center; }
 dl.shortcuts { display: block; columns: 14rem; column-gap: 2rem; }
 
+/* The season's buttons are taller for a finger. */
+@media (any-pointer: coarse) {
+  .report, .troubles { --top: 6.6rem; }
+}
+
 /* There's room for the report between the title and the sun. */
 @media (min-width: 1160px) {
   .report { --top: 0.6rem; right: auto; left: max(16.7rem, 54% - 27rem); }
@@ -128,12 +133,15 @@ dl.shortcuts { display: block; columns: 14rem; column-gap: 2rem; }
 }
 
 @media (max-width: 600px) {
-  .report, .troubles { --top: 8.4rem; inset-inline: 0.6rem; width: auto; }
-  .toasts { --toasts-inset: auto 0.6rem 4rem 0.6rem; }
+  .report, .troubles { --top: 9rem; inset-inline: 0.6rem; width: auto; }
+  .toasts { --toasts-inset: auto 0.6rem 4.2rem 0.6rem; }
   .scoreboard { flex-direction: column; padding-inline: 0.8rem; background: linear-gradient(rgb(6 10 32 / 70%) 70%, transparent); }
   .scoreboard dl { gap: 0.3rem; }
-  .season span { margin-right: auto; }
+  .season span { margin-right: auto; font-size: 0.75rem; }
+  .season button { padding-inline: 0.5rem; }
   .rescues { position: absolute; top: 0.8rem; right: 0.8rem; margin: 0; font-size: 0.75rem; }
+  .toolbar .glass { width: min(100%, 24rem); }
+  .toolbar button:not(.icon) { flex: 1; padding-inline: 0; }
   .toolbar button:not(.icon) svg { display: none; }
   .sand { width: 2.6rem; line-height: 1.1; }
 }

@@ -1,5 +1,6 @@
-import test_tabs { css, open_tab, wait }
-import ./page_steps { open_beach }
+import test_tabs { BrowserTab, css, open_tab, wait }
+import ./page_steps { open_beach, overlap, reach_morning }
+import ./rules/fixtures { flawless_season }
 
 with test_tabs
 
@@ -50,4 +51,34 @@ test "on a phone, the help opens at its top" {
   tab.resize(360, 640)
   tab.click("Help")
   expect tab.bounding_box(css("dialog h2")).y > 0.0
+}
+
+test "on a touch screen, night 8's buttons and figures are all on show, by night and in the morning" {
+  set_time_limit(20m)
+  tab = open_beach(has_touch: true, saved: flawless_season(7))
+  expect_to_fit(tab, ".troubles", ["Dismiss the warning"])
+  reach_morning(tab)
+  expect_to_fit(tab, ".report", [
+    "Details",
+    css(".report button", text: "Try again"),
+    "Finish the season",
+  ])
+}
+
+fn expect_to_fit(tab: BrowserTab, panel: Str, its_buttons: List<Text>) {
+  above = ["Try again", "New season"].map(label => css(".season button", text: label))
+  below: List<Text> = ["Look", "Dune", "Rake", "Pause", "Fast forward", "Help"]
+  buttons = above + below + its_buttons
+  expect tab.count(css("button")) == buttons.size
+  for (width, height) in [(360, 640), (390, 780), (900, 500)] {
+    tab.resize(width, height)
+    for part in buttons
+        + [css(".rescues"), css(".season span"), css(".toolbar .glass"), css(panel)] {
+      box = tab.bounding_box(part)
+      expect box.x >= 0.0 and box.x + box.width <= F64(width)
+      expect box.y >= 0.0 and box.y + box.height <= F64(height)
+    }
+
+    for part in above + below + [css(".rescues")] { expect not overlap(tab, css(panel), part) }
+  }
 }
