@@ -70,7 +70,11 @@ fn free_box(request: Request, taken: [Rectangle], tracks: [Track]) -> Rectangle 
   // In a tiny window every place may be taken, but there's always room above those in its column.
   column = request.box_above(request.lamp.x, request.lamp.y)
   var bottom = column.bottom
-  for other in taken {
+  for done, other in taken {
+    invariant every earlier in taken[..done] {
+      earlier.right <= column.left or column.right <= earlier.left or bottom <= earlier.top
+    }
+
     if other.left < column.right and column.left < other.right { bottom = min(bottom, other.top) }
   }
 
@@ -87,6 +91,12 @@ fn is_on_show(box: Rectangle) -> Bool {
 }
 
 fn are_apart(one: Rectangle, other: Rectangle) -> Bool {
+  // They have no area in common.
+  claim if result {
+    min(one.right, other.right) <= max(one.left, other.left)
+      or min(one.bottom, other.bottom) <= max(one.top, other.top)
+  }
+
   one.right <= other.left
     or other.right <= one.left
     or one.bottom <= other.top

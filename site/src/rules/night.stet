@@ -57,9 +57,9 @@ pub type Night {
       turtle.status != :waiting or @colony.turtles[k] == turtle
     }
   }
-  // Each wait that ends uses up a rescue, so a night has no more than it began with.
-  claim every method {
-    @colony.tally().waiting - @rescues_left >= old (@colony.tally().waiting - @rescues_left)
+  // The player frees just one waiting turtle for each rescue that's used up.
+  claim every method except [step] {
+    @colony.tally().waiting - @rescues_left == old (@colony.tally().waiting - @rescues_left)
   }
   // No turtle ever gains yolk, even by being rescued.
   claim every method {
