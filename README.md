@@ -8,6 +8,7 @@ Each day the wind swings a few hoods round and wears down your dunes, and the mo
 - **Raise dunes** to hide the neon signs, which have no hoods. There's only so much sand.
 - **Rake** away deep footprints, or a dune whose sand you need.
 - **Look** through a hatchling's eyes. Point at the sand to see the panorama from there, or tap a hatchling to follow it. Scroll or pinch to get closer.
+- **Rescue** a stranded turtle by tapping it with Look in hand. There are ten rescues a night.
 - **Pause** to think, or fast forward. A ring marks the nest that erupts next.
 - **The keys** can do all of that. W, A, S and D move a pointer, E uses the tool there, T tries the night again, N goes on from the morning, and `?` lists the rest.
 
@@ -44,7 +45,7 @@ With Look in hand, a tap, a click or E chooses the nearest waiting or crawling t
 - **There are ten rescues a night,** and nothing else ends a turtle's wait. Unused ones don't carry over. With none left, or after sunrise, the tap changes nothing and says why.
 - **A rescue gives no yolk.** The less a turtle has, the nearer to the water it's let go. One that can't pay for a single stride is put just into the water, and swims at once.
 
-**A question for the owner:** should a rescue give a spent turtle some yolk? You asked to watch each one crawl in, but yolk is never gained and every crawl costs some. Those rules were kept, so a turtle with less than two units reaches the sea without crawling.
+**A question for the owner:** should a rescue give a spent turtle some yolk? You asked to watch each one crawl in, but yolk is never gained and every crawl costs some. Those rules were kept, so a turtle that can't pay for one stride reaches the sea without crawling. That's common round a lantern, where turtles circle until they're spent.
 
 ## Rules that the owner has settled
 
@@ -55,15 +56,18 @@ With Look in hand, a tap, a click or E chooses the nearest waiting or crawling t
 
 ## The rules that it keeps
 
-These are proved, for every call that returns. What's said of one crawl holds for the night that's played: a turtle only ever changes by crawling on its turn, on the night's own beach, under that night's lamps and the people's flashlights.
+These are proved, for every call that returns. What's said of one crawl holds for the night that's played: unless it's rescued, a turtle only ever changes by crawling on its turn, on the night's own beach, under that night's lamps and the people's flashlights.
 
 - **A hatchling is never influenced by a lamp that's hidden from it.** Adding or removing such a lamp changes nothing about its crawl. A lamp is hidden if its hood is in the way, or if the land rises above the line to its bulb anywhere along it, to the centimeter. A flashlight is a lamp whose hood faces the same way as its owner. The hood's angle is only tested, and so is that people face the way that they walk.
 - **Light draws a hatchling, and tall, dark shapes turn it away.** It picks the most inviting of 24 headings in its panorama, where glare comes from the lamps in view and darkness from the steepest skyline at seven distances, so a dune that's over ten meters off may be missed. More light in one sector, such as one more lamp, can only turn that heading toward it, and more darkness only away. On a horizon that's otherwise even, it heads straight for a light, and puts a dark shape out of sight. How light fades with distance, and most of the shape of the sea's glow, are only tested.
 - **It turns toward that heading** by 35 degrees a crawl, until it's within 50 degrees. One that's 130 degrees off or more may turn either way. The wobble that spreads a nest into a fan is only tested.
-- **Each crawl spends whole units of yolk, and more uphill.** A move costs two units on the flat or downhill, more if it rises, and never less for being steeper. Yolk is never gained or overdrawn, and no hatchling goes on crawling without spending some.
+- **Each crawl spends whole units of yolk, and more uphill.** A move costs two units on the flat or downhill, more if it rises, and never less for being steeper. Yolk is never gained, even in a rescue, or overdrawn, and no hatchling goes on crawling without spending some.
 - **It has to get through the footprints in its way.** Every footprint that a person leaves goes on the beach, and only the rake removes one before the next dusk. A footprint is lower than the sand around it, and a stride costs as much when it slips. Only a footprint's rim, or a rise of over 22 cm, stops a stride that's paid for. Where people leave footprints, how deep those are, and that five tries in six slip at the rim, are only tested.
-- **Every hatched turtle is counted once,** as crawling, swimming or waiting for rescue. The three counts add up to the eggs that have left their nests, and a nest that's due lets one out every 13 ticks until it's empty. A crawl from the sand makes a swimmer exactly when it ends in the sea, and a turtle only waits if it can't pay for its stride or has reached the promenade. One that's swimming or waiting stays so for the rest of the night, whatever the player does.
-- **Each move leaves one track,** from where the turtle was to where it is, marked with the lure that it saw. There's a lure just when lamps turn its heading by more than 30 degrees. The lure is a lamp in view that adds to that heading's appeal, and no other lamp adds more. That whole fans then point to the sea or to their lamp is only tested.
+- **Every hatched turtle is counted once,** as crawling, swimming or waiting for rescue. The three counts add up to the eggs that have left their nests, and a nest that's due lets one out every 13 ticks until it's empty. A crawl from the sand makes a swimmer exactly when it ends in the sea, and a turtle only waits if it can't pay for its stride or has reached the promenade. One that's swimming stays so for the rest of the night, whatever the player does.
+- **A night has at most ten rescues, and nothing else ends a turtle's wait.** Each dusk has ten. A waiting turtle's rescue succeeds just when one is left and the sun isn't up. It then uses up one, and changes that turtle and no other. A refusal changes nothing.
+- **A rescued turtle goes straight seaward,** to within a meter of the water's edge, and faces the sea. It leaves no track, and keeps its yolk and its memory of lamps. With three units of yolk or more it's let go on the sand, and with under two it swims at once. That it then reaches the sea on a dark, smooth beach is only tested, at every centimeter of the shore.
+- **The turtle that's chosen** is the nearest waiting or crawling one in reach, or in a tie the first hatched. That a tap uses that choice, and that a hood comes first, are only tested.
+- **Each crawl that moves leaves one track,** from where the turtle was to where it is, marked with the lure that it saw. There's a lure just when lamps turn its heading by more than 30 degrees. The lure is a lamp in view that adds to that heading's appeal, and no other lamp adds more. That whole fans then point to the sea or to their lamp is only tested.
 - **The morning blames the light that each waiting turtle followed longest,** and no light if it followed none. Each cause is listed once, worst first, with just the turtles that it stranded, and the list adds up to the turtles that are waiting.
 - **The sun waits until everyone is home,** every egg has hatched and no turtle is crawling, and then it rises at once. Only someone who's at the end of their route counts as home.
 - **Sand is only moved.** The dunes and the spare sand always add up to the same supply. The shovel can only raise the land and the rake can only lower it, each at the posts inside its ring. The land's height between its posts is their blend, to within 2 mm.
@@ -72,6 +76,7 @@ These are proved, for every call that returns. What's said of one crawl holds fo
 - **A saved season reads back the same,** and a dusk is made from the season alone, with its saved dunes and no turtle or track. That the page begins every attempt from there, and that the morning's hoods and dunes carry on, are only tested.
 - **A trouble holds all night.** Nothing turns a jammed hood or lights a dead lamp. A dead lamp has no brightness anywhere, and is never a lure. A lantern has no hood, and is always 30 cm above the sand where it stands. Which nights have which troubles is only tested.
 - **The legend has an entry for every track's lure,** or for its having none. Its words and colors are only tested.
+- **The boxes that are chosen for the morning's labels never overlap.** That each label is drawn within its box, near its lamp and off the tracks is only tested.
 
 The proofs take bearings, distances, the shoreline and the bare town's heights as the code works them out. Those are only tested, and so is everything else. That includes:
 
@@ -99,15 +104,15 @@ That nothing panics isn't proved. Any index or sum that the compiler can't show 
 - A second tab joins as soon as the first goes on or begins a new season, and its own attempt is dropped. Browsers have no lock on this storage, so if two go on within a few milliseconds, the later may be the one that counts.
 - The record is part of the save, so it's lost if that can't be read. The page says so on each visit until something new is saved.
 - A rescued turtle remembers the lamps that it followed. If it's stranded again, the blame goes to the one that it followed longest in the whole night.
-- A rescue moves neither the map nor the panorama. Holding E rescues one turtle, and only the mouse's main button rescues. A tap on empty sand still stops following a hatchling.
-- No two of the morning's labels overlap. The lamp that stranded more has first choice of place.
+- A rescue doesn't move the map, or follow the turtle. Holding E rescues one turtle, and only the mouse's main button rescues. A tap on empty sand still stops following a hatchling.
+- No two of the morning's labels overlap. The lamp that stranded more has first choice of place. The caption of a lamp that's pointed at may lie over one, until the pointer moves on.
 - A finger digs or rakes after a sixth of a second, or as it lifts, so that a pinch moves no sand.
 
 ## The code
 
 - site/src/rules has the world, whose state is all whole numbers. Start with night.stet, and then hatchling.stet and season.stet. trouble.stet places the troubles, and its tests have a play that earns every star. Claims stand beside the code that they're about, but the longer proofs about light and sight are in its proofs/ folder.
 - site/src/picture has the shaders, which painter.stet puts in order. There are no images.
-- The rest of site/src is the page. game.stet holds the night and saves the season, and controls.stet follows the pointer.
+- The rest of site/src is the page. game.stet holds the night and saves the season, controls.stet follows the pointer, and labels.stet places the morning's labels.
 - saved/ records the layout of a saved season. Run `stet accept` after changing that.
 
 The page uses Stet's look, icons, dialog, shortcuts, tooltips, toasts, gestures and storage, and extra/data_table for the season's summary. It leaves out extra/zoomable, which moves a finished picture and takes drags for itself, where this canvas is redrawn at each zoom and needs drags for its tools. The morning's report is a legend of colored dots, and not a table.
