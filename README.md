@@ -56,27 +56,27 @@ With Look in hand, a tap, a click or E chooses the nearest waiting or crawling t
 
 ## The rules that it keeps
 
-These are proved, for every call that returns. What's said of one crawl holds for the night that's played: unless it's rescued, a turtle only ever changes by crawling on its turn, on the night's own beach, under that night's lamps and the people's flashlights.
+These are proved, apart from the parts that say they're only tested. The proofs don't rule out a crash or a hang. A crawl is one look around and one stride, and what's said of it holds all night: unless it's rescued, a turtle only ever changes by crawling, on that night's beach, under its lamps and the people's flashlights.
 
 - **A hatchling is never influenced by a lamp that's hidden from it.** Adding or removing such a lamp changes nothing about its crawl. A lamp is hidden if its hood is in the way, or if the land rises above the line to its bulb anywhere along it, to the centimeter. A flashlight is a lamp whose hood faces the same way as its owner. The hood's angle is only tested, and so is that people face the way that they walk.
-- **Light draws a hatchling, and tall, dark shapes turn it away.** It picks the most inviting of 24 headings in its panorama, where glare comes from the lamps in view and darkness from the steepest skyline at seven distances, so a dune that's over ten meters off may be missed. More light in one sector, such as one more lamp, can only turn that heading toward it, and more darkness only away. On a horizon that's otherwise even, it heads straight for a light, and puts a dark shape out of sight. How light fades with distance, and most of the shape of the sea's glow, are only tested.
+- **Light draws a hatchling, and tall, dark shapes turn it away.** It picks the most inviting of 24 headings, by the lamps in view and the height of the skyline. It judges the skyline at just seven distances, so it may miss a dune that's over ten meters off. More light from one direction, such as one more lamp, can only turn its choice that way, and more darkness only away. On a horizon that's otherwise even, it heads straight for a light, and puts a dark shape out of sight. How light fades with distance, and most of the shape of the sea's glow, are only tested.
 - **It turns toward that heading** by 35 degrees a crawl, until it's within 50 degrees. One that's 130 degrees off or more may turn either way. The wobble that spreads a nest into a fan is only tested.
 - **Each crawl spends whole units of yolk, and more uphill.** A move costs two units on the flat or downhill, more if it rises, and never less for being steeper. Yolk is never gained, even in a rescue, or overdrawn, and no hatchling goes on crawling without spending some.
 - **It has to get through the footprints in its way.** Every footprint that a person leaves goes on the beach, and only the rake removes one before the next dusk. A footprint is lower than the sand around it, and a stride costs as much when it slips. Only a footprint's rim, or a rise of over 22 cm, stops a stride that's paid for. Where people leave footprints, how deep those are, and that five tries in six slip at the rim, are only tested.
-- **Every hatched turtle is counted once,** as crawling, swimming or waiting for rescue. The three counts add up to the eggs that have left their nests, and a nest that's due lets one out every 13 ticks until it's empty. A crawl from the sand makes a swimmer exactly when it ends in the sea, and a turtle only waits if it can't pay for its stride or has reached the promenade. One that's swimming stays so for the rest of the night, whatever the player does.
+- **Every hatched turtle is counted once,** as crawling, swimming or waiting for rescue. The three counts add up to the eggs that have left their nests, and a nest that's due lets out about two a second until it's empty. A crawl from the sand makes a swimmer exactly when it ends in the sea, and a turtle only waits if it can't pay for its stride or has reached the promenade. One that's swimming stays so for the rest of the night, whatever the player does.
 - **A night has at most ten rescues, and nothing else ends a turtle's wait.** Each dusk has ten. A waiting turtle's rescue succeeds just when one is left and the sun isn't up. It then uses up one, and changes that turtle and no other. A refusal changes nothing.
 - **A rescued turtle goes straight seaward,** to within a meter of the water's edge, and faces the sea. It leaves no track, and keeps its yolk and its memory of lamps. With three units of yolk or more it's let go on the sand, and with under two it swims at once. That it then reaches the sea on a dark, smooth beach is only tested, at every centimeter of the shore.
-- **The turtle that's chosen** is the nearest waiting or crawling one in reach, or in a tie the first hatched. That a tap uses that choice, and that a hood comes first, are only tested.
-- **Each crawl that moves leaves one track,** from where the turtle was to where it is, marked with the lure that it saw. There's a lure just when lamps turn its heading by more than 30 degrees. The lure is a lamp in view that adds to that heading's appeal, and no other lamp adds more. That whole fans then point to the sea or to their lamp is only tested.
-- **The morning blames the light that each waiting turtle followed longest,** and no light if it followed none. Each cause is listed once, worst first, with just the turtles that it stranded, and the list adds up to the turtles that are waiting.
+- **The turtle that's chosen to follow or rescue** is the nearest waiting or crawling one in reach, or in a tie the first hatched. That a tap uses that choice, and that a hood comes first, are only tested.
+- **Each crawl that moves leaves one track,** from where the turtle was to where it is, marked with the lamp that lured it, if any. A turtle is lured just when lamps turn its choice of heading by more than 30 degrees. The lure is then the lamp in view that pulls hardest that way. That whole fans then point to the sea or to their lamp is only tested.
+- **Each waiting turtle is blamed on the light that it followed longest,** or on no light if it followed none. The count of blame has each cause once, worst first, and adds up to the turtles that are waiting. That the morning's report shows this count is only tested.
 - **The sun waits until everyone is home,** every egg has hatched and no turtle is crawling, and then it rises at once. Only someone who's at the end of their route counts as home.
-- **Sand is only moved.** The dunes and the spare sand always add up to the same supply. The shovel can only raise the land and the rake can only lower it, each at the posts inside its ring. The land's height between its posts is their blend, to within 2 mm.
+- **Sand is only moved.** The dunes and the spare sand always add up to the same supply. The land's height is kept at points 40 cm apart, and is blended between them to within 2 mm. The shovel can only raise the points inside its ring, and the rake can only lower them.
 - **The season counts each night once.** Only a morning of the current night is entered, with the turtles that swam and waited in it, and any other attempt changes nothing. An entry then stands until a new season. Each entry's swimming and waiting add up to its night's eggs, and a save where they don't is unreadable. That the night being entered has that many eggs is checked on every call.
 - **The record** changes only when a season is finished, to that season's total if it's higher. A new season keeps it, has no entries, and begins at the very first dusk.
-- **A saved season reads back the same,** and a dusk is made from the season alone, with its saved dunes and no turtle or track. That the page begins every attempt from there, and that the morning's hoods and dunes carry on, are only tested.
+- **A saved season reads back the same,** and a night begins with no turtle or track. That the morning's hoods and dunes are saved, and that the next night, a second try and a reload all begin with the saved ones, are only tested.
 - **A trouble holds all night.** Nothing turns a jammed hood or lights a dead lamp. A dead lamp has no brightness anywhere, and is never a lure. A lantern has no hood, and is always 30 cm above the sand where it stands. Which nights have which troubles is only tested.
-- **The legend has an entry for every track's lure,** or for its having none. Its words and colors are only tested.
-- **The boxes that are chosen for the morning's labels never overlap.** That each label is drawn within its box, near its lamp and off the tracks is only tested.
+- **The morning's legend leaves out no track.** It has an entry for each light that lured one, and for the tracks that no light lured. Its words and colors are only tested.
+- **The places chosen for the morning's labels never overlap each other.** That each label fits its place, and how near it is to its lamp and to the tracks, are only tested. The toolbar or the report can still cover one.
 
 The proofs take bearings, distances, the shoreline and the bare town's heights as the code works them out. Those are only tested, and so is everything else. That includes:
 
