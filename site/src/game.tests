@@ -2,7 +2,7 @@ import json
 import test_tabs { BrowserTab, css, open_tab, wait }
 import ./page_steps {
   drag, first_dusk, hold, look, night_after, open_beach, point_at, reach_morning, standing, color,
-  shade_first_night,
+  shade_first_night, joined, saved_season,
 }
 import ./rules/fixtures { flawless_season }
 import ./rules/geometry { spot }
@@ -90,10 +90,6 @@ fn the_beach(tab: BrowserTab) -> List<Text> {
   standing(tab) + tab.texts(css(".scoreboard dd, .sand"))
 }
 
-fn saved_season(tab: BrowserTab) -> Season {
-  json.decode<Season>(tab.stored(:local, "season") else panic("nothing is saved"))
-}
-
 test "a reload returns to the dusk that the night began with" {
   set_time_limit(20m)
   (crest, pier_lamp) = (spot(3200, 2640), spot(1260, 860))
@@ -132,7 +128,7 @@ test "of two tabs at the same morning, the first to go on counts, and the other 
 
   first.click("Next night")
   for key in ["n", "t", "n"] { second.press(key) }
-  expect second.is_visible("Another tab has moved the season on, so this one has joined it.")
+  expect second.is_visible(joined)
   expect the_beach(second) == the_beach(first) and standing(second)[1] == "172 saved · 3 stars"
   expect saved_season(second).outcomes.size == 1
 }

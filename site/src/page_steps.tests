@@ -137,3 +137,9 @@ pub const first_dusk: List<Text> = [
   "Night 1 of 8 · Full moon · Next nest in 18 s",
   "0 saved · 0 stars",
 ]
+
+pub fn saved_season(tab: BrowserTab) -> Season {
+  json.decode<Season>(tab.stored(:local, "season") else panic("nothing is saved"))
+}
+
+pub const joined = "Another tab has moved the season on, so this one has joined it."

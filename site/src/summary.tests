@@ -1,6 +1,8 @@
 import json
 import test_tabs { BrowserTab, css, open_blank_tab, wait }
-import ./page_steps { first_dusk, open_beach, open_with, reach_morning, standing }
+import ./page_steps {
+  first_dusk, joined, open_beach, open_with, reach_morning, saved_season, standing,
+}
 import ./rules/fixtures { at_sunrise, flawless_season }
 import ./rules/season { Season }
 
@@ -41,7 +43,7 @@ test "after a second season that saves fewer, the record is still the first one'
   set_time_limit(20m)
   tab = open_with(flawless_season(8))
   tab.click("New season")
-  var second = json.decode<Season>(tab.stored(:local, "season") else panic("nothing is saved"))
+  var second = saved_season(tab)
   for _ in 0..8 { second.enter(at_sunrise(second.dusk())) }
   tab.store(:local, "season", json.encode(second))
   expect tab.count(css(".summary tbody tr")) == 8
@@ -73,6 +75,37 @@ test "a new season doesn't discard results that this tab hasn't heard of" {
   tab.store(:local, "season", json.encode(flawless_season(1)), is_heard: false)
   tab.click("New season")
   expect standing(tab)[1] == "172 saved · 3 stars"
+}
+
+test "the question closes when another tab goes on, and is then asked of the nights that it joined" {
+  tab = open_with(flawless_season(1))
+  tab.click("New season")
+  expect tab.is_visible("The results of its 1 night will be lost.")
+  tab.store(:local, "season", json.encode(flawless_season(7)))
+  expect not tab.is_visible("Give up this season?") and tab.is_visible(joined)
+  eighth_dusk: List<Text> = [
+    "Night 8 of 8 · Gibbous moon · Next nest in 18 s",
+    "1,253 saved · 21 stars",
+  ]
+  expect standing(tab) == eighth_dusk
+
+  tab.click("New season")
+  expect tab.is_visible("The results of its 7 nights will be lost.")
+  tab.click("Keep playing")
+  tab.reload()
+  expect standing(tab) == eighth_dusk
+}
+
+test "when another tab finishes the season, the summary has no question behind it" {
+  set_time_limit(20m)
+  tab = open_beach(saved: flawless_season(7))
+  tab.click("New season")
+  expect tab.count(css("dialog.confirm")) == 1
+  tab.store(:local, "season", json.encode(flawless_season(8)))
+  expect tab.count(css("dialog.confirm")) == 0 and tab.is_focused(css(".summary h2"))
+
+  tab.click("New season")
+  expect standing(tab) == first_dusk and saved_season(tab).record == 1420
 }
 
 test "the night waits for the answer" {
