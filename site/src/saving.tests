@@ -1,0 +1,89 @@
+// Whatever this tab and another do, and in whatever order, no night is lost unawares.
+import json
+import random { Rng }
+import test_tabs { BrowserTab, css }
+import ./page_steps { open_with, saved_season }
+import ./rules/fixtures { flawless_season }
+import ./rules/season { Season }
+
+with test_tabs
+
+// `go_ahead` presses "New season", or "Give it up" if the question is open. A tab that's frozen
+// doesn't hear of another's save.
+type Step = go_ahead | keep_playing | other_tab_saves(nights: Size, is_heard: Bool) | reload
+
+// What the player is owed. `known` is what this tab last knew to be stored.
+data Model { shown: Season, known: Season, stored: Season, is_asking: Bool = false }
+
+fn Model.join(edit self) { (@shown, @known, @is_asking) = (@stored, @stored, false) }
+
+fn Model.start_over(edit self) {
+  @is_asking = false
+  if @stored == @known { @stored.start_over() }
+
+  @join()
+}
+
+fn Model.take_step(edit self, tab: BrowserTab, step: Step) {
+  match step {
+    :go_ahead if @is_asking => {
+      give_up(tab)
+      @start_over()
+    }
+    :go_ahead => {
+      tab.click("New season")
+      if @shown.is_under_way() { @is_asking = true } else { @start_over() }
+    }
+    :keep_playing => if replace(edit @is_asking, false) { tab.click("Keep playing") }
+    :other_tab_saves(nights, is_heard) => {
+      if flawless_season(nights) == @stored { return }
+      @stored = flawless_season(nights)
+      tab.store(:local, "season", json.encode(@stored), is_heard: is_heard)
+      if is_heard and @stored != @known { @join() }
+    }
+    :reload => {
+      tab.reload()
+      @join()
+    }
+  }
+}
+
+// Whatever the model says, the only nights that go are those that the question counted.
+fn give_up(tab: BrowserTab) {
+  before = saved_season(tab)
+  is_counted = tab.has_text(css("dialog.confirm"), "its {before.outcomes.size} night")
+  tab.click("Give it up")
+  expect is_counted or saved_season(tab) == before
+}
+
+fn Model.check(self, tab: BrowserTab) {
+  expect saved_season(tab) == @stored
+  expect tab.count(css("dialog.confirm")) == if @is_asking { 1 } else { 0 }
+  if @shown.is_finished() {
+    expect tab.is_visible("The season is over")
+  } else {
+    expect tab.has_text(css(".scoreboard p"), "Night {@shown.outcomes.size + 1} of 8")
+  }
+}
+
+fn draw_step(edit rng: Rng) -> Step {
+  match rng.below(10) {
+    0..=3 => :go_ahead
+    4 => :keep_playing
+    5..=8 => :other_tab_saves([0, 1, 2, 7, 8][rng.below(5)], is_heard: rng.below(3) > 0)
+    else => :reload
+  }
+}
+
+// A page is slow to open, so there are a few long walks in place of many short ones.
+test "no night is discarded unless the question counted it" {
+  set_time_limit(20m)
+  var rng = random.new(each(1, 2))
+  start = flawless_season(1)
+  tab = open_with(start)
+  var model = Model { shown: start, known: start, stored: start }
+  for _ in 0..100 {
+    model.take_step(tab, draw_step(edit rng))
+    model.check(tab)
+  }
+}
