@@ -33,7 +33,7 @@ A season has eight nights. Five bring a trouble, which is announced from dusk to
 - **Try again,** by night or in the morning, returns to that night's dusk exactly as it began. The abandoned attempt counts for nothing.
 - **The morning lasts until you go on.** "Next night" enters its result in the season for good, and carries on its hoods and dunes. Its legend names every color of track on the sand, and it can be folded away.
 - **The score** is the turtles saved and the stars earned on the nights entered. Going on from the eighth morning shows a summary, with the most turtles saved in any finished season.
-- **New season** returns to the very first dusk and keeps that record. It asks first if it would discard an unfinished season's results.
+- **New season** returns to the very first dusk and keeps that record. It asks first if it would discard an unfinished season's results. If the tab joins another meanwhile, the question closes and discards nothing.
 - **A reload** returns to the current night's dusk, or to the summary. If two tabs play the same night, the first to go on counts, and the other joins it. An unreadable save starts a new season and says so, and a browser that can't save still plays.
 
 ## Rescues

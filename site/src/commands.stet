@@ -91,3 +91,10 @@ action begin_new_season() {
 
   game.start_over()
 }
+
+// The question counts one season's nights, so it goes unanswered if this tab joins another.
+task withdraw_question {
+  restart on game.season
+
+  begin_new_season.stop()
+}
