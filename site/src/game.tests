@@ -2,7 +2,7 @@ import json
 import test_tabs { BrowserTab, css, open_tab, wait }
 import ./page_steps {
   drag, first_dusk, hold, look, night_after, open_beach, point_at, reach_morning, standing, color,
-  shade_first_night, joined, saved_season,
+  shade_first_night, joined, not_saved, saved_season,
 }
 import ./rules/fixtures { flawless_season }
 import ./rules/geometry { spot }
@@ -158,10 +158,54 @@ test "a browser that can't save still plays" {
   tab.set_storage_full(true)
   reach_morning(tab)
   tab.click("Next night")
-  expect tab.is_visible("This browser can't save the season. You can play on, but don't reload.")
+  expect tab.is_visible(not_saved)
   tab.press("t")
   reach_morning(tab)
   tab.click("Next night")
   expect standing(tab) == ["Night 3 of 8 · Half moon · Next nest in 18 s", "106 saved · 0 stars"]
   expect tab.stored(:local, "season") is none
+}
+
+// Leaves the night untouched, and gives whether going on from it brought a new warning.
+fn enter_night(tab: BrowserTab) -> Bool {
+  reach_morning(tab)
+  expect not tab.is_visible(not_saved)
+  tab.click("Next night")
+  tab.is_visible(not_saved)
+}
+
+fn with_two_nights_unsaved() -> BrowserTab {
+  tab = open_beach()
+  tab.set_storage_full(true)
+  for _ in 0..2 { expect enter_night(tab) }
+  expect standing(tab)[1] == "106 saved · 0 stars"
+  tab.set_storage_full(false)
+  tab
+}
+
+fn expect_night_4_after_reload(tab: BrowserTab) {
+  tab.reload()
+  expect standing(tab)[0].starts_with("Night 4 of 8") and standing(tab)[1] == "142 saved · 0 stars"
+}
+
+test "a tab that couldn't save joins another that can, and saves from then on" {
+  set_time_limit(20m)
+  first = with_two_nights_unsaved()
+  first.press("p")
+  second = open_beach()
+  expect not enter_night(second)
+  second.close()
+  expect first.is_visible(joined)
+  expect standing(first)
+    == ["Night 2 of 8 · Gibbous moon · Next nest in 18 s", "65 saved · 0 stars"]
+
+  for _ in 0..2 { expect not enter_night(first) }
+  expect_night_4_after_reload(first)
+}
+
+test "each save that fails gives a warning, and the next that succeeds includes their nights" {
+  set_time_limit(20m)
+  tab = with_two_nights_unsaved()
+  expect not enter_night(tab)
+  expect_night_4_after_reload(tab)
 }

@@ -143,3 +143,4 @@ pub fn saved_season(tab: BrowserTab) -> Season {
 }
 
 pub const joined = "Another tab has moved the season on, so this one has joined it."
+pub const not_saved = "This browser can't save the season. You can play on, but don't reload."
