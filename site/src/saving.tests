@@ -1,8 +1,8 @@
 // Whatever this tab and another do, and in whatever order, no night is lost unawares.
 import json
 import random { Rng }
-import test_tabs { BrowserTab, css }
-import ./page_steps { open_with, saved_season }
+import test_tabs { BrowserTab, css, wait }
+import ./page_steps { joined, not_saved, open_with, saved_season }
 import ./rules/fixtures { flawless_season }
 import ./rules/season { Season }
 
@@ -10,21 +10,46 @@ with test_tabs
 
 // `go_ahead` presses "New season", or "Give it up" if the question is open. A tab that's frozen
 // doesn't hear of another's save.
-type Step = go_ahead | keep_playing | other_tab_saves(nights: Size, is_heard: Bool) | reload
+type Step =
+  | go_ahead
+  | keep_playing
+  | other_tab_saves(nights: Size, is_heard: Bool)
+  | fill_or_free_storage
+  | reload
 
-// What the player is owed. `known` is what this tab last knew to be stored.
-data Model { shown: Season, known: Season, stored: Season, is_asking: Bool = false }
+// What the player is owed. `known` is what this tab last knew to be stored, and `said` is what the
+// last step had to tell them.
+data Model {
+  shown: Season,
+  known: Season,
+  stored: Season,
+  is_asking: Bool = false,
+  is_full: Bool = false,
+  said: List<Text> = [],
+}
 
-fn Model.join(edit self) { (@shown, @known, @is_asking) = (@stored, @stored, false) }
+fn Model.load(edit self) { (@shown, @known, @is_asking) = (@stored, @stored, false) }
+
+fn Model.join(edit self) {
+  @load()
+  @said = [joined]
+}
 
 fn Model.start_over(edit self) {
+  if @stored != @known { return @join() }
   @is_asking = false
-  if @stored == @known { @stored.start_over() }
-
-  @join()
+  @shown.start_over()
+  if @is_full and @shown != @stored {
+    @said = [not_saved]
+  } else {
+    (@stored, @known) = (@shown, @shown)
+  }
 }
 
 fn Model.take_step(edit self, tab: BrowserTab, step: Step) {
+  // The last step's notices have to go first.
+  if not @said.is_empty() { wait(11s) }
+  @said = []
   match step {
     :go_ahead if @is_asking => {
       give_up(tab)
@@ -41,9 +66,13 @@ fn Model.take_step(edit self, tab: BrowserTab, step: Step) {
       tab.store(:local, "season", json.encode(@stored), is_heard: is_heard)
       if is_heard and @stored != @known { @join() }
     }
+    :fill_or_free_storage => {
+      @is_full = not @is_full
+      tab.set_storage_full(@is_full)
+    }
     :reload => {
       tab.reload()
-      @join()
+      @load()
     }
   }
 }
@@ -58,6 +87,7 @@ fn give_up(tab: BrowserTab) {
 
 fn Model.check(self, tab: BrowserTab) {
   expect saved_season(tab) == @stored
+  for words in [joined, not_saved] { expect tab.is_visible(words) == @said.has(words) }
   expect tab.count(css("dialog.confirm")) == if @is_asking { 1 } else { 0 }
   if @shown.is_finished() {
     expect tab.is_visible("The season is over")
@@ -67,16 +97,17 @@ fn Model.check(self, tab: BrowserTab) {
 }
 
 fn draw_step(edit rng: Rng) -> Step {
-  match rng.below(10) {
-    0..=3 => :go_ahead
-    4 => :keep_playing
-    5..=8 => :other_tab_saves([0, 1, 2, 7, 8][rng.below(5)], is_heard: rng.below(3) > 0)
+  match rng.below(14) {
+    0..=5 => :go_ahead
+    6 => :keep_playing
+    7 | 8 => :fill_or_free_storage
+    9..=12 => :other_tab_saves([0, 1, 2, 7, 8][rng.below(5)], is_heard: rng.below(3) > 0)
     else => :reload
   }
 }
 
 // A page is slow to open, so there are a few long walks in place of many short ones.
-test "no night is discarded unless the question counted it" {
+test "each save is stored or warned of, another tab's is joined, and no uncounted night is given up" {
   set_time_limit(20m)
   var rng = random.new(each(1, 2))
   start = flawless_season(1)
