@@ -34,7 +34,9 @@ A season has eight nights. Five bring a trouble, which is announced from dusk to
 - **The morning lasts until you go on.** "Next night" enters its result in the season for good, and carries on its hoods and dunes. Its legend names every color of track on the sand, and it can be folded away.
 - **The score** is the turtles saved and the stars earned on the nights entered. Going on from the eighth morning shows a summary, with the most turtles saved in any finished season.
 - **New season** returns to the very first dusk and keeps that record. It asks first if it would discard an unfinished season's results. If the tab joins another meanwhile, the question closes and discards nothing.
-- **A reload** returns to the current night's dusk, or to the summary. If two tabs play the same night, the first to go on counts, and the other joins it. An unreadable save starts a new season and says so, and a browser that can't save still plays.
+- **A reload** returns to the current night's dusk, or to the summary. An unreadable save starts a new season and says so.
+- **When another tab saves,** this one joins it and says so, even if that drops nights that it couldn't save. So if two tabs play the same night, the first to go on counts.
+- **Every save that fails gives a warning,** and the game plays on. Unless another tab saves first, the next save that succeeds includes those nights.
 
 ## Rescues
 
@@ -101,7 +103,8 @@ That nothing panics isn't proved. Any index or sum that the compiler can't show 
 - A night earns a star for getting half of its hatchlings to sea. It can then earn one for nine in ten, and one if nobody needed a flashlight.
 - A jammed hood is free again the next night, and points where it was stuck unless the wind swings it. A dead lamp's hood can still be turned. A lantern lights the paths as any lamp does.
 - Trying again also ends a pause or a fast forward, and doesn't ask first. The night waits while a new season asks.
-- A second tab joins as soon as the first goes on or begins a new season, and its own attempt is dropped. Browsers have no lock on this storage, so if two go on within a few milliseconds, the later may be the one that counts.
+- A second tab joins as soon as the first goes on or begins a new season, and its own attempt is dropped. Browsers have no lock on this storage, so if two go on within a few milliseconds, the later may be the one that counts. A save that leaves the stored season as it was goes unnoticed.
+- Clearing the site's storage during play begins a new season, unless the last save failed. Then it only makes room.
 - The record is part of the save, so it's lost if that can't be read. The page says so on each visit until something new is saved.
 - A rescued turtle remembers the lamps that it followed. If it's stranded again, the blame goes to the one that it followed longest in the whole night.
 - A rescue doesn't move the map, or follow the turtle. Holding E rescues one turtle, and only the mouse's main button rescues. A tap on empty sand still stops following a hatchling.

@@ -1,4 +1,5 @@
 // The season, and the night that's being played.
+import json
 import storage
 import widgets/toasts
 import ./rules/evening { ticks_per_second }
@@ -16,8 +17,15 @@ pub table Pace | steps_per_tick: Int {
   fast         | 4
 }
 
-live save =
-  storage.slot("season", Season.first(), shows_notice: false, on.outside_change: join_other_tab())
+const save_key = "season"
+
+// A slot that has failed to save hears no other tab, so the stored text is watched instead.
+live save = storage.slot(save_key, Season.first(), shows_notice: false)
+live other_tabs = storage.watch(save_key, on.outside_change: _ = join_other_tab())
+
+// What this tab last knew to be stored, and whether it has since failed to save over that.
+var known_text = Storage.get(:local, save_key)
+var is_unsaved = false
 
 // The season that tonight belongs to.
 pub var season = @save.value
@@ -78,16 +86,17 @@ pub fn start_over() {
 
 // Returns false if another tab has moved the season on first, even if this one hadn't heard yet.
 fn move_to(next: Season) -> Bool {
-  known = @season
-  is_first = @save.change(it => {
-    if it != known { return false }
-    it = next
-    true
-  })
-
-  if not is_first {
-    join_other_tab()
-    return false
+  if join_other_tab() { return false }
+  @save.set(next)
+  @is_unsaved = @save.has_failed
+  if @is_unsaved {
+    toasts.show(
+      "This browser can't save the season. You can play on, but don't reload.",
+      kind: :warning,
+      duration: 10s,
+    )
+  } else {
+    @known_text = Storage.get(:local, save_key)
   }
 
   @season = next
@@ -95,32 +104,36 @@ fn move_to(next: Season) -> Bool {
   true
 }
 
-fn join_other_tab() {
-  if @save.value == @season { return }
-  @season = @save.value
+// Returns whether there was another tab's save to join.
+fn join_other_tab() -> Bool {
+  text = Storage.get(:local, save_key)
+  if replace(edit @known_text, text) == text { return false }
+
+  // Clearing the storage is a way to make room, so it mustn't drop the nights that need that.
+  if text is none and @is_unsaved { return false }
+
+  found = if text is some(saved) { json.try_decode<Season>(saved) } else { Season.first() }
+  if found == @season and not @is_unsaved { return false }
+  (@season, @is_unsaved) = (found else Season.first(), false)
   return_to_dusk()
-  if not @save.is_unreadable {
+  if found is none {
+    tell_of_unreadable_save()
+  } else {
     toasts.show("Another tab has moved the season on, so this one has joined it.")
   }
+
+  true
 }
 
-task tell_of_unreadable_save {
-  run while @save.is_unreadable
+task check_first_save {
+  if @save.is_unreadable { tell_of_unreadable_save() }
+}
 
+fn tell_of_unreadable_save() {
   toasts.show(
     "The saved season couldn't be read, so this is a new one.",
     kind: :warning,
     duration: 0s,
-  )
-}
-
-task tell_of_failed_save {
-  run while @save.has_failed
-
-  toasts.show(
-    "This browser can't save the season. You can play on, but don't reload.",
-    kind: :warning,
-    duration: 10s,
   )
 }
 

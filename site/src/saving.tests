@@ -118,3 +118,36 @@ test "each save is stored or warned of, another tab's is joined, and no uncounte
     model.check(tab)
   }
 }
+
+// The record of 1,420 is now in a season that isn't saved.
+fn with_a_failed_save() -> BrowserTab {
+  tab = open_with(flawless_season(8))
+  tab.set_storage_full(true)
+  tab.click("New season")
+  expect tab.is_visible(not_saved)
+  tab.set_storage_full(false)
+  tab
+}
+
+test "clearing the storage to make room drops nothing that's waiting to be saved" {
+  tab = with_a_failed_save()
+  tab.store(:local, "season", none)
+  tab.click("New season")
+  expect not tab.is_visible(joined) and saved_season(tab).record == 1420
+}
+
+test "a tab says that it has joined, even if the other saved just what it couldn't" {
+  tab = with_a_failed_save()
+  var same = flawless_season(8)
+  same.start_over()
+  tab.store(:local, "season", json.encode(same))
+  expect tab.is_visible(joined)
+}
+
+test "another tab's unreadable save is announced, and is set aside by the next" {
+  tab = if each(false, true) { with_a_failed_save() } else { open_with(flawless_season(2)) }
+  tab.store(:local, "season", "nonsense")
+  expect tab.is_visible("The saved season couldn't be read, so this is a new one.")
+  tab.click("New season")
+  expect saved_season(tab) == Season.first() and tab.stored(:local, "season.unread") == "nonsense"
+}
