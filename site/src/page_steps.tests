@@ -1,7 +1,7 @@
 // Steps that the tests of the page share. Drawing is slow without a real GPU, so it's only turned
 // on for a look.
 import json
-import test_tabs { BrowserTab, TestColor, css, open_blank_tab, wait }
+import test_tabs { BoundingBox, BrowserTab, TestColor, css, open_blank_tab, wait }
 import ./rules/evening { ticks_per_second }
 import ./rules/fixtures { old_aims }
 import ./rules/geometry { Spot, spot }
@@ -74,7 +74,10 @@ pub fn covers_any(tab: BrowserTab, target: Str, places: [Spot]) -> Bool {
 }
 
 pub fn overlap(tab: BrowserTab, one: Str, other: Str) -> Bool {
-  (a, b) = (tab.bounding_box(one), tab.bounding_box(other))
+  boxes_overlap(tab.bounding_box(one), tab.bounding_box(other))
+}
+
+pub fn boxes_overlap(a: BoundingBox, b: BoundingBox) -> Bool {
   a.x < b.x + b.width and b.x < a.x + a.width and a.y < b.y + b.height and b.y < a.y + a.height
 }
 
@@ -144,3 +147,54 @@ pub fn saved_season(tab: BrowserTab) -> Season {
 
 pub const joined = "Another tab has moved the season on, so this one has joined it."
 pub const not_saved = "This browser can't save the season. You can play on, but don't reload."
+
+// Where the map lies in the window, in pixels. It mustn't have been zoomed or dragged sideways.
+pub data MapView { left: F64, top: F64, scale: F64 }
+
+// The tag of the next nest is level with it, which shows how far up the map is.
+pub fn MapView.of(tab: BrowserTab, night: Night) -> MapView {
+  nest = night.next_nest() else panic("the last nest is out")
+  (window, tag) = (tab.bounding_box(css("canvas")), tab.bounding_box(css(".pin", text: "Next nest")))
+  scale = max(window.width / 7200.0, window.height / 4000.0)
+  MapView {
+    left: (window.width - 7200.0 * scale) / 2.0,
+    top: tag.y + tag.height / 2.0 - F64(nest.at.y) * scale,
+    scale,
+  }
+}
+
+// The pixels of something that reaches this many centimeters from a spot.
+pub fn MapView.box_around(self, at: Spot, radius: Int) -> BoundingBox {
+  side = F64(2 * radius) * @scale
+  BoundingBox {
+    x: @left + F64(at.x - radius) * @scale,
+    y: @top + F64(at.y - radius) * @scale,
+    width: side,
+    height: side,
+  }
+}
+
+pub fn MapView.tap(self, tab: BrowserTab, at: Spot) {
+  point = @box_around(at, 0)
+  tab.finger_down(css("canvas"), point.x, point.y)
+  tab.finger_up()
+}
+
+pub fn lies_within(box: BoundingBox, window: BoundingBox) -> Bool {
+  box.x >= 0.0
+    and box.y >= 0.0
+    and box.x + box.width <= window.width
+    and box.y + box.height <= window.height
+}
+
+// It waits a frame, for the page to notice.
+pub fn resize(tab: BrowserTab, width: Int, height: Int) {
+  tab.resize(width, height)
+  wait(200ms)
+}
+
+pub fn slide(tab: BrowserTab, x: F64, y: F64, dx: F64, dy: F64) {
+  tab.finger_down(css("canvas"), x, y)
+  tab.finger_move(css("canvas"), x + dx, y + dy)
+  tab.finger_up()
+}
