@@ -4,11 +4,12 @@ import ./page_steps {
   MapView, boxes_overlap, lies_within, night_after, open_beach, reach_morning, resize, saved_season,
   slide,
 }
-import ./rules/fixtures { at_sunrise }
-import ./rules/geometry { Spot }
+import ./rules/fixtures { at_sunrise, flawless_season }
+import ./rules/geometry { Spot, spot }
 import ./rules/lamps { Source }
 import ./rules/night { Night }
 import ./rules/season { Season }
+import ./rules/town { promenade }
 
 with test_tabs
 
@@ -73,4 +74,35 @@ test "the waiting turtles and the promenade's lamps can be seen and tapped witho
   reach_morning(tab)
   tab.tap("Next night")
   expect saved_season(tab) == season
+}
+
+const sizes: List<(Int, Int)> = [
+  (640, 360), (667, 375), (720, 480), (740, 360), (844, 390), (882, 360), (900, 500), (932, 430),
+  (956, 440), (960, 540), (1040, 480), (1200, 540),
+]
+
+test "at any size, each night opens with the promenade clear, and a drag uncovers any other lamp" {
+  set_time_limit(20m)
+
+  // Night 8 has every kind of light, and the tallest warning.
+  season = flawless_season(7)
+  night = season.dusk()
+  lamps = night.lamps.map(lamp => lamp.at)
+  along_promenade = lamps.filter(at => promenade.distance(at) < 100)
+    + List.filled_by(59, k => spot(700 + 100 * k, promenade.bottom))
+  tab = open_beach(has_touch: true, saved: season)
+  for (width, height) in sizes {
+    resize(tab, width, height)
+    for tool in ["Dune", "Rake", "Look"] {
+      tab.tap(tool)
+      expect are_clear(tab, night, along_promenade, toolbar)
+    }
+
+    for at in lamps.filter(at => not along_promenade.has(at)) {
+      expect can_be_dragged_into_sight(tab, night, at)
+      tab.tap("Try again")
+      wait(200ms)
+      expect are_clear(tab, night, along_promenade, toolbar)
+    }
+  }
 }
