@@ -49,6 +49,12 @@ With Look in hand, a tap, a click or E chooses the nearest waiting or crawling t
 
 **A question for the owner:** should a rescue give a spent turtle some yolk? You asked to watch each one crawl in, but yolk is never gained and every crawl costs some. Those rules were kept, so a turtle that can't pay for one stride reaches the sea without crawling. That's common round a lantern, where turtles circle until they're spent.
 
+## What stays in sight
+
+These hold in any window that's at least 360 by 640 or 640 by 360.
+
+- **On a phone held sideways,** each night opens with the promenade, its waiting turtles and its lamps clear of the hint and the toolbar, whichever tool is in hand. A drag brings any other lamp into plain sight. That goes for any window that's under 600 pixels tall. If it's so short that the map has to be moved up, each dusk undoes any drag or zoom, and the map can be dragged a little past its top and bottom edges.
+
 ## Rules that the owner has settled
 
 - **A hidden lamp may keep a flashlight off.** It still lights the paths. "Never influenced" is about the light that reaches the hatchling.
@@ -86,7 +92,7 @@ The proofs take bearings, distances, the shoreline and the bare town's heights a
 - that nests lie on the sand and come due during the night, that people do get home, and so that the sun comes up;
 - that one season can earn all 24 stars, and that the same eight aims, with a ridge before each sign, earn fewer than three on each night that has a trouble;
 - what happens with two tabs, a save that can't be read and a browser that can't save, and that a new season asks first;
-- what the mouse, a finger and the keys do;
+- what the mouse, a finger and the keys do, and what a sideways phone shows;
 - when people reach for a flashlight, how hoods turn, how much sand the tools move, what the day's wind does, the forecasts and the stars;
 - all that's drawn or written on the page, such as which way a track's arrowhead points. The shaders work out lamplight for themselves, with softer edges and a quicker fade than the rules have. The tests look in the picture for each kind of thing, on a GPU that's simulated in software.
 

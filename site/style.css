@@ -132,6 +132,19 @@ dl.shortcuts { display: block; columns: 14rem; column-gap: 2rem; }
   .scoreboard dt { font-size: 0.65rem; }
 }
 
+/* A sideways phone has no height to spare. The hint keeps to one line, so that the room that
+   camera.stet leaves for it does for every tool. */
+@media (orientation: landscape) and (height < 600px) and (width > 600px) {
+  .toolbar { bottom: 0.3rem; gap: 0.15rem; }
+  .toolbar .glass { padding: 0.15rem; }
+  .toolbar p { font-size: min(0.8rem, 2vw); white-space: nowrap; }
+}
+
+/* The pier's lamp then takes a drag to find. */
+@media (height <= 480px) {
+  .toolbar .narrow-only { display: inline; }
+}
+
 @media (max-width: 600px) {
   .report, .troubles { --top: 9rem; inset-inline: 0.6rem; width: auto; }
   .toasts { --toasts-inset: auto 0.6rem 4.2rem 0.6rem; }

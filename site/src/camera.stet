@@ -1,19 +1,39 @@
-// The part of the map that the window shows. The map always covers the window.
+// The part of the map that the window shows. The map covers the window, though in a cramped one its
+// edges can be dragged as far as the scoreboard and the toolbar.
 import shading { Camera2d, vec2 }
 import extra/gestures { Motion, Placement }
 import ./rules/geometry { Spot, map_depth, map_width, spot }
+import ./rules/town { promenade }
 
 const most_zoom = 6.0
 
-// The window is measured in CSS pixels, and the placement's scale is pixels per centimeter.
-pub type Camera { width: F64, height: F64, placement: Placement }
+// A phone's shorter side has fewer pixels than this.
+const smallest_tablet = 600.0
 
-// Shows as much as will fit, around the middle of the map.
-pub fn Camera.new(width: F64, height: F64) -> Camera {
+// The lamps and signs on the promenade's town side reach this far south.
+const promenade_lamps_end = promenade.bottom + 110
+
+// How much of the window's top and bottom is under the scoreboard, and the hint and the toolbar.
+pub data Covered { above: F64 = 0.0, below: F64 = 0.0 }
+
+// The window is measured in CSS pixels, and the placement's scale is pixels per centimeter. `slack`
+// is how far the map's edges may come into the window.
+pub type Camera { width: F64, height: F64, placement: Placement, slack: Covered = Covered {} }
+
+// Shows as much as will fit, around the middle of the map. A sideways phone is cramped if that
+// would hide the promenade, and then the map is moved up until it doesn't.
+pub fn Camera.new(width: F64, height: F64, covered: Covered = Covered {}) -> Camera {
   scale = scale_to_cover(width, height)
   (x, y) = ((width - F64(map_width) * scale) / 2.0, (height - F64(map_depth) * scale) / 2.0)
+  lifted = height - covered.below - F64(promenade_lamps_end) * scale
+  if height < min(width, smallest_tablet) and lifted < y {
+    return Camera { width, height, placement: Placement { x, y: lifted, scale }, slack: covered }
+  }
+
   Camera { width, height, placement: Placement { x, y, scale } }
 }
+
+pub fn Camera.is_cramped(self) -> Bool { @slack != Covered {} }
 
 fn scale_to_cover(width: F64, height: F64) -> F64 {
   max(max(width, 1.0) / F64(map_width), height / F64(map_depth))
@@ -29,7 +49,8 @@ pub fn Camera.follow(edit self, motion: Motion) {
   least = @least_scale()
   @placement.follow(motion, min_scale: least, max_scale: least * most_zoom)
   @placement.x = min(max(@placement.x, @width - F64(map_width) * @placement.scale), 0.0)
-  @placement.y = min(max(@placement.y, @height - F64(map_depth) * @placement.scale), 0.0)
+  highest = @height - @slack.below - F64(map_depth) * @placement.scale
+  @placement.y = min(max(@placement.y, highest), @slack.above)
 }
 
 // Pans no further than it takes to bring a spot well inside the window.

@@ -26,3 +26,19 @@ test "any spot can be brought into the window, at any zoom" (at: Spot, about: Sp
   (x, y) = camera.in_window(at)
   expect 0.0 <= x <= 400.0 and 0.0 <= y <= 800.0 and camera.spot_under(x, y) == at
 }
+
+const covered = Covered { above: 120.0, below: 80.0 }
+
+test "on a sideways phone, the map's edges can be dragged as far as the scoreboard and the toolbar" {
+  var camera = Camera(720.0, 400.0, covered: covered)
+  expect camera.point_in_window(0, promenade_lamps_end).1 == 320.0
+  camera.follow(Motion { x: 0.0, y: 0.0, dy: 900.0 })
+  expect camera.point_in_window(0, 0) == (0.0, 120.0)
+  camera.follow(Motion { x: 0.0, y: 0.0, dy: -900.0 })
+  expect camera.point_in_window(0, map_depth) == (0.0, 320.0)
+}
+
+test "the toolbar doesn't move the map on a laptop or an upright phone" {
+  (width, height) = each((1366.0, 650.0), (360.0, 640.0), (320.0, 480.0), (900.0, 500.0))
+  expect Camera(width, height, covered: covered) == Camera(width, height)
+}

@@ -1,6 +1,7 @@
 // What the pointer does on the map, whether it's moved by a mouse, a finger or the keys.
+import page
 import extra/gestures { Pointers }
-import ./camera { Camera }
+import ./camera { Camera, Covered }
 import ./game
 import ./picture/focus { Focus }
 import ./rules/geometry { Bearing, Spot }
@@ -32,6 +33,9 @@ pub var viewport = Camera(1.0, 1.0)
 
 // The lamp that the arrow keys turn.
 pub var picked: Source? = none
+
+// The attempt that the map was last fitted to the window for.
+var fitted_attempt: Size = 0
 
 var pointers = Pointers()
 var grip: Grip? = none
@@ -83,8 +87,18 @@ fn spot_for_keys() -> Spot {
   @pointed_at else @viewport.middle()
 }
 
-pub fn resize(width: F64, height: F64) {
-  if not @viewport.fits(width, height) { @viewport = Camera(width, height) }
+// The map stays where it's put from night to night, unless the window is so cramped that the
+// promenade may have been left behind the toolbar.
+pub fn fit_map(width: F64, height: F64) {
+  is_resized = not @viewport.fits(width, height)
+  if not is_resized and @fitted_attempt == game.attempt { return }
+  @fitted_attempt = game.attempt
+  opening = Camera(width, height, covered: Covered {
+    above: page.rect(".scoreboard")?.height else 0.0,
+    below: height - (page.rect(".toolbar")?.y else height),
+  })
+
+  if is_resized or opening.is_cramped() { @viewport = opening }
 }
 
 // A hood can be turned with any tool in hand, and a second finger or button always moves the map.

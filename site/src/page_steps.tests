@@ -154,7 +154,8 @@ pub data MapView { left: F64, top: F64, scale: F64 }
 // The tag of the next nest is level with it, which shows how far up the map is.
 pub fn MapView.of(tab: BrowserTab, night: Night) -> MapView {
   nest = night.next_nest() else panic("the last nest is out")
-  (window, tag) = (tab.bounding_box(css("canvas")), tab.bounding_box(css(".pin", text: "Next nest")))
+  (window, tag) =
+    (tab.bounding_box(css("canvas")), tab.bounding_box(css(".pin", text: "Next nest")))
   scale = max(window.width / 7200.0, window.height / 4000.0)
   MapView {
     left: (window.width - 7200.0 * scale) / 2.0,
