@@ -1,6 +1,7 @@
 import test_tabs { BrowserTab, becomes_true, css, wait }
 import ./page_steps {
-  color, covers_any, drag, look, night_after, open_beach, overlap, reach_morning,
+  color, covers_any, drag, lies_within, look, night_after, open_beach, overlap, reach_morning,
+  resize,
 }
 import ./rules/fixtures { at_sunrise, flawless_season }
 import ./rules/geometry { spot }
@@ -115,6 +116,23 @@ test "on night 3's morning no label overlaps another, and the two by the stall c
   expect_labels_apart(tab)
   tab.press("z")
   expect_labels_apart(tab)
+}
+
+test "on a laptop, all six of night 3's labels can be read in full" with test_tabs {
+  set_time_limit(20m)
+  tab = open_beach(saved: flawless_season(2))
+  reach_morning(tab)
+  expect tab.texts(css(".report h2")) == ["36 of 168 reached the sea"]
+  for (width, height) in [(1366, 650), (1536, 730), (1920, 950)] {
+    resize(tab, width, height)
+    expect_labels_apart(tab)
+    for title in tab.texts(css(".label")) {
+      label = css(".label", text: title)
+      expect not overlap(tab, label, css(".toolbar .glass"))
+      expect not overlap(tab, label, css(".report")) and not tab.overflows_horizontally(label)
+      expect lies_within(tab.bounding_box(label), tab.bounding_box(css("canvas")))
+    }
+  }
 }
 
 fn expect_labels_apart(tab: BrowserTab) {
