@@ -1,7 +1,10 @@
 // Steps that the tests of the page share. Drawing is slow without a real GPU, so it's only turned
 // on for a look.
 import json
+import random { Rng }
 import test_tabs { BoundingBox, BrowserTab, TestColor, css, open_blank_tab, wait }
+import extra/gestures { Motion }
+import ./camera { Camera, Covered }
 import ./rules/evening { ticks_per_second }
 import ./rules/fixtures { old_aims }
 import ./rules/geometry { Spot, spot }
@@ -198,4 +201,38 @@ pub fn slide(tab: BrowserTab, x: F64, y: F64, dx: F64, dy: F64) {
   tab.finger_down(css("canvas"), x, y)
   tab.finger_move(css("canvas"), x + dx, y + dy)
   tab.finger_up()
+}
+
+// The smallest windows that are catered for, and some phones, tablets and laptops.
+pub const window_sizes: List<(Int, Int)> = [
+  (360, 640), (640, 360), (390, 780), (844, 390), (667, 375), (768, 1024), (1366, 650), (1920, 950),
+]
+
+// Gives a camera that has the same view as the page's.
+pub fn view_at(tab: BrowserTab, width: Int, height: Int) -> Camera {
+  resize(tab, width, height)
+  Camera(F64(width), F64(height), covered: Covered {
+    above: tab.bounding_box(css(".scoreboard")).height,
+    below: F64(height) - tab.bounding_box(css(".toolbar")).y,
+  })
+}
+
+// Drags or zooms the map at random, and the camera with it.
+pub fn wander(tab: BrowserTab, night: Night, edit camera: Camera, edit rng: Rng) {
+  (x, y) = (180.0, 250.0)
+  is_on_lamp = night.lamps.any(lamp => lamp.at.is_within(camera.reach() + 20, camera.spot_under(x, y)))
+  if is_on_lamp or rng.below(4) == 0 {
+    is_in = rng.below(3) > 0
+    tab.press(if is_in { "z" } else { "x" })
+    camera.zoom_about(camera.middle(), F64(if is_in { 2.0 } else { 0.5 }).sqrt())
+  } else {
+    (dx, dy) = (F64(rng.between(-3, 2) * 60 + 30), F64(rng.between(-3, 2) * 40 + 20))
+    slide(tab, x, y, dx, dy)
+    camera.follow(Motion { x, y, dx, dy })
+  }
+}
+
+pub fn is_on_screen(tab: BrowserTab, camera: Camera, at: Spot) -> Bool {
+  (x, y) = camera.in_window(at)
+  lies_within(BoundingBox { x, y, width: 0.0, height: 0.0 }, tab.bounding_box(css("canvas")))
 }

@@ -1,7 +1,8 @@
+import random
 import test_tabs { BrowserTab, becomes_true, css, wait }
 import ./page_steps {
   color, covers_any, drag, lies_within, look, night_after, open_beach, overlap, reach_morning,
-  resize,
+  resize, boxes_overlap, is_on_screen, view_at, wander, window_sizes,
 }
 import ./rules/fixtures { at_sunrise, flawless_season }
 import ./rules/geometry { spot }
@@ -131,6 +132,34 @@ test "on a laptop, all six of night 3's labels can be read in full" with test_ta
       expect not overlap(tab, label, css(".toolbar .glass"))
       expect not overlap(tab, label, css(".report")) and not tab.overflows_horizontally(label)
       expect lies_within(tab.bounding_box(label), tab.bounding_box(css("canvas")))
+    }
+  }
+}
+
+test "however the map is sized, dragged and zoomed, the labels can be read" with test_tabs {
+  set_time_limit(20m)
+  season = flawless_season(2)
+  night = season.dusk()
+  var rng = random.new(3)
+  tab = open_beach(has_touch: true, saved: season)
+  reach_morning(tab)
+  tab.press("m")
+  for (width, height) in window_sizes {
+    var camera = view_at(tab, width, height)
+    (toolbar, window) = (tab.bounding_box(css(".toolbar .glass")), tab.bounding_box(css("canvas")))
+    for _ in 0..12 {
+      (titles, boxes) = (tab.texts(css(".label")), tab.bounding_boxes(css(".label")))
+      expect boxes.size == 6
+      for k, box in boxes {
+        expect not boxes[..k].any(other => boxes_overlap(box, other))
+        lamp =
+          night.lamps.first_where(it => it.source.title == titles[k]) else panic("no such lamp")
+        if is_on_screen(tab, camera, lamp.at) {
+          expect not boxes_overlap(box, toolbar) and lies_within(box, window)
+        }
+      }
+
+      wander(tab, night, edit camera, edit rng)
     }
   }
 }
