@@ -54,6 +54,7 @@ With Look in hand, a tap, a click or E chooses the nearest waiting or crawling t
 These hold in any window that's at least 360 by 640 or 640 by 360.
 
 - **On a phone held sideways,** each night opens with the promenade, its waiting turtles and its lamps clear of the hint and the toolbar, whichever tool is in hand. A drag brings any other lamp into plain sight. That goes for any window that's under 600 pixels tall. If it's so short that the map has to be moved up, each dusk undoes any drag or zoom, and the map can be dragged a little past its top and bottom edges.
+- **The morning's label of a light that's on the screen** is wholly on the screen and clear of the toolbar, however the map is dragged or zoomed. It covers tracks only if there's no other room nearby, though a street lamp's label keeps to its town side if that's free. The report can cover a label until it's folded away.
 
 ## Rules that the owner has settled
 
@@ -84,7 +85,7 @@ These are proved, apart from the parts that say they're only tested. The proofs 
 - **A saved season reads back the same,** and a night begins with no turtle or track. That the morning's hoods and dunes are saved, and that the next night, a second try and a reload all begin with the saved ones, are only tested.
 - **A trouble holds all night.** Nothing turns a jammed hood or lights a dead lamp. A dead lamp has no brightness anywhere, and is never a lure. A lantern has no hood, and is always 30 cm above the sand where it stands. Which nights have which troubles is only tested.
 - **The morning's legend leaves out no track.** It has an entry for each light that lured one, and for the tracks that no light lured. Its words and colors are only tested.
-- **The places chosen for the morning's labels never overlap each other.** That each label fits its place, and how near it is to its lamp and to the tracks, are only tested. The toolbar or the report can still cover one.
+- **The places chosen for the morning's labels never overlap each other or the toolbar's place.** That the toolbar is measured rightly, that each label fits its place and is on the screen, and how near it is to its lamp and to the tracks, are only tested.
 
 The proofs take bearings, distances, the shoreline and the bare town's heights as the code works them out. Those are only tested, and so is everything else. That includes:
 

@@ -56,6 +56,7 @@ task play {
     game.update_outlook()
     graphics.resize_to_display(canvas, most_pixels: 3_000_000)
     controls.fit_map(F64(canvas.client_width), F64(canvas.client_height))
+    controls.find_toolbar()
     is_still = game.pace == :paused or commands.is_in_dialog
     part_tick = if is_still { 0.0 } else { unspent_ms / tick_ms }
     painter.draw(

@@ -1,8 +1,9 @@
 // The part of the map that the window shows. The map covers the window, though in a cramped one its
 // edges can be dragged as far as the scoreboard and the toolbar.
+import page { Rect }
 import shading { Camera2d, vec2 }
 import extra/gestures { Motion, Placement }
-import ./rules/geometry { Spot, map_depth, map_width, spot }
+import ./rules/geometry { Rectangle, Spot, map_depth, map_width, spot }
 import ./rules/town { promenade }
 
 const most_zoom = 6.0
@@ -40,7 +41,9 @@ fn scale_to_cover(width: F64, height: F64) -> F64 {
 }
 
 // The scale when it's zoomed all the way out.
-pub fn Camera.least_scale(self) -> F64 { scale_to_cover(@width, @height) }
+fn Camera.least_scale(self) -> F64 { scale_to_cover(@width, @height) }
+
+pub fn Camera.scale(self) -> F64 { @placement.scale }
 
 pub fn Camera.fits(self, width: F64, height: F64) -> Bool { width == @width and height == @height }
 
@@ -69,8 +72,31 @@ pub fn Camera.zoom_about(edit self, at: Spot, scale: F64) {
 pub fn Camera.middle(self) -> Spot { @spot_under(@width / 2.0, @height / 2.0) }
 
 pub fn Camera.spot_under(self, x: F64, y: F64) -> Spot {
+  (east, south) = @point_under(x, y)
+  spot(east, south)
+}
+
+fn Camera.point_under(self, x: F64, y: F64) -> (Int, Int) {
   (east, south) = @placement.point_under(x, y)
-  spot(east.round().to_int_clamped(), south.round().to_int_clamped())
+  (east.round().to_int_clamped(), south.round().to_int_clamped())
+}
+
+// What's under a box of the window, to the nearest centimeter. It may reach beyond the map's edge.
+pub fn Camera.area_under(self, box: Rect) -> Rectangle {
+  (left, top) = @point_under(box.x, box.y)
+  (right, bottom) = @point_under(box.x + box.width, box.y + box.height)
+  Rectangle { left, top, right, bottom }
+}
+
+pub fn Camera.in_view(self) -> Rectangle {
+  @area_under(Rect { x: 0.0, y: 0.0, width: @width, height: @height })
+}
+
+// Whether any of a thing that reaches this many centimeters from a spot may be in the window.
+pub fn Camera.shows(self, at: Spot, radius: Int) -> Bool {
+  seen = @in_view()
+  seen.left - radius <= at.x <= seen.right + radius
+    and seen.top - radius <= at.y <= seen.bottom + radius
 }
 
 pub fn Camera.in_window(self, at: Spot) -> (F64, F64) { @point_in_window(at.x, at.y) }

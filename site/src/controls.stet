@@ -1,5 +1,5 @@
 // What the pointer does on the map, whether it's moved by a mouse, a finger or the keys.
-import page
+import page { Rect }
 import extra/gestures { Pointers }
 import ./camera { Camera, Covered }
 import ./game
@@ -30,6 +30,9 @@ const key_step = 50
 
 pub var tool = Tool.hand
 pub var viewport = Camera(1.0, 1.0)
+
+// Where the toolbar's buttons are in the window, while they're drawn.
+pub var toolbar: Rect? = none
 
 // The lamp that the arrow keys turn.
 pub var picked: Source? = none
@@ -85,6 +88,12 @@ pub fn zoom_by_key(scale: F64) { @viewport.zoom_about(spot_for_keys(), scale) }
 fn spot_for_keys() -> Spot {
   if @picked is some(source) and game.tonight.lamp(source) is some(lamp) { return lamp.at }
   @pointed_at else @viewport.middle()
+}
+
+// The labels are placed again whenever it's written, so that isn't done on every frame.
+pub fn find_toolbar() {
+  box = page.rect(".toolbar .glass")
+  if box != @toolbar { @toolbar = box }
 }
 
 // The map stays where it's put from night to night, unless the window is so cramped that the

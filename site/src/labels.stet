@@ -1,6 +1,7 @@
-// Where the morning's labels stand, so that none covers another and few cover tracks.
-import ./rules/colony { Track }
-import ./rules/geometry { Rectangle, Spot, map_width }
+// Where the morning's labels stand, so that each can be read and few cover tracks.
+import ./camera { Camera }
+import ./crowding { Crowding }
+import ./rules/geometry { Rectangle, Spot, map_depth, map_width }
 import ./rules/lamps { Source }
 import ./rules/town
 
@@ -13,14 +14,21 @@ pub fn label_width(source: Source) -> Int { 28 + 8 * source.title.size }
 // caption by as much.
 const margin = 4
 
-// What a label asks for: a box of this many centimeters, near its lamp.
-pub data Request { lamp: Spot, width: Size, height: Size }
+// A lamp is drawn about this many centimeters from its middle.
+const lamp_radius = 62
 
-pub fn Request.of(source: Source, lamp: Spot, pixels_per_centimeter: F64) -> Request {
+// What a label asks for: a box of this many centimeters, near its lamp and inside `room`.
+pub data Request { lamp: Spot, width: Size, height: Size, room: Rectangle }
+
+const whole_map = Rectangle { left: 0, top: 0, right: map_width, bottom: map_depth }
+
+// A label is on the screen if its lamp is, and otherwise stays with it.
+pub fn Request.of(source: Source, lamp: Spot, camera: Camera) -> Request {
   Request {
     lamp,
-    width: in_centimeters(label_width(source) + 2 * margin, pixels_per_centimeter),
-    height: in_centimeters(label_height + 2 * margin, pixels_per_centimeter),
+    width: in_centimeters(label_width(source) + 2 * margin, camera.scale()),
+    height: in_centimeters(label_height + 2 * margin, camera.scale()),
+    room: if camera.shows(lamp, lamp_radius) { camera.in_view() } else { whole_map },
   }
 }
 
@@ -29,7 +37,11 @@ fn in_centimeters(pixels: Int, pixels_per_centimeter: F64) -> Size {
 }
 
 // A box for each request. The earlier ones have first choice.
-pub fn place_labels(requests: [Request], tracks: [Track]) -> List<Rectangle> {
+pub fn place_labels(
+  requests: [Request],
+  toolbar: Rectangle,
+  crowding: Crowding,
+) -> List<Rectangle> {
   claim result.size == requests.size and every k, box in result {
     box.right - box.left == requests[k].width and box.bottom - box.top == requests[k].height
   }
@@ -38,34 +50,53 @@ pub fn place_labels(requests: [Request], tracks: [Track]) -> List<Rectangle> {
     every earlier in 0..later { are_apart(result[earlier], result[later]) }
   }
 
-  var boxes = List<Rectangle>()
-  for request in requests { boxes.push(free_box(request, boxes, tracks)) }
-  boxes
+  claim every box in result { are_apart(toolbar, box) }
+
+  lamps = requests.map(request => square_around(request.lamp, lamp_radius))
+  var taken: List<Rectangle> = [toolbar]
+  for request in requests { taken.push(free_box(request, taken, lamps, crowding)) }
+  taken[1..]
 }
 
-// Where a label may stand, in centimeters from its lamp, with the best first.
+// Where a label would like to stand, in centimeters from its lamp, with the best first.
+const town_side = 330
+
 const offsets: List<(Int, Int)> = [
-  (0, 330), (0, -90), (450, -90), (-450, -90), (450, 330), (-450, 330), (0, -400), (0, 600),
-  (600, 330), (-600, 330),
+  (0, town_side), (0, -90), (450, -90), (-450, -90), (450, town_side), (-450, town_side), (0, -400),
+  (0, 600), (600, town_side), (-600, town_side),
 ]
 
-// Any further south, a label could be under the toolbar.
-const southmost = 3650
+// A label goes no further than this from its lamp to get off the tracks.
+const nearby = 450
 
-// A street lamp's label is on its town side, if that's free. Out on the beach, tracks can come from
-// any side, so a label goes wherever it covers the fewest.
-fn free_box(request: Request, taken: [Rectangle], tracks: [Track]) -> Rectangle {
+// A street lamp's label is on its town side, if that's free. Otherwise a label goes wherever nearby
+// it covers the fewest lamps, and then the fewest tracks.
+fn free_box(
+  request: Request,
+  taken: [Rectangle],
+  lamps: [Rectangle],
+  crowding: Crowding,
+) -> Rectangle {
   claim result.right - result.left == request.width and result.bottom - result.top == request.height
   claim every other in taken { are_apart(other, result) }
 
-  boxes =
-    offsets.map(((east, south)) => request.box_above(request.lamp.x + east, request.lamp.y + south))
-  free = boxes.filter(box => is_on_show(box) and taken.all(other => are_apart(other, box)))
-  if free.first() is some(best) and best == boxes[0] and best.bottom > town.promenade.top {
-    return best
+  usual = request.box_in_room(request.lamp.x, request.lamp.y + town_side)
+  if usual.bottom == request.lamp.y + town_side
+      and usual.bottom > town.promenade.top
+      and taken.all(other => are_apart(other, usual)) {
+    return usual
   }
 
-  if free.min_by(box => tracks.count(track => covers(box, track.to))) is some(box) { return box }
+  boxes = request.places(taken).map(((x, y)) => request.box_in_room(x, y))
+  free = boxes.filter(box => taken.all(other => are_apart(other, box)))
+  best = free.min_by(
+    box => (
+      max(box.distance(request.lamp), nearby),
+      lamps.count(lamp => not are_apart(lamp, box)),
+      crowding.under(box),
+    )
+  )
+  if best is some(box) { return box }
 
   // In a tiny window every place may be taken, but there's always room above those in its column.
   column = request.box_above(request.lamp.x, request.lamp.y)
@@ -86,8 +117,28 @@ fn Request.box_above(self, x: Int, y: Int) -> Rectangle {
   Rectangle { left, top: y - @height, right: left + @width, bottom: y }
 }
 
-fn is_on_show(box: Rectangle) -> Bool {
-  box.left >= 0 and box.right <= map_width and box.top >= 0 and box.bottom <= southmost
+// The same, but slid into the label's room.
+fn Request.box_in_room(self, x: Int, y: Int) -> Rectangle {
+  left = max(min(x - @width / 2, @room.right - @width), @room.left)
+  @box_above(left + @width / 2, max(min(y, @room.bottom), @room.top + @height))
+}
+
+// Where the middle of its bottom edge could go: the places that it would like, and then those that
+// are flush with what's in its way, nearest first.
+fn Request.places(self, taken: [Rectangle]) -> List<(Int, Int)> {
+  var xs: List<Int> = [@lamp.x], ys: List<Int> = [@lamp.y + town_side, @lamp.y - 90]
+  for other in taken {
+    xs.extend([other.left - @width + @width / 2, other.right + @width / 2])
+    ys.extend([other.top, other.bottom + @height])
+  }
+
+  flush = xs.flat_map(x => ys.map(y => (x, y)))
+  offsets.map(((east, south)) => (@lamp.x + east, @lamp.y + south))
+    + flush.sorted_by(((x, y)) => (x - @lamp.x).abs() + (y - @height / 2 - @lamp.y).abs())
+}
+
+fn square_around(at: Spot, radius: Int) -> Rectangle {
+  Rectangle { left: at.x - radius, top: at.y - radius, right: at.x + radius, bottom: at.y + radius }
 }
 
 fn are_apart(one: Rectangle, other: Rectangle) -> Bool {
@@ -101,8 +152,4 @@ fn are_apart(one: Rectangle, other: Rectangle) -> Bool {
     or other.right <= one.left
     or one.bottom <= other.top
     or other.bottom <= one.top
-}
-
-fn covers(box: Rectangle, at: Spot) -> Bool {
-  box.left <= at.x <= box.right and box.top <= at.y <= box.bottom
 }

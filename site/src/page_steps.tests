@@ -220,7 +220,8 @@ pub fn view_at(tab: BrowserTab, width: Int, height: Int) -> Camera {
 // Drags or zooms the map at random, and the camera with it.
 pub fn wander(tab: BrowserTab, night: Night, edit camera: Camera, edit rng: Rng) {
   (x, y) = (180.0, 250.0)
-  is_on_lamp = night.lamps.any(lamp => lamp.at.is_within(camera.reach() + 20, camera.spot_under(x, y)))
+  is_on_lamp =
+    night.lamps.any(lamp => lamp.at.is_within(camera.reach() + 20, camera.spot_under(x, y)))
   if is_on_lamp or rng.below(4) == 0 {
     is_in = rng.below(3) > 0
     tab.press(if is_in { "z" } else { "x" })

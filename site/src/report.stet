@@ -1,13 +1,15 @@
 // What the morning finds: how the night went, and which lights were to blame.
 import icons { Icon }
+import page { Rect }
+import ./camera { Camera }
 import ./controls
+import ./crowding { Crowding }
 import ./game
 import ./labels { Request, label_height, label_width, place_labels }
 import ./picture/tracks { ink, seaward_ink }
 import ./rules/colony { Blame }
 import ./rules/geometry { Rectangle }
-import ./rules/lamps { Source }
-import ./rules/night { Night }
+import ./rules/lamps { Lamp, Source }
 import ./rules/outcome { Outcome, Stars, most_stars }
 import ./rules/season { night_count }
 
@@ -15,9 +17,8 @@ pub view Report() {
   // The tracks are finished, so there's no need to go through them again on each tick.
   var causes = game.tonight.colony.legend()
   live outcome = Outcome.of(game.tonight)
-  live scale = controls.viewport.least_scale()
 
-  <Labels key={"{@scale}"} causes={@causes} scale={@scale}/>
+  <Labels causes={@causes}/>
   if not game.shows_report { return }
   <section class="report glass" aria-label="The morning's count">
     <header>
@@ -52,9 +53,13 @@ pub view Report() {
 
 data Label { source: Source, box: Rectangle }
 
-// They're placed for the widest view that this window has. Zooming in only draws them apart.
-view Labels(causes: [Blame], scale: F64) {
-  var placed = labels_for(causes, game.tonight, scale)
+// One for each lamp that stranded a turtle.
+view Labels(causes: [Blame]) {
+  var blamed = causes
+    .filter(cause => cause.stranded > 0)
+    .filter_map(cause => game.tonight.lamp(try cause.source))
+  var crowding = Crowding.of(game.tonight.colony.tracks)
+  live placed = labels_for(@blamed, controls.viewport, controls.toolbar, @crowding)
 
   for label in @placed key label.source {
     (x, y) =
@@ -71,12 +76,9 @@ view Labels(causes: [Blame], scale: F64) {
   }
 }
 
-// One for each lamp that stranded a turtle.
-fn labels_for(causes: [Blame], morning: Night, scale: F64) -> List<Label> {
-  blamed =
-    causes.filter(cause => cause.stranded > 0).filter_map(cause => morning.lamp(try cause.source))
-  boxes =
-    place_labels(blamed.map(lamp => Request.of(lamp.source, lamp.at, scale)), morning.colony.tracks)
+fn labels_for(blamed: [Lamp], camera: Camera, toolbar: Rect?, crowding: Crowding) -> List<Label> {
+  requests = blamed.map(lamp => Request.of(lamp.source, lamp.at, camera))
+  boxes = place_labels(requests, camera.area_under(toolbar else return []), crowding)
   List.filled_by(blamed.size, k => Label { source: blamed[k].source, box: boxes[k] })
 }
 
