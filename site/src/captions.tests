@@ -1,5 +1,9 @@
 import test_tabs { css, wait }
-import ./page_steps { brightness, look, night_after, open_beach, point_at, warmth }
+import ./page_steps {
+  MapView, boxes_overlap, brightness, lies_within, look, night_after, open_beach, point_at, resize,
+  warmth,
+}
+import ./rules/fixtures { flawless_season }
 import ./rules/geometry { spot }
 
 with test_tabs
@@ -56,4 +60,20 @@ test "the nest that erupts next is ringed and tagged" {
       .is_within(160, next)
     wait(18s)
   }
+}
+
+test "on a phone, the jammed lamp's caption and the next nest's tag are wholly on the screen" {
+  set_time_limit(20m)
+  season = flawless_season(3)
+  night = season.dusk()
+  tab = open_beach(has_touch: true, saved: season)
+  resize(tab, 390, 780)
+  (map, window) = (MapView.of(tab, night), tab.bounding_box(css("canvas")))
+  map.tap(tab, spot(3130, 2990))
+  caption = tab.bounding_box(css(".caption", text: "Garden lamp · its hood is jammed tonight"))
+  expect lies_within(caption, window)
+
+  tag = tab.bounding_box(css(".pin", text: "Next nest"))
+  expect lies_within(tag, window)
+  expect not boxes_overlap(tag, map.box_around(night.colony.nests[0].at, 125))
 }
