@@ -1,7 +1,8 @@
-import test_tabs { css, wait }
+import random
+import test_tabs { BoundingBox, BrowserTab, css, wait }
 import ./page_steps {
   MapView, boxes_overlap, brightness, lies_within, look, night_after, open_beach, point_at, resize,
-  warmth,
+  warmth, is_on_screen, view_at, wander, window_sizes,
 }
 import ./rules/fixtures { flawless_season }
 import ./rules/geometry { spot }
@@ -76,4 +77,63 @@ test "on a phone, the jammed lamp's caption and the next nest's tag are wholly o
   tag = tab.bounding_box(css(".pin", text: "Next nest"))
   expect lies_within(tag, window)
   expect not boxes_overlap(tag, map.box_around(night.colony.nests[0].at, 125))
+}
+
+// Returns how many captions there were to read.
+fn read_captions(tab: BrowserTab, points: [(F64, F64)]) -> Int {
+  (window, buttons) = (tab.bounding_box(css("canvas")), tab.bounding_boxes(css("button, .glass")))
+  var count = 0
+  for (x, y) in points {
+    fingertip = BoundingBox { x: x - 1.0, y: y - 1.0, width: 2.0, height: 2.0 }
+    if not lies_within(fingertip, window) or buttons.any(box => boxes_overlap(box, fingertip)) {
+      continue
+    }
+
+    tab.finger_down(css("canvas"), x, y)
+    if tab.count(css(".caption")) > 0 {
+      expect lies_within(tab.bounding_box(css(".caption")), window)
+      count += 1
+    }
+
+    tab.cancel_touch()
+  }
+
+  count
+}
+
+test "in any view, the caption or tag of what's on the screen is wholly on it too" {
+  set_time_limit(20m)
+  season = flawless_season(7)
+  night = season.dusk()
+  tagged = [
+    ("Next nest", night.colony.nests[0].at),
+    ("Lantern", spot(2100, 2520)),
+    ("Jammed", spot(6200, 3250)),
+  ]
+  var rng = random.new(5), captions = 0, tags = 0
+  tab = open_beach(has_touch: true, saved: season)
+  for target in ["Pause", "Dismiss the warning"] { tab.tap(target) }
+  for (width, height) in window_sizes {
+    var camera = view_at(tab, width, height)
+    window = tab.bounding_box(css("canvas"))
+    (right, bottom) = (window.width - 2.0, window.height - 2.0)
+    for _ in 0..6 {
+      edges: List<(F64, F64)> = [(2.0, bottom / 2.0), (right, bottom / 2.0), (right / 2.0, 2.0)]
+      lamps = night.lamps.map(lamp => camera.in_window(lamp.at))
+      outermost = lamps.filter(((x, y)) => x < 170.0 or x > right - 170.0 or y < 60.0)
+      captions += read_captions(tab, edges + outermost)
+      for (words, at) in tagged {
+        if not is_on_screen(tab, camera, at) { continue }
+        tag = tab.bounding_box(css(".pin", text: words))
+        (left, top) = camera.point_in_window(0, 0)
+        thing = MapView { left, top, scale: camera.scale() }.box_around(at, 62)
+        expect lies_within(tag, window) and not boxes_overlap(tag, thing)
+        tags += 1
+      }
+
+      wander(tab, night, edit camera, edit rng)
+    }
+  }
+
+  expect captions > 50 and tags > 50
 }
