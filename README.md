@@ -55,6 +55,7 @@ These hold in any window that's at least 360 by 640 or 640 by 360.
 
 - **On a phone held sideways,** each night opens with the promenade, its waiting turtles and its lamps clear of the hint and the toolbar, whichever tool is in hand. A drag brings any other lamp into plain sight. That goes for any window that's under 600 pixels tall. If it's so short that the map has to be moved up, each dusk undoes any drag or zoom, and the map can be dragged a little past its top and bottom edges.
 - **The morning's label of a light that's on the screen** is wholly on the screen and clear of the toolbar, however the map is dragged or zoomed. It covers tracks only if there's no other room nearby, though a street lamp's label keeps to its town side if that's free. The report can cover a label until it's folded away.
+- **A caption or tag for something that's on the screen** lies wholly on the screen. A caption slides along to fit, and a tag changes sides, so that it doesn't cover what it marks.
 
 ## Rules that the owner has settled
 
@@ -93,7 +94,7 @@ The proofs take bearings, distances, the shoreline and the bare town's heights a
 - that nests lie on the sand and come due during the night, that people do get home, and so that the sun comes up;
 - that one season can earn all 24 stars, and that the same eight aims, with a ridge before each sign, earn fewer than three on each night that has a trouble;
 - what happens with two tabs, a save that can't be read and a browser that can't save, and that a new season asks first;
-- what the mouse, a finger and the keys do, and what a sideways phone shows;
+- what the mouse, a finger and the keys do, what a sideways phone shows, and that captions and tags stay on the screen;
 - when people reach for a flashlight, how hoods turn, how much sand the tools move, what the day's wind does, the forecasts and the stars;
 - all that's drawn or written on the page, such as which way a track's arrowhead points. The shaders work out lamplight for themselves, with softer edges and a quicker fade than the rules have. The tests look in the picture for each kind of thing, on a GPU that's simulated in software.
 
@@ -125,4 +126,4 @@ That nothing panics isn't proved. Any index or sum that the compiler can't show 
 - The rest of site/src is the page. game.stet holds the night and saves the season, controls.stet follows the pointer, and labels.stet places the morning's labels.
 - saved/ records the layout of a saved season. Run `stet accept` after changing that.
 
-The page uses Stet's look, icons, dialog, shortcuts, tooltips, toasts, gestures and storage, and extra/data_table for the season's summary. It leaves out extra/zoomable, which moves a finished picture and takes drags for itself, where this canvas is redrawn at each zoom and needs drags for its tools. The morning's report is a legend of colored dots, and not a table.
+The page uses Stet's look, icons, dialog, shortcuts, tooltips, toasts, gestures and storage, and extra/data_table for the season's summary. It leaves out extra/zoomable, which moves a finished picture and takes drags for itself, where this canvas is redrawn at each zoom and needs drags for its tools. It also leaves out widgets/floating, whose boxes lie above the whole page and stay in the window, where a caption belongs under the toolbar and leaves the screen with what it names. The morning's report is a legend of colored dots, and not a table.

@@ -65,11 +65,21 @@ canvas.over-lamp { cursor: grab; }
   text-align: center;
 }
 
-.caption { translate: -50% calc(-100% - 4px); white-space: nowrap; }
+/* --x and --y are the point that it's pinned to, and --dx and --dy lead from there to its corner. */
+.caption, .pin { left: var(--x); top: var(--y); translate: var(--dx) var(--dy); }
+
+.on-screen {
+  translate:
+    clamp(2px - var(--x), var(--dx), 100vw - 2px - var(--x) - 100%)
+    clamp(2px - var(--y), var(--dy), 100dvh - 2px - var(--y) - 100%);
+}
+
+.caption { --dx: -50%; --dy: calc(-100% - 4px); width: max-content; max-width: calc(100vw - 4px); }
 /* labels.stet gives its size in pixels, so its type is in pixels too. */
-.caption.label { padding: 0; font-size: 13.5px; }
+.caption.label { padding: 0; font-size: 13.5px; white-space: nowrap; }
 .label .swatch { width: 10px; height: 10px; margin-right: 6px; }
-.pin { margin: 0; padding: 0 0.45rem; translate: 0 -50%; border-radius: 1rem; background: #ffdc94; color: #1c1630; font-size: 0.7rem; font-weight: 600; white-space: nowrap; }
+.pin { --dx: 0px; --dy: -50%; margin: 0; padding: 0 0.45rem; border-radius: 1rem; background: #ffdc94; color: #1c1630; font-size: 0.7rem; font-weight: 600; white-space: nowrap; }
+.pin.west { --dx: -100%; }
 .key-cursor { width: 10px; height: 10px; translate: -50% -50%; border: 2px solid; border-radius: 50%; outline: 1px solid #0b1430; }
 
 /* These lie over the sky and the open sea, where there are no tracks. */

@@ -7,7 +7,7 @@ import ./rules/lamps { Source }
 
 pub view FocusCaption() {
   if controls.in_focus is some(thing) and describe(thing) is some(words) {
-    <Caption above={thing.at().moved(seaward, thing.radius())}>{words}</Caption>
+    <Caption above={thing.at()} clearance={thing.radius()}>{words}</Caption>
   }
 }
 
@@ -17,17 +17,40 @@ pub view KeyCursor() {
   }
 }
 
-view Caption(above: Spot, children: view()) {
-  (x, y) = controls.viewport.in_window(above)
+// Only the browser knows how wide the words are, so style.css is what keeps them on the screen.
+view Caption(above: Spot, clearance: Int, children: view()) {
+  (x, y) = controls.viewport.in_window(above.moved(seaward, clearance))
 
-  <p class="caption" style.left="{x}px" style.top="{y}px">children()</p>
+  <p
+    class="caption"
+    class.on-screen={controls.viewport.shows(above, clearance)}
+    style.--x="{x}px"
+    style.--y="{y}px"
+  >
+    children()
+  </p>
 }
+
+// No tag is wider than this many pixels, at the usual size of text.
+const widest_tag = 72.0
 
 // A small tag that stays on something, to make it easy to find. `clearance` is in centimeters.
 pub view Pin(beside: Spot, clearance: Int, children: view()) {
-  (x, y) = controls.viewport.in_window(beside.moved(0, clearance))
+  (east, y) = controls.viewport.in_window(beside.moved(0, clearance))
+  (west, _) = controls.viewport.in_window(beside.moved(180, clearance))
+  is_on_screen = controls.viewport.shows(beside, clearance)
+  room_to_east = controls.viewport.width - east
+  is_west = is_on_screen and room_to_east < min(widest_tag, west)
 
-  <p class="pin" style.left="{x}px" style.top="{y}px">children()</p>
+  <p
+    class="pin"
+    class.west={is_west}
+    class.on-screen={is_on_screen}
+    style.--x="{if is_west { west } else { east }}px"
+    style.--y="{y}px"
+  >
+    children()
+  </p>
 }
 
 pub view NextNest() {
