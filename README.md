@@ -4,7 +4,7 @@ Five turtle nests are about to erupt on a resort beach. Hatchlings crawl toward 
 
 Each day the wind swings a few hoods round and wears down your dunes, and the moon moves on a phase. The less moon there is, the less the sea can compete.
 
-- **Turn a hood** by dragging from its lamp, or by tapping it. Arrows forecast where each nest will go, and crosses mark where a path is too dark.
+- **Turn a hood** by dragging from its lamp, or by tapping it. Arrows forecast how each nest will set out, and crosses mark where a path is too dark.
 - **Raise dunes** to hide the neon signs, which have no hoods. There's only so much sand.
 - **Rake** away deep footprints, or a dune whose sand you need.
 - **Look** through a hatchling's eyes. Point at the sand to see the panorama from there, or tap a hatchling to follow it. Scroll or pinch to get closer.
@@ -40,14 +40,13 @@ A season has eight nights. Five bring a trouble, which is announced from dusk to
 
 ## Rescues
 
-With Look in hand, a tap, a click or E chooses the nearest waiting or crawling turtle in reach, or in a tie the first hatched. A hood under the pointer comes first. A crawling turtle is followed, and a waiting one is rescued, even while the night is paused.
+With Look in hand, a tap, a click or E chooses the nearest waiting or crawling turtle in reach, or in a tie the first hatched. A hood under the pointer comes before a turtle. A crawling turtle is followed, and a waiting one is rescued, even while the night is paused.
 
 - **It's carried straight seaward,** leaving no track, and let go facing the sea, at most a meter up the beach. With no light, dune or footprint in its way, it reaches the sea, and counts like any swimmer.
 - **It's a hatchling like any other,** so a lamp can lure it away, and it can be stranded and rescued again.
 - **There are ten rescues a night,** and nothing else ends a turtle's wait. Unused ones don't carry over. With none left, or after sunrise, the tap changes nothing and says why.
-- **A rescue gives no yolk.** The less a turtle has, the nearer to the water it's let go. One that can't pay for a single stride is put just into the water, and swims at once.
-
-**A question for the owner:** should a rescue give a spent turtle some yolk? You asked to watch each one crawl in, but yolk is never gained and every crawl costs some. Those rules were kept, so a turtle that can't pay for one stride reaches the sea without crawling. That's common round a lantern, where turtles circle until they're spent.
+- **A rescue gives no yolk.** The less a turtle has, the nearer to the water it's let go. One that can't pay for a single stride is put just into the water, and swims at once. That's common round a lantern, where turtles circle until they're spent.
+- **The sun doesn't wait for a rescue,** so the last turtle to be stranded may miss one.
 
 ## What stays in sight
 
@@ -62,7 +61,10 @@ These hold in any window that's at least 360 by 640 or 640 by 360.
 - **A hidden lamp may keep a flashlight off.** It still lights the paths. "Never influenced" is about the light that reaches the hatchling.
 - **Footprints hide no lamp.** A hatchling in one sees as it would from the sand around it, though its eye is 2 cm below the rim.
 - **A brief lure can take the blame.** A hatchling that follows a lamp for one crawl, and later wears itself out in footprints, is blamed on that lamp.
-- **Lamplight is drawn fading faster than it does,** so that the beams don't blur together. Sand that's 19 m from a lamp looks dark, and yet on a moonless night that lamp lures a hatchling there. The arrows and the panorama show the truth.
+- **Lamplight is drawn fading faster than it does,** so that the beams don't blur together. Sand that's 19 m from a lamp looks dark, and yet on a moonless night that lamp lures a hatchling there. The panorama shows the true pull.
+- **The arrows follow one path for its first 6.7 m,** so a nest with only teal arrows can still be lured further on.
+- **Blame covers the whole night,** even across a rescue. A turtle that's stranded again is blamed on the lamp that it followed longest, before or since.
+- **With the browser's text enlarged,** the morning's report can cover the scoreboard.
 
 ## The rules that it keeps
 
@@ -93,7 +95,7 @@ The proofs take bearings, distances, the shoreline and the bare town's heights a
 - that hatchlings do reach the sea on a dark beach;
 - that nests lie on the sand and come due during the night, that people do get home, and so that the sun comes up;
 - that one season can earn all 24 stars, and that the same eight aims, with a ridge before each sign, earn fewer than three on each night that has a trouble;
-- what happens with two tabs, a save that can't be read and a browser that can't save, and that a new season asks first;
+- what happens with two tabs, a save that can't be read and a save that fails, and that a new season asks first and discards only the nights that it counted;
 - what the mouse, a finger and the keys do, what a sideways phone shows, and that captions and tags stay on the screen;
 - when people reach for a flashlight, how hoods turn, how much sand the tools move, what the day's wind does, the forecasts and the stars;
 - all that's drawn or written on the page, such as which way a track's arrowhead points. The shaders work out lamplight for themselves, with softer edges and a quicker fade than the rules have. The tests look in the picture for each kind of thing, on a GPU that's simulated in software.
@@ -114,7 +116,6 @@ That nothing panics isn't proved. Any index or sum that the compiler can't show 
 - A second tab joins as soon as the first goes on or begins a new season, and its own attempt is dropped. Browsers have no lock on this storage, so if two go on within a few milliseconds, the later may be the one that counts. A save that leaves the stored season as it was goes unnoticed.
 - Clearing the site's storage during play begins a new season, unless the last save failed. Then it only makes room.
 - The record is part of the save, so it's lost if that can't be read. The page says so on each visit until something new is saved.
-- A rescued turtle remembers the lamps that it followed. If it's stranded again, the blame goes to the one that it followed longest in the whole night.
 - A rescue doesn't move the map, or follow the turtle. Holding E rescues one turtle, and only the mouse's main button rescues. A tap on empty sand still stops following a hatchling.
 - No two of the morning's labels overlap. The lamp that stranded more has first choice of place. The caption of a lamp that's pointed at may lie over one, until the pointer moves on.
 - A finger digs or rakes after a sixth of a second, or as it lifts, so that a pinch moves no sand.
@@ -123,7 +124,7 @@ That nothing panics isn't proved. Any index or sum that the compiler can't show 
 
 - site/src/rules has the world, whose state is all whole numbers. Start with night.stet, and then hatchling.stet and season.stet. trouble.stet places the troubles, and its tests have a play that earns every star. Claims stand beside the code that they're about, but the longer proofs about light and sight are in its proofs/ folder.
 - site/src/picture has the shaders, which painter.stet puts in order. There are no images.
-- The rest of site/src is the page. game.stet holds the night and saves the season, controls.stet follows the pointer, and labels.stet places the morning's labels.
+- The rest of site/src is the page. game.stet holds the night and saves the season, controls.stet follows the pointer, camera.stet fits the map to the window, and labels.stet places the morning's labels.
 - saved/ records the layout of a saved season. Run `stet accept` after changing that.
 
 The page uses Stet's look, icons, dialog, shortcuts, tooltips, toasts, gestures and storage, and extra/data_table for the season's summary. It leaves out extra/zoomable, which moves a finished picture and takes drags for itself, where this canvas is redrawn at each zoom and needs drags for its tools. It also leaves out widgets/floating, whose boxes lie above the whole page and stay in the window, where a caption belongs under the toolbar and leaves the screen with what it names. The morning's report is a legend of colored dots, and not a table.
