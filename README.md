@@ -53,7 +53,7 @@ With Look in hand, a tap, a click or E chooses the nearest waiting or crawling t
 These hold in any window that's at least 360 by 640 or 640 by 360.
 
 - **On a phone held sideways,** each night opens with the promenade, its waiting turtles and its lamps clear of the hint and the toolbar, whichever tool is in hand. A drag brings any other lamp into plain sight. That goes for any window that's under 600 pixels tall. If it's so short that the map has to be moved up, each dusk undoes any drag or zoom, and the map can be dragged a little past its top and bottom edges.
-- **The morning's label of a light that's on the screen** is wholly on the screen and clear of the toolbar, however the map is dragged or zoomed. It covers tracks only if there's no other room nearby, though a street lamp's label keeps to its town side if that's free. The report can cover a label until it's folded away.
+- **The morning's label of a light that's on the screen** is wholly on the screen and clear of the toolbar, however the map is dragged or zoomed. A street lamp's label keeps to its town side if that's free. Any other takes a nearby place that covers few tracks, and none if it finds the room. The report can cover a label until it's folded away.
 - **A caption or tag for something that's on the screen** lies wholly on the screen. A caption slides along to fit, and a tag changes sides, so that it doesn't cover what it marks.
 
 ## Rules that the owner has settled

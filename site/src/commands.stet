@@ -92,9 +92,10 @@ action begin_new_season() {
   game.start_over()
 }
 
-// The question counts one season's nights, so it goes unanswered if this tab joins another.
+// The question counts one season's nights, so it goes unanswered if this tab joins another. Every
+// join begins a new attempt, even if the two tabs had the same nights.
 task withdraw_question {
-  restart on game.season
+  restart on game.attempt
 
   begin_new_season.stop()
 }

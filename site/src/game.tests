@@ -4,7 +4,7 @@ import ./page_steps {
   drag, first_dusk, hold, look, night_after, open_beach, point_at, reach_morning, standing, color,
   shade_first_night, joined, not_saved, saved_season,
 }
-import ./rules/fixtures { flawless_season }
+import ./rules/fixtures { at_sunrise, flawless_season }
 import ./rules/geometry { spot }
 
 with test_tabs
@@ -208,4 +208,19 @@ test "each save that fails gives a warning, and the next that succeeds includes 
   tab = with_two_nights_unsaved()
   expect not enter_night(tab)
   expect_night_4_after_reload(tab)
+}
+
+test "the question closes on joining a tab that saved the very night that this one couldn't" {
+  set_time_limit(20m)
+  tab = open_beach()
+  tab.set_storage_full(true)
+  expect enter_night(tab)
+  tab.click("New season")
+  expect tab.is_visible("Give it up")
+
+  var same = Season.first()
+  same.enter(at_sunrise(same.dusk()))
+  tab.set_storage_full(false)
+  tab.store(:local, "season", json.encode(same))
+  expect tab.is_visible(joined) and not tab.is_visible("Give it up")
 }
