@@ -19,7 +19,12 @@ pub data Covered { above: F64 = 0.0, below: F64 = 0.0 }
 
 // The window is measured in CSS pixels, and the placement's scale is pixels per centimeter. `slack`
 // is how far the map's edges may come into the window.
-pub type Camera { pub readonly width: F64, height: F64, placement: Placement, slack: Covered = Covered {} }
+pub type Camera {
+  pub readonly width: F64,
+  height: F64,
+  placement: Placement,
+  slack: Covered = Covered {},
+}
 
 // Shows as much as will fit, around the middle of the map. A sideways phone is cramped if that
 // would hide the promenade, and then the map is moved up until it doesn't.
