@@ -2,7 +2,7 @@ import random
 import test_tabs { BoundingBox, BrowserTab, css, wait }
 import ./page_steps {
   MapView, boxes_overlap, brightness, lies_within, look, night_after, open_beach, point_at, resize,
-  warmth, is_on_screen, view_at, wander, window_sizes,
+  warmth, is_on_screen, reach_morning, view_at, wander, window_sizes,
 }
 import ./rules/fixtures { flawless_season }
 import ./rules/geometry { spot }
@@ -26,6 +26,17 @@ test "pointing at the sand shows the panorama from there, and pointing at a ligh
   tab.press("l")
   tab.press("l")
   expect tab.texts(css(".caption")) == ["Boardwalk lamp · drag to turn"]
+}
+
+test "the sand has a panorama by night, and none in the morning" {
+  set_time_limit(20m)
+  here = spot(2400, 2200)
+  tab = open_beach()
+  point_at(tab, here)
+  expect tab.texts(css(".caption")) == ["A hatchling here would head for the boardwalk lamp"]
+  reach_morning(tab)
+  point_at(tab, here)
+  expect not tab.texts(css(".caption")).any(words => words.starts_with("A hatchling here"))
 }
 
 test "a hatchling that's tapped is followed, and its yolk is shown as it's spent" {

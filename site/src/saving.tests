@@ -2,7 +2,7 @@
 import json
 import random { Rng }
 import test_tabs { BrowserTab, css, wait }
-import ./page_steps { joined, not_saved, open_with, saved_season }
+import ./page_steps { first_dusk, joined, not_saved, open_beach, open_with, saved_season, standing }
 import ./rules/fixtures { flawless_season }
 import ./rules/season { Season }
 
@@ -127,6 +127,17 @@ fn with_a_failed_save() -> BrowserTab {
   expect tab.is_visible(not_saved)
   tab.set_storage_full(false)
   tab
+}
+
+test "clearing the storage during a night begins a new season" {
+  set_time_limit(20m)
+  tab = open_beach(saved: flawless_season(2))
+  wait(5s)
+  expect standing(tab) == ["Night 3 of 8 · Half moon · Next nest in 13 s", "369 saved · 6 stars"]
+  tab.store(:local, "season", none)
+  expect standing(tab) == first_dusk
+  tab.reload()
+  expect standing(tab) == first_dusk
 }
 
 test "clearing the storage to make room drops nothing that's waiting to be saved" {

@@ -1,6 +1,7 @@
-import test_tabs { BrowserTab, css, open_tab, wait }
-import ./page_steps { open_beach, overlap, reach_morning }
+import test_tabs { BrowserTab, css, open_tab, role, wait }
+import ./page_steps { hold, open_beach, overlap, reach_morning }
 import ./rules/fixtures { flawless_season }
+import ./rules/geometry { spot }
 
 with test_tabs
 
@@ -24,6 +25,45 @@ test "the night can be paused and hurried, and it waits while the help is open" 
   tab.click("Back to the beach")
   expect not tab.is_visible("Pick the next lamp")
   expect tab.texts(css(subtitle)) == ["Night 1 of 8 · Full moon · Next nest in 7 s"]
+}
+
+fn is_pressed(tab: BrowserTab, button: Str) -> Bool {
+  tab.attribute(role(:button, button), "aria-pressed") == "true"
+}
+
+test "trying again ends a pause, and the sunrise ends a fast forward" {
+  set_time_limit(20m)
+  tab = open_beach()
+  wait(5s - 200ms)
+  tab.click("Pause")
+  expect is_pressed(tab, "Pause")
+  tab.press("t")
+  expect not is_pressed(tab, "Pause")
+  wait(3200ms)
+  expect tab.texts(css(subtitle)) == ["Night 1 of 8 · Full moon · Next nest in 15 s"]
+
+  tab.press("f")
+  expect is_pressed(tab, "Fast forward")
+  wait(40s)
+  expect tab.is_visible("Next night") and not is_pressed(tab, "Fast forward")
+}
+
+test "the hint says when the sand has run out, until some is raked back" {
+  set_time_limit(20m)
+  tab = open_beach()
+  for button in ["Pause", "Dune"] { tab.click(button) }
+  for k, percent in [53, 42, 32, 22, 12, 2, 0] {
+    hold(tab, spot(1600 + 600 * k, 2000), 2s)
+    expect tab.texts(css(".sand")) == ["Sand {percent}%"]
+  }
+
+  expect tab.is_visible("The sand has run out. Rake a dune away to get some back.")
+
+  tab.click("Rake")
+  hold(tab, spot(1600, 2000), 2s)
+  tab.click("Dune")
+  expect tab.texts(css(".sand")) == ["Sand 11%"]
+  expect tab.is_visible("Hold to raise a dune between a light and a nest.")
 }
 
 test "a tool is chosen by its button or its key, and comes with advice" {

@@ -1,6 +1,7 @@
-import test_tabs { BrowserTab, css }
+import test_tabs { BrowserTab, css, wait }
 import ./page_steps {
-  brightness, color, drag, look, open_beach, open_with, point_at, touch, warmth,
+  brightness, click_at, color, drag, look, open_beach, open_with, point_at, reach_morning,
+  saved_season, touch, warmth,
 }
 import ./rules/fixtures { flawless_season }
 import ./rules/geometry { spot }
@@ -80,6 +81,17 @@ test "neither a drag, a tap nor the keys turn a jammed hood, and each says why" 
   expect color(tab, sand) == lit
 }
 
+test "a jammed hood is free the next night, and points where it was stuck" {
+  set_time_limit(20m)
+  tab = open_night(4)
+  reach_morning(tab)
+  tab.click("Next night")
+  expect saved_season(tab).dusk().lamp(:garden)?.hood == 270
+  expect tab.texts(css(".pin")) == ["Next nest"]
+  point_at(tab, spot(3130, 2990))
+  expect tab.texts(css(".caption")) == ["Garden lamp · drag to turn"]
+}
+
 test "the dead lamp is drawn dark, and says so" {
   set_time_limit(20m)
   (dead, lit) = (spot(5000, 2990), spot(3130, 2990))
@@ -89,4 +101,17 @@ test "the dead lamp is drawn dark, and says so" {
   expect brightness(tab, dead) < 250 and brightness(tab, lit) > 700
   point_at(tab, dead)
   expect tab.texts(css(".caption")) == ["Terrace lamp · dead tonight"]
+}
+
+test "a dead lamp's hood can be turned, which only matters on the next night" {
+  set_time_limit(20m)
+  (taps, next_aim) = each((0, 240), (3, 330))
+  tab = open_night(6)
+  for _ in 0..taps { click_at(tab, spot(5000, 2990)) }
+  wait(200ms)
+  expect tab.texts(css(".people dd"))[0] == "99%"
+  reach_morning(tab)
+  expect tab.texts(css(".report h2")) == ["31 of 192 reached the sea"]
+  tab.click("Next night")
+  expect saved_season(tab).dusk().lamp(:terrace)?.hood == next_aim
 }

@@ -1,0 +1,32 @@
+import test_tabs { BoundingBox, BrowserTab, css, wait }
+import ./page_steps { open_beach, resize }
+
+with test_tabs
+
+// Where the next nest's tag is at the first dusk, after a zoom, and after trying again.
+fn zoom_and_try_again(width: Int, height: Int) -> (BoundingBox, BoundingBox, BoundingBox) {
+  tab = open_beach()
+  resize(tab, width, height)
+  at_first = next_nest_tag(tab)
+  for _ in 0..2 { tab.press("z") }
+  zoomed = next_nest_tag(tab)
+  tab.press("t")
+  wait(200ms)
+  (at_first, zoomed, next_nest_tag(tab))
+}
+
+fn next_nest_tag(tab: BrowserTab) -> BoundingBox {
+  tab.bounding_box(css(".pin", text: "Next nest"))
+}
+
+test "on a laptop, a new dusk leaves the map zoomed" {
+  set_time_limit(20m)
+  (at_first, zoomed, at_next_dusk) = zoom_and_try_again(1260, 700)
+  expect zoomed != at_first and at_next_dusk == zoomed
+}
+
+test "on a sideways phone, a new dusk undoes the zoom" {
+  set_time_limit(20m)
+  (at_first, zoomed, at_next_dusk) = zoom_and_try_again(667, 375)
+  expect zoomed != at_first and at_next_dusk == at_first
+}
