@@ -1,16 +1,16 @@
-import test_tabs { css, open_tab, wait }
-import ./page_steps { brightness, color, look, night_after, open_beach, warmth }
+import test_tabs { css, wait }
+import ./page_steps { brightness, color, look, night_after, open_running, open_stopped, warmth }
 import ./rules/geometry { spot }
 
 with test_tabs
 
 test "without WebGPU, the page says what it needs" {
-  expect open_tab("/").is_visible("This page needs a browser that has WebGPU.")
+  expect open_stopped().is_visible("This page needs a browser that has WebGPU.")
 }
 
 test "the moon hangs over a bright horizon, a blue sea, the sand and the gardens" {
   set_time_limit(20m)
-  tab = open_beach()
+  tab = open_running()
   wait(16s)
   look(tab)
   expect not tab.is_visible("This page needs a browser that has WebGPU.")
@@ -23,7 +23,7 @@ test "the moon hangs over a bright horizon, a blue sea, the sand and the gardens
 
 test "the picture comes back after the GPU is lost" {
   set_time_limit(20m)
-  tab = open_beach()
+  tab = open_running()
   tab.lose_gpu(missing_for: 1s)
   wait(3s)
   look(tab)
@@ -32,7 +32,7 @@ test "the picture comes back after the GPU is lost" {
 
 test "a lamp lights the sand in its beam, and not behind its hood or a building" {
   set_time_limit(20m)
-  tab = open_beach()
+  tab = open_running()
   look(tab)
 
   // The bar's lamp has a bright bulb, and a dark hood on its northeast side.
@@ -46,7 +46,7 @@ test "a lamp lights the sand in its beam, and not behind its hood or a building"
 
 test "the town has a pier, a rooftop pool, an awning and palms" {
   set_time_limit(20m)
-  tab = open_beach()
+  tab = open_running()
   look(tab)
   expect brightness(tab, spot(1170, 2500)) < brightness(tab, spot(1220, 2500)) - 50
 
@@ -58,7 +58,7 @@ test "the town has a pier, a rooftop pool, an awning and palms" {
 
 test "nests, crawlers, swimmers and the stranded are drawn where the rules have them" {
   set_time_limit(20m)
-  tab = open_beach()
+  tab = open_running()
 
   // Opening the page and looking at it take a frame each.
   wait(90s - 400ms)
@@ -101,7 +101,7 @@ test "nests, crawlers, swimmers and the stranded are drawn where the rules have 
 test "at sunrise, teal tracks run to the sea, and red ones to the terrace lamp" {
   set_time_limit(20m)
   tracks = night_after(150).colony.tracks
-  tab = open_beach()
+  tab = open_running()
   wait(150s)
   look(tab)
   expect warmth(tab, spot(4100, 450)) > 10 and brightness(tab, spot(600, 1900)) > 550
@@ -115,7 +115,7 @@ test "at sunrise, teal tracks run to the sea, and red ones to the terrace lamp" 
 
 test "people are drawn with their footprints" {
   set_time_limit(20m)
-  tab = open_beach()
+  tab = open_running()
   wait(36s - 400ms)
   look(tab)
   night = night_after(36)

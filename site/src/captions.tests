@@ -1,8 +1,8 @@
 import random
 import test_tabs { BoundingBox, BrowserTab, css, wait }
 import ./page_steps {
-  MapView, boxes_overlap, brightness, lies_within, look, night_after, open_beach, point_at, resize,
-  warmth, is_on_screen, reach_morning, view_at, wander, window_sizes,
+  MapView, boxes_overlap, brightness, is_on_screen, lies_within, look, night_after, open_running,
+  point_at, reach_morning, resize, view_at, wander, warmth, window_sizes,
 }
 import ./rules/fixtures { flawless_season }
 import ./rules/geometry { spot }
@@ -12,7 +12,7 @@ with test_tabs
 test "pointing at the sand shows the panorama from there, and pointing at a light names it" {
   set_time_limit(20m)
   here = spot(3130, 2400)
-  tab = open_beach()
+  tab = open_running()
   point_at(tab, here)
   look(tab)
   expect tab.texts(css(".caption")) == ["A hatchling here would head for the garden lamp"]
@@ -31,7 +31,7 @@ test "pointing at the sand shows the panorama from there, and pointing at a ligh
 test "the sand has a panorama by night, and none in the morning" {
   set_time_limit(20m)
   here = spot(2400, 2200)
-  tab = open_beach()
+  tab = open_running()
   point_at(tab, here)
   expect tab.texts(css(".caption")) == ["A hatchling here would head for the boardwalk lamp"]
   reach_morning(tab)
@@ -42,7 +42,7 @@ test "the sand has a panorama by night, and none in the morning" {
 test "a hatchling that's tapped is followed, and its yolk is shown as it's spent" {
   set_time_limit(20m)
   (early, later) = (night_after(24).colony.turtles[0], night_after(26).colony.turtles[0])
-  tab = open_beach()
+  tab = open_running()
   wait(24s - 200ms)
   point_at(tab, early.at)
   tab.pointer_down()
@@ -56,7 +56,7 @@ test "a hatchling that's tapped is followed, and its yolk is shown as it's spent
 test "the nest that erupts next is ringed and tagged" {
   set_time_limit(20m)
   nests = night_after(0).colony.nests.map(nest => nest.at)
-  tab = open_beach()
+  tab = open_running()
   for next in nests[..2] {
     look(tab)
     ringed = nests.filter(
@@ -78,7 +78,7 @@ test "on a phone, the jammed lamp's caption and the next nest's tag are wholly o
   set_time_limit(20m)
   season = flawless_season(3)
   night = season.dusk()
-  tab = open_beach(has_touch: true, saved: season)
+  tab = open_running(saved: season, has_touch: true)
   resize(tab, 390, 780)
   (map, window) = (MapView.of(tab, night), tab.bounding_box(css("canvas")))
   map.tap(tab, spot(3130, 2990))
@@ -122,7 +122,7 @@ test "in any view, the caption or tag of what's on the screen is wholly on it to
     ("Jammed", spot(6200, 3250)),
   ]
   var rng = random.new(5), captions = 0, tags = 0
-  tab = open_beach(has_touch: true, saved: season)
+  tab = open_running(saved: season, has_touch: true)
   for target in ["Pause", "Dismiss the warning"] { tab.tap(target) }
   for (width, height) in window_sizes {
     var camera = view_at(tab, width, height)

@@ -1,6 +1,6 @@
 import test_tabs { BrowserTab, css, wait }
 import ./controls { Tool }
-import ./page_steps { night_after, open_beach, point_at }
+import ./page_steps { night_after, open_running, point_at }
 import ./rules/geometry { Spot, spot }
 import ./rules/night { Night }
 
@@ -8,7 +8,7 @@ with test_tabs
 
 test "the keys alone can raise a dune" {
   set_time_limit(20m)
-  tab = open_beach()
+  tab = open_running()
   for key in ["2", "s", "e"] { tab.press(key) }
   expect tab.texts(css(".sand")) == ["Sand 61%"]
 
@@ -38,7 +38,7 @@ fn steer(tab: BrowserTab, from: Spot, to: Spot) {
 
 // What the page says after a tap on each place with each tool.
 fn after_taps(places: [Spot], by_keys: Bool) -> List<Text> {
-  tab = open_beach()
+  tab = open_running()
   wait(24s - 200ms)
   tab.press("p")
   var at = spot(3600, 2000), said = List<Text>()
@@ -89,7 +89,7 @@ fn caption_x(tab: BrowserTab) -> F64 {
 
 test "the keys zoom, and the map moves to show what they pick or point at" {
   set_time_limit(20m)
-  tab = open_beach()
+  tab = open_running()
   tab.press("p")
 
   // A meter is 12.5 pixels across, and twice that after two steps of zoom.

@@ -1,5 +1,5 @@
 import test_tabs { css, wait }
-import ./page_steps { brightness, color, drag, hold, look, open_beach, point_at, touch, warmth }
+import ./page_steps { brightness, color, drag, hold, look, open_running, point_at, touch, warmth }
 import ./rules/geometry { spot }
 import ./rules/night { Night }
 import ./rules/outlook { Outlook }
@@ -9,7 +9,7 @@ with test_tabs
 test "dragging from a lamp turns its beam, and tapping it turns it a notch" {
   set_time_limit(20m)
   (lamp, north, south) = (spot(3130, 2990), spot(3200, 2750), spot(3130, 3120))
-  tab = open_beach()
+  tab = open_running()
   look(tab)
   (lit_sand, dim_street) = (brightness(tab, north), brightness(tab, south))
 
@@ -29,7 +29,7 @@ test "dragging from a lamp turns its beam, and tapping it turns it a notch" {
 
 test "the wheel zooms in, and then a drag moves the map" {
   set_time_limit(20m)
-  tab = open_beach()
+  tab = open_running()
   for _ in 0..20 { tab.scroll_by(css("canvas"), 0.0, -600.0) }
   look(tab)
 
@@ -50,7 +50,7 @@ test "the wheel zooms in, and then a drag moves the map" {
 test "a dune takes sand, grows sea oats and casts a shadow, until it's raked away" {
   set_time_limit(20m)
   (crest, behind) = (spot(3200, 2640), spot(3230, 2440))
-  tab = open_beach()
+  tab = open_running()
   tab.click("Pause")
   expect tab.texts(css(".sand")) == ["Sand 63%"]
 
@@ -72,7 +72,7 @@ test "a dune takes sand, grows sea oats and casts a shadow, until it's raked awa
 
 test "a pinch raises no dune" {
   set_time_limit(20m)
-  tab = open_beach(has_touch: true)
+  tab = open_running(has_touch: true)
   tab.click("Dune")
   touch(tab, spot(3200, 2200))
   touch(tab, spot(4000, 2200), finger: 2)
@@ -85,7 +85,7 @@ type Ending = first_lifts | second_lifts | interrupted
 test "a finger only moves sand if it's tapped or held alone" {
   set_time_limit(20m)
   (crest, beside) = (spot(1720, 2730), spot(2400, 2400))
-  tab = open_beach(has_touch: true)
+  tab = open_running(has_touch: true)
   tab.click("Pause")
   tab.set_frame_rate(20)
   for tool in ["Dune", "Rake"] {
@@ -123,7 +123,7 @@ test "a finger only moves sand if it's tapped or held alone" {
 
 test "the keys turn a hood, and someone who's left in the dark shines a flashlight ahead" {
   set_time_limit(20m)
-  tab = open_beach()
+  tab = open_running()
   tab.press("l")
   for _ in 0..17 { tab.press("right") }
   wait(16s - 400ms)
@@ -139,7 +139,7 @@ test "the keys turn a hood, and someone who's left in the dark shines a flashlig
 
 test "arrows warn of where a nest will go, and crosses of a dark path" {
   set_time_limit(20m)
-  tab = open_beach()
+  tab = open_running()
   expect tab.texts(css(".people dd")) == ["98%", "0/12"]
   drag(tab, spot(1260, 860), spot(1260, 500))
   look(tab)

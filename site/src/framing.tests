@@ -1,12 +1,11 @@
 import test_tabs { BoundingBox, BrowserTab, css, wait }
-import ./page_steps { open_beach, resize }
+import ./page_steps { open_running }
 
 with test_tabs
 
 // Where the next nest's tag is at the first dusk, after a zoom, and after trying again.
 fn zoom_and_try_again(width: Int, height: Int) -> (BoundingBox, BoundingBox, BoundingBox) {
-  tab = open_beach()
-  resize(tab, width, height)
+  tab = open_running(window: (width, height))
   at_first = next_nest_tag(tab)
   for _ in 0..2 { tab.press("z") }
   zoomed = next_nest_tag(tab)

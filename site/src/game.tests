@@ -1,8 +1,8 @@
 import json
-import test_tabs { BrowserTab, css, open_tab, wait }
+import test_tabs { BrowserTab, css, wait }
 import ./page_steps {
-  drag, first_dusk, hold, look, night_after, open_beach, point_at, reach_morning, standing, color,
-  shade_first_night, joined, not_saved, saved_season,
+  color, drag, first_dusk, hold, joined, look, night_after, not_saved, open_running, open_stopped,
+  point_at, reach_morning, saved_season, shade_first_night, standing,
 }
 import ./rules/fixtures { at_sunrise, flawless_season }
 import ./rules/geometry { spot }
@@ -20,7 +20,7 @@ fn win_first_night(tab: BrowserTab) {
 
 test "a morning lasts until the player goes on, and only then does it count" {
   set_time_limit(20m)
-  tab = open_beach()
+  tab = open_running()
   tab.press("n")
   expect standing(tab) == first_dusk
 
@@ -38,7 +38,7 @@ test "a morning lasts until the player goes on, and only then does it count" {
 
 test "trying again, by night or in the morning, leaves nothing of the attempt" {
   set_time_limit(20m)
-  tab = open_beach()
+  tab = open_running()
   drag(tab, spot(1260, 860), spot(1260, 500))
   tab.click("Dune")
   hold(tab, spot(3200, 2640), 600ms)
@@ -66,7 +66,7 @@ test "an attempt's tracks aren't drawn in the next, and its hatchling isn't foll
   night = night_after(24)
   tracks = night.colony.tracks.map(track => track.from)
   expect tracks.size > 100
-  tab = open_beach()
+  tab = open_running()
   look(tab)
   unmarked = tracks.map(at => color(tab, at))
 
@@ -93,7 +93,7 @@ fn the_beach(tab: BrowserTab) -> List<Text> {
 test "a reload returns to the dusk that the night began with" {
   set_time_limit(20m)
   (crest, pier_lamp) = (spot(3200, 2640), spot(1260, 860))
-  tab = open_beach()
+  tab = open_running()
   tab.press("2")
   hold(tab, crest, 600ms)
   reach_morning(tab)
@@ -120,9 +120,9 @@ test "a reload returns to the dusk that the night began with" {
 
 test "of two tabs at the same morning, the first to go on counts, and the other joins it" {
   set_time_limit(20m)
-  second = open_beach()
+  second = open_running()
   reach_morning(second)
-  first = open_beach()
+  first = open_running()
   win_first_night(first)
   expect second.texts(css(".report h2")) == ["65 of 172 reached the sea"]
 
@@ -135,7 +135,7 @@ test "of two tabs at the same morning, the first to go on counts, and the other 
 
 test "a tab that hasn't heard that the night was entered can't enter it again" {
   set_time_limit(20m)
-  tab = open_beach()
+  tab = open_running()
   reach_morning(tab)
   tab.store(:local, "season", json.encode(flawless_season(1)), is_heard: false)
   tab.click("Next night")
@@ -145,7 +145,7 @@ test "a tab that hasn't heard that the night was entered can't enter it again" {
 
 test "an unreadable save starts a new season, and says so" {
   words = "The saved season couldn't be read, so this is a new one."
-  tab = open_tab("/")
+  tab = open_stopped()
   expect not tab.is_visible(words)
   tab.store(:local, "season", each("nonsense", "", "null", "[]", `{"outcomes":[]}`))
   tab.reload()
@@ -154,7 +154,7 @@ test "an unreadable save starts a new season, and says so" {
 
 test "a browser that can't save still plays" {
   set_time_limit(20m)
-  tab = open_beach()
+  tab = open_running()
   tab.set_storage_full(true)
   reach_morning(tab)
   tab.click("Next night")
@@ -175,7 +175,7 @@ fn enter_night(tab: BrowserTab) -> Bool {
 }
 
 fn with_two_nights_unsaved() -> BrowserTab {
-  tab = open_beach()
+  tab = open_running()
   tab.set_storage_full(true)
   for _ in 0..2 { expect enter_night(tab) }
   expect standing(tab)[1] == "106 saved · 0 stars"
@@ -192,7 +192,7 @@ test "a tab that couldn't save joins another that can, and saves from then on" {
   set_time_limit(20m)
   first = with_two_nights_unsaved()
   first.press("p")
-  second = open_beach()
+  second = open_running()
   expect not enter_night(second)
   second.close()
   expect first.is_visible(joined)
@@ -212,7 +212,7 @@ test "each save that fails gives a warning, and the next that succeeds includes 
 
 test "the question closes on joining a tab that saved the very night that this one couldn't" {
   set_time_limit(20m)
-  tab = open_beach()
+  tab = open_running()
   tab.set_storage_full(true)
   expect enter_night(tab)
   tab.click("New season")

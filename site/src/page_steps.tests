@@ -13,13 +13,16 @@ import ./rules/season { Season }
 
 // The window has the map's shape, so that all of the map shows.
 const centimeters_per_pixel = 8
+const whole_map_window = (7200 / centimeters_per_pixel, 4000 / centimeters_per_pixel)
 
-pub fn open_beach(has_touch: Bool = false, saved: Season? = none) -> BrowserTab {
-  tab = open_blank_tab()
-  if saved is some(season) { tab.store(:local, "season", json.encode(season)) }
-  if has_touch { tab.add_touch_screen() }
+// The page with a GPU, where the night goes on while a test waits. Opening it takes one frame.
+pub fn open_running(
+  saved: Season? = none,
+  has_touch: Bool = false,
+  window: (Int, Int) = whole_map_window,
+) -> BrowserTab {
+  tab = prepare_tab(saved, has_touch, window)
   tab.add_gpu()
-  tab.resize(7200 / centimeters_per_pixel, 4000 / centimeters_per_pixel)
   tab.set_gpu_drawing(false)
   tab.set_frame_rate(5)
   tab.visit("/")
@@ -27,11 +30,22 @@ pub fn open_beach(has_touch: Bool = false, saved: Season? = none) -> BrowserTab 
   tab
 }
 
-// The page with no GPU, where no time passes.
-pub fn open_with(saved: Season) -> BrowserTab {
-  tab = open_blank_tab()
-  tab.store(:local, "season", json.encode(saved))
+// The page with no GPU, where the night stays at its dusk. It's much quicker to open.
+pub fn open_stopped(
+  saved: Season? = none,
+  has_touch: Bool = false,
+  window: (Int, Int) = whole_map_window,
+) -> BrowserTab {
+  tab = prepare_tab(saved, has_touch, window)
   tab.visit("/")
+  tab
+}
+
+fn prepare_tab(saved: Season?, has_touch: Bool, window: (Int, Int)) -> BrowserTab {
+  tab = open_blank_tab()
+  if saved is some(season) { tab.store(:local, "season", json.encode(season)) }
+  if has_touch { tab.add_touch_screen() }
+  tab.resize(window.0, window.1)
   tab
 }
 

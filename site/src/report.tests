@@ -1,8 +1,8 @@
 import random
 import test_tabs { BrowserTab, becomes_true, css, wait }
 import ./page_steps {
-  color, covers_any, drag, lies_within, look, night_after, open_beach, overlap, reach_morning,
-  resize, boxes_overlap, is_on_screen, view_at, wander, window_sizes,
+  boxes_overlap, color, covers_any, drag, is_on_screen, lies_within, look, night_after,
+  open_running, overlap, reach_morning, resize, view_at, wander, window_sizes,
 }
 import ./rules/fixtures { at_sunrise, flawless_season }
 import ./rules/geometry { spot }
@@ -16,7 +16,7 @@ test "the morning counts the turtles and names the lamps, and then the next nigh
     with test_tabs {
   set_time_limit(20m)
   colony = night_after(150).colony
-  tab = open_beach()
+  tab = open_running()
   tab.click("Fast forward")
   expect not tab.is_visible("Next night")
   wait(40s)
@@ -47,7 +47,7 @@ test "the morning counts the turtles and names the lamps, and then the next nigh
 
 test "the morning counts the people who were left in the dark" with test_tabs {
   set_time_limit(20m)
-  tab = open_beach()
+  tab = open_running()
 
   // The pier's lamp is turned out to sea. Four people walk down the pier, and two more live at the
   // west end of the promenade, which that lamp lit too.
@@ -61,7 +61,7 @@ test "the morning counts the people who were left in the dark" with test_tabs {
 test "the report waits for the sun, and has no button to press by accident until then"
     with test_tabs {
   set_time_limit(20m)
-  tab = open_beach()
+  tab = open_running()
   tab.click("Fast forward")
   expect becomes_true(40s, () => tab.has_text(css(".scoreboard p"), "Sunrise"))
   wait(2s)
@@ -74,7 +74,7 @@ test "at 1260 by 700 the report and the bar's label are off the tracks, and the 
     with test_tabs {
   set_time_limit(20m)
   tracks = night_after(150).colony.tracks.map(track => track.to)
-  tab = open_beach()
+  tab = open_running()
   reach_morning(tab)
   tab.resize(1260, 700)
   wait(1s)
@@ -99,7 +99,7 @@ test "on night 3's morning no label overlaps another, and the two by the stall c
   season = flawless_season(2)
   tracks = at_sunrise(season.dusk()).colony.tracks
     .flat_map(track => [track.to] + [0, 90, 180, 270].map(toward => track.to.moved(toward, 12)))
-  tab = open_beach(saved: season)
+  tab = open_running(saved: season)
   reach_morning(tab)
   expect_labels_apart(tab)
 
@@ -121,7 +121,7 @@ test "on night 3's morning no label overlaps another, and the two by the stall c
 
 test "on a laptop, all six of night 3's labels can be read in full" with test_tabs {
   set_time_limit(20m)
-  tab = open_beach(saved: flawless_season(2))
+  tab = open_running(saved: flawless_season(2))
   reach_morning(tab)
   expect tab.texts(css(".report h2")) == ["36 of 168 reached the sea"]
   for (width, height) in [(1366, 650), (1536, 730), (1920, 950)] {
@@ -141,7 +141,7 @@ test "however the map is sized, dragged and zoomed, the labels can be read" with
   season = flawless_season(2)
   night = season.dusk()
   var rng = random.new(3)
-  tab = open_beach(has_touch: true, saved: season)
+  tab = open_running(saved: season, has_touch: true)
   reach_morning(tab)
   tab.press("m")
   for (width, height) in window_sizes {

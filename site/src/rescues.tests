@@ -1,8 +1,8 @@
 // A rescue, from the tap to the season's score.
-import test_tabs { BrowserTab, css, open_tab, wait }
+import test_tabs { BrowserTab, css, wait }
 import ./page_steps {
-  click_at, color, drag, look, night_after, open_beach, point_at, reach_morning, shade_first_night,
-  standing, touch,
+  click_at, color, drag, look, night_after, open_running, open_stopped, point_at, reach_morning,
+  shade_first_night, standing, touch,
 }
 import ./rules/geometry { Spot, spot }
 import ./rules/town
@@ -19,7 +19,7 @@ const by_ten: List<Spot> =
 const by_an_eleventh = spot(3032, 3152)
 
 fn paused_at_45_seconds(has_touch: Bool = false) -> BrowserTab {
-  tab = open_beach(has_touch: has_touch)
+  tab = open_running(has_touch: has_touch)
   wait(45s - 200ms)
   tab.press("p")
   expect counts(tab) == "44, 0, 14, 10 rescues left"
@@ -126,7 +126,7 @@ test "a crawler is followed, and bare sand, a hood, another tool or button rescu
 }
 
 test "the help explains rescues" {
-  tab = open_tab("/")
+  tab = open_stopped()
   tab.click("Help")
   expect tab.has_text(css("dialog"), "tap a waiting turtle to rescue it")
     and tab.has_text(css("dialog"), "ten rescues a night")

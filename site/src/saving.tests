@@ -2,7 +2,9 @@
 import json
 import random { Rng }
 import test_tabs { BrowserTab, css, wait }
-import ./page_steps { first_dusk, joined, not_saved, open_beach, open_with, saved_season, standing }
+import ./page_steps {
+  first_dusk, joined, not_saved, open_running, open_stopped, saved_season, standing,
+}
 import ./rules/fixtures { flawless_season }
 import ./rules/season { Season }
 
@@ -111,7 +113,7 @@ test "each save is stored or warned of, another tab's is joined, and no uncounte
   set_time_limit(20m)
   var rng = random.new(each(1, 2))
   start = flawless_season(1)
-  tab = open_with(start)
+  tab = open_stopped(saved: start)
   var model = Model { shown: start, known: start, stored: start }
   for _ in 0..100 {
     model.take_step(tab, draw_step(edit rng))
@@ -121,7 +123,7 @@ test "each save is stored or warned of, another tab's is joined, and no uncounte
 
 // The record of 1,420 is now in a season that isn't saved.
 fn with_a_failed_save() -> BrowserTab {
-  tab = open_with(flawless_season(8))
+  tab = open_stopped(saved: flawless_season(8))
   tab.set_storage_full(true)
   tab.click("New season")
   expect tab.is_visible(not_saved)
@@ -131,7 +133,7 @@ fn with_a_failed_save() -> BrowserTab {
 
 test "clearing the storage during a night begins a new season" {
   set_time_limit(20m)
-  tab = open_beach(saved: flawless_season(2))
+  tab = open_running(saved: flawless_season(2))
   wait(5s)
   expect standing(tab) == ["Night 3 of 8 · Half moon · Next nest in 13 s", "369 saved · 6 stars"]
   tab.store(:local, "season", none)
@@ -156,7 +158,12 @@ test "a tab says that it has joined, even if the other saved just what it couldn
 }
 
 test "another tab's unreadable save is announced, and is set aside by the next" {
-  tab = if each(false, true) { with_a_failed_save() } else { open_with(flawless_season(2)) }
+  tab = if each(false, true) {
+    with_a_failed_save()
+  } else {
+    open_stopped(saved: flawless_season(2))
+  }
+
   tab.store(:local, "season", "nonsense")
   expect tab.is_visible("The saved season couldn't be read, so this is a new one.")
   tab.click("New season")

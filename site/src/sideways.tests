@@ -1,8 +1,8 @@
 // A phone that's held sideways has little height to share between the map and the toolbar.
 import test_tabs { BrowserTab, css, wait }
 import ./page_steps {
-  MapView, boxes_overlap, lies_within, night_after, open_beach, reach_morning, resize, saved_season,
-  slide,
+  MapView, boxes_overlap, lies_within, night_after, open_running, reach_morning, resize,
+  saved_season, slide,
 }
 import ./rules/fixtures { at_sunrise, flawless_season }
 import ./rules/geometry { Spot, spot }
@@ -45,7 +45,7 @@ test "the waiting turtles and the promenade's lamps can be seen and tapped witho
   set_time_limit(20m)
   (width, height) = each((640, 360), (667, 375), (844, 390))
   var night = night_after(45)
-  tab = open_beach(has_touch: true)
+  tab = open_running(has_touch: true)
   resize(tab, width, height)
   wait(45s - 400ms)
   tab.tap("Pause")
@@ -90,7 +90,7 @@ test "at any size, each night opens with the promenade clear, and a drag uncover
   lamps = night.lamps.map(lamp => lamp.at)
   along_promenade = lamps.filter(at => promenade.distance(at) < 100)
     + List.filled_by(59, k => spot(700 + 100 * k, promenade.bottom))
-  tab = open_beach(has_touch: true, saved: season)
+  tab = open_running(saved: season, has_touch: true)
   for (width, height) in sizes {
     resize(tab, width, height)
     for tool in ["Dune", "Rake", "Look"] {

@@ -1,7 +1,7 @@
 import json
-import test_tabs { BrowserTab, css, open_blank_tab, wait }
+import test_tabs { BrowserTab, css, wait }
 import ./page_steps {
-  first_dusk, joined, open_beach, open_with, reach_morning, saved_season, standing,
+  first_dusk, joined, open_running, open_stopped, reach_morning, saved_season, standing,
 }
 import ./rules/fixtures { at_sunrise, flawless_season }
 import ./rules/season { Season }
@@ -13,7 +13,7 @@ fn figures(tab: BrowserTab) -> List<Text> { tab.texts(css(".summary :is(td, dd, 
 test "going on from the eighth morning shows the summary, and so does a reload" {
   set_time_limit(20m)
   last = at_sunrise(flawless_season(7).dusk()).colony.tally()
-  tab = open_beach(saved: flawless_season(7))
+  tab = open_running(saved: flawless_season(7))
   expect standing(tab)
     == ["Night 8 of 8 · Gibbous moon · Next nest in 18 s", "1,253 saved · 21 stars"]
   reach_morning(tab)
@@ -41,7 +41,7 @@ test "going on from the eighth morning shows the summary, and so does a reload" 
 
 test "after a second season that saves fewer, the record is still the first one's" {
   set_time_limit(20m)
-  tab = open_with(flawless_season(8))
+  tab = open_stopped(saved: flawless_season(8))
   tab.click("New season")
   var second = saved_season(tab)
   for _ in 0..8 { second.enter(at_sunrise(second.dusk())) }
@@ -53,7 +53,7 @@ test "after a second season that saves fewer, the record is still the first one'
 }
 
 test "a new season asks first, but only if it would discard results" {
-  tab = open_with(flawless_season(2))
+  tab = open_stopped(saved: flawless_season(2))
   before = standing(tab)
   tab.click("New season")
   expect tab.is_visible("The results of its 2 nights will be lost.")
@@ -71,14 +71,14 @@ test "a new season asks first, but only if it would discard results" {
 }
 
 test "a new season doesn't discard results that this tab hasn't heard of" {
-  tab = open_with(Season.first())
+  tab = open_stopped(saved: Season.first())
   tab.store(:local, "season", json.encode(flawless_season(1)), is_heard: false)
   tab.click("New season")
   expect standing(tab)[1] == "172 saved · 3 stars"
 }
 
 test "the question closes when another tab goes on, and is then asked of the nights that it joined" {
-  tab = open_with(flawless_season(1))
+  tab = open_stopped(saved: flawless_season(1))
   tab.click("New season")
   expect tab.is_visible("The results of its 1 night will be lost.")
   tab.store(:local, "season", json.encode(flawless_season(7)))
@@ -98,7 +98,7 @@ test "the question closes when another tab goes on, and is then asked of the nig
 
 test "when another tab finishes the season, the summary has no question behind it" {
   set_time_limit(20m)
-  tab = open_beach(saved: flawless_season(7))
+  tab = open_running(saved: flawless_season(7))
   tab.click("New season")
   expect tab.count(css("dialog.confirm")) == 1
   tab.store(:local, "season", json.encode(flawless_season(8)))
@@ -110,7 +110,7 @@ test "when another tab finishes the season, the summary has no question behind i
 
 test "the night waits for the answer" {
   set_time_limit(20m)
-  tab = open_beach(saved: flawless_season(1))
+  tab = open_running(saved: flawless_season(1))
   tab.click("New season")
   wait(3s)
   tab.click("Keep playing")
@@ -119,11 +119,7 @@ test "the night waits for the answer" {
 
 test "on a phone, a finger can leave the summary and give up a season" {
   set_time_limit(20m)
-  tab = open_blank_tab()
-  tab.add_touch_screen()
-  tab.resize(360, 640)
-  tab.store(:local, "season", json.encode(flawless_season(8)))
-  tab.visit("/")
+  tab = open_stopped(saved: flawless_season(8), has_touch: true, window: (360, 640))
   box = tab.bounding_box(css(".summary button"))
   expect box.y + box.height <= 640.0 and not tab.overflows_horizontally(css(".summary"))
   tab.tap("New season")

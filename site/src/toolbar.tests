@@ -1,5 +1,5 @@
-import test_tabs { BrowserTab, css, open_tab, role, wait }
-import ./page_steps { hold, open_beach, overlap, reach_morning }
+import test_tabs { BrowserTab, css, role, wait }
+import ./page_steps { hold, open_running, open_stopped, overlap, reach_morning }
 import ./rules/fixtures { flawless_season }
 import ./rules/geometry { spot }
 
@@ -9,7 +9,7 @@ const subtitle = ".scoreboard p"
 
 test "the night can be paused and hurried, and it waits while the help is open" {
   set_time_limit(20m)
-  tab = open_beach()
+  tab = open_running()
   wait(3s)
   expect tab.texts(css(subtitle)) == ["Night 1 of 8 · Full moon · Next nest in 15 s"]
 
@@ -33,7 +33,7 @@ fn is_pressed(tab: BrowserTab, button: Str) -> Bool {
 
 test "trying again ends a pause, and the sunrise ends a fast forward" {
   set_time_limit(20m)
-  tab = open_beach()
+  tab = open_running()
   wait(5s - 200ms)
   tab.click("Pause")
   expect is_pressed(tab, "Pause")
@@ -50,7 +50,7 @@ test "trying again ends a pause, and the sunrise ends a fast forward" {
 
 test "the hint says when the sand has run out, until some is raked back" {
   set_time_limit(20m)
-  tab = open_beach()
+  tab = open_running()
   for button in ["Pause", "Dune"] { tab.click(button) }
   for k, percent in [53, 42, 32, 22, 12, 2, 0] {
     hold(tab, spot(1600 + 600 * k, 2000), 2s)
@@ -67,7 +67,7 @@ test "the hint says when the sand has run out, until some is raked back" {
 }
 
 test "a tool is chosen by its button or its key, and comes with advice" {
-  tab = open_tab("/")
+  tab = open_stopped()
   expect tab.texts(css("[aria-pressed=true]")) == ["Look"]
   tab.click("Dune")
   expect tab.is_visible("Hold to raise a dune between a light and a nest.")
@@ -77,8 +77,7 @@ test "a tool is chosen by its button or its key, and comes with advice" {
 
 test "the toolbar and the scoreboard fit a phone" {
   set_time_limit(20m)
-  tab = open_tab("/")
-  tab.resize(360, 740)
+  tab = open_stopped(window: (360, 740))
   for part in [".toolbar .glass", ".scoreboard dl"] {
     box = tab.bounding_box(css(part))
     expect box.x >= 0.0 and box.x + box.width <= 360.0
@@ -87,15 +86,14 @@ test "the toolbar and the scoreboard fit a phone" {
 
 test "on a phone, the help opens at its top" {
   set_time_limit(20m)
-  tab = open_tab("/")
-  tab.resize(360, 640)
+  tab = open_stopped(window: (360, 640))
   tab.click("Help")
   expect tab.bounding_box(css("dialog h2")).y > 0.0
 }
 
 test "on a touch screen, night 8's buttons and figures are all on show, by night and in the morning" {
   set_time_limit(20m)
-  tab = open_beach(has_touch: true, saved: flawless_season(7))
+  tab = open_running(saved: flawless_season(7), has_touch: true)
   expect_to_fit(tab, ".troubles", ["Dismiss the warning"])
   reach_morning(tab)
   expect_to_fit(tab, ".report", [

@@ -1,6 +1,6 @@
 import test_tabs { BrowserTab, css, wait }
 import ./page_steps {
-  brightness, click_at, color, drag, look, open_beach, open_with, point_at, reach_morning,
+  brightness, click_at, color, drag, look, open_running, open_stopped, point_at, reach_morning,
   saved_season, touch, warmth,
 }
 import ./rules/fixtures { flawless_season }
@@ -9,7 +9,7 @@ import ./rules/geometry { spot }
 with test_tabs
 
 fn open_night(number: Size, has_touch: Bool = false) -> BrowserTab {
-  open_beach(has_touch: has_touch, saved: flawless_season(number - 1))
+  open_running(saved: flawless_season(number - 1), has_touch: has_touch)
 }
 
 test "each trouble is announced at its dusk, and on no other night" {
@@ -21,7 +21,7 @@ test "each trouble is announced at its dusk, and on no other night" {
   strollers =
     "Twelve more people will stroll between the nests and the sea, leaving deep footprints."
   for k, words in ["", "", lantern, garden, "", dead, strollers, "{lantern} {corner}"] {
-    tab = open_with(flawless_season(k))
+    tab = open_stopped(saved: flawless_season(k))
     expect tab.texts(css(".troubles p")).join("")
       == if words == "" { "" } else { "Trouble tonight. {words}" }
     expect tab.texts(css(".people dd"))[1] == if words == strollers { "0/24" } else { "0/12" }
@@ -30,7 +30,7 @@ test "each trouble is announced at its dusk, and on no other night" {
 }
 
 test "an announcement that's dismissed is made again at the next dusk" {
-  tab = open_with(flawless_season(3))
+  tab = open_stopped(saved: flawless_season(3))
   tab.click("Dismiss the warning")
   expect tab.count(css(".troubles")) == 0 and tab.is_visible("Jammed")
   tab.click("Try again")
