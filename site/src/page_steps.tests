@@ -150,6 +150,13 @@ pub fn reach_morning(tab: BrowserTab) {
   expect tab.count(css(".report")) == 1
 }
 
+pub fn win_first_night(tab: BrowserTab) {
+  tab.press("p")
+  shade_first_night(tab)
+  reach_morning(tab)
+  expect tab.texts(css(".report h2")) == ["172 of 172 reached the sea"]
+}
+
 // The night, the moon, what comes next and the season's score.
 pub fn standing(tab: BrowserTab) -> List<Text> { tab.texts(css(".scoreboard p, .season span")) }
 
@@ -161,9 +168,6 @@ pub const first_dusk: List<Text> = [
 pub fn saved_season(tab: BrowserTab) -> Season {
   json.decode<Season>(tab.stored(:local, "season") else panic("nothing is saved"))
 }
-
-pub const joined = "Another tab has moved the season on, so this one has joined it."
-pub const not_saved = "This browser can't save the season. You can play on, but don't reload."
 
 // Where the map lies in the window, in pixels. It mustn't have been zoomed or dragged sideways.
 pub data MapView { left: F64, top: F64, scale: F64 }

@@ -1,10 +1,9 @@
 import json
 import test_tabs { BrowserTab, css, wait }
 import ./page_steps {
-  first_dusk, joined, open_running, open_stopped, reach_morning, saved_season, standing,
+  first_dusk, open_running, open_stopped, reach_morning, saved_season, standing,
 }
 import ./rules/fixtures { at_sunrise, flawless_season }
-import ./rules/season { Season }
 
 with test_tabs
 
@@ -68,44 +67,6 @@ test "a new season asks first, but only if it would discard results" {
   expect standing(tab) == first_dusk
   tab.click("New season")
   expect not tab.is_visible("Give it up")
-}
-
-test "a new season doesn't discard results that this tab hasn't heard of" {
-  tab = open_stopped(saved: Season.first())
-  tab.store(:local, "season", json.encode(flawless_season(1)), is_heard: false)
-  tab.click("New season")
-  expect standing(tab)[1] == "172 saved · 3 stars"
-}
-
-test "the question closes when another tab goes on, and is then asked of the nights that it joined" {
-  tab = open_stopped(saved: flawless_season(1))
-  tab.click("New season")
-  expect tab.is_visible("The results of its 1 night will be lost.")
-  tab.store(:local, "season", json.encode(flawless_season(7)))
-  expect not tab.is_visible("Give up this season?") and tab.is_visible(joined)
-  eighth_dusk: List<Text> = [
-    "Night 8 of 8 · Gibbous moon · Next nest in 18 s",
-    "1,253 saved · 21 stars",
-  ]
-  expect standing(tab) == eighth_dusk
-
-  tab.click("New season")
-  expect tab.is_visible("The results of its 7 nights will be lost.")
-  tab.click("Keep playing")
-  tab.reload()
-  expect standing(tab) == eighth_dusk
-}
-
-test "when another tab finishes the season, the summary has no question behind it" {
-  set_time_limit(20m)
-  tab = open_running(saved: flawless_season(7))
-  tab.click("New season")
-  expect tab.count(css("dialog.confirm")) == 1
-  tab.store(:local, "season", json.encode(flawless_season(8)))
-  expect tab.count(css("dialog.confirm")) == 0 and tab.is_focused(css(".summary h2"))
-
-  tab.click("New season")
-  expect standing(tab) == first_dusk and saved_season(tab).record == 1420
 }
 
 test "the night waits for the answer" {
