@@ -1,8 +1,9 @@
 import random
 import test_tabs { BoundingBox, BrowserTab, css, wait }
 import ./page_steps {
-  MapView, boxes_overlap, brightness, is_on_screen, lies_within, look, night_after, open_running,
-  point_at, reach_morning, resize, view_at, wander, warmth, window_sizes,
+  MapView, boxes_overlap, brightness, click_at, hood_reach, is_on_screen, is_wholly_on_screen,
+  lies_within, look, next_nest_tag, night_after, open_running, point_at, reach_morning, resize,
+  view_at, wander, warmth, whole_map, window_sizes,
 }
 import ./rules/fixtures { flawless_season }
 import ./rules/geometry { spot }
@@ -44,9 +45,7 @@ test "a hatchling that's tapped is followed, and its yolk is shown as it's spent
   (early, later) = (night_after(24).colony.turtles[0], night_after(26).colony.turtles[0])
   tab = open_running()
   wait(24s - 200ms)
-  point_at(tab, early.at)
-  tab.pointer_down()
-  tab.pointer_up()
+  click_at(tab, early.at)
   expect tab.texts(css(".caption")) == ["Heading for the garden lamp · yolk {early.yolk}"]
 
   wait(2s)
@@ -67,9 +66,8 @@ test "the nest that erupts next is ringed and tagged" {
     )
     expect ringed == [next]
 
-    tag = tab.bounding_box(css(".pin", text: "Next nest"))
-    expect spot((tag.x * 8.0).to_int_clamped(), ((tag.y + tag.height / 2.0) * 8.0).to_int_clamped())
-      .is_within(160, next)
+    (tag, (x, y)) = (next_nest_tag(tab), whole_map.pixel(next))
+    expect (tag.x - x).hypot(tag.y + tag.height / 2.0 - y) <= 160.0 * whole_map.scale
     wait(18s)
   }
 }
@@ -80,14 +78,11 @@ test "on a phone, the jammed lamp's caption and the next nest's tag are wholly o
   night = season.dusk()
   tab = open_running(saved: season, has_touch: true)
   resize(tab, 390, 780)
-  (map, window) = (MapView.of(tab, night), tab.bounding_box(css("canvas")))
+  map = MapView.of(tab, night)
   map.tap(tab, spot(3130, 2990))
-  caption = tab.bounding_box(css(".caption", text: "Garden lamp · its hood is jammed tonight"))
-  expect lies_within(caption, window)
-
-  tag = tab.bounding_box(css(".pin", text: "Next nest"))
-  expect lies_within(tag, window)
-  expect not boxes_overlap(tag, map.box_around(night.colony.nests[0].at, 125))
+  expect is_wholly_on_screen(tab, css(".caption", text: "Garden lamp · its hood is jammed tonight"))
+  expect is_wholly_on_screen(tab, css(".pin", text: "Next nest"))
+  expect not boxes_overlap(next_nest_tag(tab), map.box_around(night.colony.nests[0].at, 125))
 }
 
 // Returns how many captions there were to read.
@@ -137,7 +132,7 @@ test "in any view, the caption or tag of what's on the screen is wholly on it to
         if not is_on_screen(tab, camera, at) { continue }
         tag = tab.bounding_box(css(".pin", text: words))
         (left, top) = camera.point_in_window(0, 0)
-        thing = MapView { left, top, scale: camera.scale() }.box_around(at, 62)
+        thing = MapView { left, top, scale: camera.scale() }.box_around(at, hood_reach)
         expect lies_within(tag, window) and not boxes_overlap(tag, thing)
         tags += 1
       }

@@ -1,5 +1,5 @@
 import test_tabs { css, wait }
-import ./page_steps { brightness, color, drag, hold, look, open_running, point_at, touch, warmth }
+import ./page_steps { brightness, click_at, color, drag, hold, look, open_running, touch, warmth }
 import ./rules/geometry { spot }
 import ./rules/night { Night }
 import ./rules/outlook { Outlook }
@@ -17,12 +17,7 @@ test "dragging from a lamp turns its beam, and tapping it turns it a notch" {
   look(tab)
   expect brightness(tab, north) < lit_sand - 100 and brightness(tab, south) > dim_street + 80
 
-  point_at(tab, lamp)
-  for _ in 0..6 {
-    tab.pointer_down()
-    tab.pointer_up()
-  }
-
+  for _ in 0..6 { click_at(tab, lamp) }
   look(tab)
   expect (brightness(tab, north) - lit_sand).abs() < 10
 }

@@ -1,5 +1,5 @@
-import test_tabs { BoundingBox, BrowserTab, css, wait }
-import ./page_steps { open_running }
+import test_tabs { BoundingBox, BrowserTab, wait }
+import ./page_steps { next_nest_tag, open_running }
 
 with test_tabs
 
@@ -12,10 +12,6 @@ fn zoom_and_try_again(width: Int, height: Int) -> (BoundingBox, BoundingBox, Bou
   tab.press("t")
   wait(200ms)
   (at_first, zoomed, next_nest_tag(tab))
-}
-
-fn next_nest_tag(tab: BrowserTab) -> BoundingBox {
-  tab.bounding_box(css(".pin", text: "Next nest"))
 }
 
 test "on a laptop, a new dusk leaves the map zoomed" {

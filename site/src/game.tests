@@ -1,7 +1,7 @@
 import test_tabs { css, wait }
 import ./page_steps {
-  color, drag, first_dusk, hold, look, night_after, open_running, point_at, reach_morning, standing,
-  win_first_night,
+  click_at, color, drag, first_dusk, hold, look, night_after, open_running, point_at, reach_morning,
+  standing, win_first_night,
 }
 import ./rules/geometry { spot }
 
@@ -62,9 +62,7 @@ test "an attempt's tracks aren't drawn in the next, and its hatchling isn't foll
   unmarked = tracks.map(at => color(tab, at))
 
   wait(24s - 400ms)
-  point_at(tab, night.colony.turtles[0].at)
-  tab.pointer_down()
-  tab.pointer_up()
+  click_at(tab, night.colony.turtles[0].at)
   point_at(tab, spot(3000, 500))
   wait(6s)
   expect tab.has_text(css(".caption"), "yolk")

@@ -7,19 +7,71 @@ import extra/gestures { Motion }
 import ./camera { Camera, Covered }
 import ./rules/evening { ticks_per_second }
 import ./rules/fixtures { old_aims }
-import ./rules/geometry { Spot, spot }
+import ./rules/geometry { Spot, map_depth, map_width, spot }
 import ./rules/night { Night }
 import ./rules/season { Season }
 
-// The window has the map's shape, so that all of the map shows.
-const centimeters_per_pixel = 8
-const whole_map_window = (7200 / centimeters_per_pixel, 4000 / centimeters_per_pixel)
+// Where the map lies in the window, in pixels. It's found without asking the camera, which it
+// checks.
+pub data MapView { left: F64, top: F64, scale: F64 }
+
+// The map covers the window, and is centered in it, until something moves it.
+pub fn MapView.centered(width: F64, height: F64) -> MapView {
+  scale = max(width / F64(map_width), height / F64(map_depth))
+  MapView {
+    left: (width - F64(map_width) * scale) / 2.0,
+    top: (height - F64(map_depth) * scale) / 2.0,
+    scale,
+  }
+}
+
+// The tag of the next nest is level with it, which shows how far up the map is. It mustn't have
+// been zoomed or dragged sideways.
+pub fn MapView.of(tab: BrowserTab, night: Night) -> MapView {
+  nest = night.next_nest() else panic("the last nest is out")
+  (map, tag) = (unmoved_map(tab), next_nest_tag(tab))
+  MapView { ..map, top: tag.y + tag.height / 2.0 - F64(nest.at.y) * map.scale }
+}
+
+fn unmoved_map(tab: BrowserTab) -> MapView {
+  window = tab.bounding_box(css("canvas"))
+  MapView.centered(window.width, window.height)
+}
+
+pub fn next_nest_tag(tab: BrowserTab) -> BoundingBox {
+  tab.bounding_box(css(".pin", text: "Next nest"))
+}
+
+pub fn MapView.pixel(self, at: Spot) -> (F64, F64) {
+  (@left + F64(at.x) * @scale, @top + F64(at.y) * @scale)
+}
+
+// The pixels of something that reaches this many centimeters from a spot.
+pub fn MapView.box_around(self, at: Spot, radius: Int) -> BoundingBox {
+  (x, y) = @pixel(at)
+  reach = F64(radius) * @scale
+  BoundingBox { x: x - reach, y: y - reach, width: 2.0 * reach, height: 2.0 * reach }
+}
+
+pub fn MapView.tap(self, tab: BrowserTab, at: Spot) {
+  (x, y) = @pixel(at)
+  tab.finger_down(css("canvas"), x, y)
+  tab.finger_up()
+}
+
+// A lamp's hood reaches this many centimeters, which is more than a waiting turtle's ring does.
+pub const hood_reach = 62
+
+// The usual window has the map's shape, so that all of the map shows. The steps that take a spot
+// and no MapView are for that window.
+const usual_window = (900, 500)
+pub const whole_map = MapView.centered(F64(usual_window.0), F64(usual_window.1))
 
 // The page with a GPU, where the night goes on while a test waits. Opening it takes one frame.
 pub fn open_running(
   saved: Season? = none,
   has_touch: Bool = false,
-  window: (Int, Int) = whole_map_window,
+  window: (Int, Int) = usual_window,
 ) -> BrowserTab {
   tab = prepare_tab(saved, has_touch, window)
   tab.add_gpu()
@@ -34,7 +86,7 @@ pub fn open_running(
 pub fn open_stopped(
   saved: Season? = none,
   has_touch: Bool = false,
-  window: (Int, Int) = whole_map_window,
+  window: (Int, Int) = usual_window,
 ) -> BrowserTab {
   tab = prepare_tab(saved, has_touch, window)
   tab.visit("/")
@@ -56,10 +108,9 @@ pub fn look(tab: BrowserTab) {
   tab.set_gpu_drawing(false)
 }
 
-fn in_pixels(centimeters: Int) -> F64 { F64(centimeters) / F64(centimeters_per_pixel) }
-
 pub fn color(tab: BrowserTab, at: Spot) -> TestColor {
-  tab.color_at(css("canvas"), in_pixels(at.x), in_pixels(at.y))
+  (x, y) = whole_map.pixel(at)
+  tab.color_at(css("canvas"), x, y)
 }
 
 pub fn brightness(tab: BrowserTab, at: Spot) -> Int {
@@ -80,14 +131,10 @@ pub fn night_after(seconds: Size) -> Night {
   night
 }
 
-// Whether any of these places is under something that lies over the map. The window must have the
-// map's shape.
+// Whether any of these places is under something that lies over the map, which mustn't have moved.
 pub fn covers_any(tab: BrowserTab, target: Str, places: [Spot]) -> Bool {
-  (box, scale) = (tab.bounding_box(target), tab.bounding_box(css("canvas")).width / 7200.0)
-  places.any(
-    at => box.x <= F64(at.x) * scale <= box.x + box.width
-      and box.y <= F64(at.y) * scale <= box.y + box.height
-  )
+  (box, map) = (tab.bounding_box(target), unmoved_map(tab))
+  places.any(at => lies_within(map.box_around(at, 0), box))
 }
 
 pub fn overlap(tab: BrowserTab, one: Str, other: Str) -> Bool {
@@ -98,8 +145,20 @@ pub fn boxes_overlap(a: BoundingBox, b: BoundingBox) -> Bool {
   a.x < b.x + b.width and b.x < a.x + a.width and a.y < b.y + b.height and b.y < a.y + a.height
 }
 
+pub fn lies_within(box: BoundingBox, outer: BoundingBox) -> Bool {
+  box.x >= outer.x
+    and box.y >= outer.y
+    and box.x + box.width <= outer.x + outer.width
+    and box.y + box.height <= outer.y + outer.height
+}
+
+pub fn is_wholly_on_screen(tab: BrowserTab, target: Str) -> Bool {
+  lies_within(tab.bounding_box(target), tab.bounding_box(css("canvas")))
+}
+
 pub fn point_at(tab: BrowserTab, at: Spot) {
-  tab.point_at(css("canvas"), in_pixels(at.x), in_pixels(at.y))
+  (x, y) = whole_map.pixel(at)
+  tab.point_at(css("canvas"), x, y)
 }
 
 pub fn click_at(tab: BrowserTab, at: Spot) {
@@ -109,7 +168,8 @@ pub fn click_at(tab: BrowserTab, at: Spot) {
 }
 
 pub fn touch(tab: BrowserTab, at: Spot, finger: Int = 1) {
-  tab.finger_down(css("canvas"), in_pixels(at.x), in_pixels(at.y), finger: finger)
+  (x, y) = whole_map.pixel(at)
+  tab.finger_down(css("canvas"), x, y, finger: finger)
 }
 
 pub fn drag(tab: BrowserTab, from: Spot, to: Spot) {
@@ -167,46 +227,6 @@ pub const first_dusk: List<Text> = [
 
 pub fn saved_season(tab: BrowserTab) -> Season {
   json.decode<Season>(tab.stored(:local, "season") else panic("nothing is saved"))
-}
-
-// Where the map lies in the window, in pixels. It mustn't have been zoomed or dragged sideways.
-pub data MapView { left: F64, top: F64, scale: F64 }
-
-// The tag of the next nest is level with it, which shows how far up the map is.
-pub fn MapView.of(tab: BrowserTab, night: Night) -> MapView {
-  nest = night.next_nest() else panic("the last nest is out")
-  (window, tag) =
-    (tab.bounding_box(css("canvas")), tab.bounding_box(css(".pin", text: "Next nest")))
-  scale = max(window.width / 7200.0, window.height / 4000.0)
-  MapView {
-    left: (window.width - 7200.0 * scale) / 2.0,
-    top: tag.y + tag.height / 2.0 - F64(nest.at.y) * scale,
-    scale,
-  }
-}
-
-// The pixels of something that reaches this many centimeters from a spot.
-pub fn MapView.box_around(self, at: Spot, radius: Int) -> BoundingBox {
-  side = F64(2 * radius) * @scale
-  BoundingBox {
-    x: @left + F64(at.x - radius) * @scale,
-    y: @top + F64(at.y - radius) * @scale,
-    width: side,
-    height: side,
-  }
-}
-
-pub fn MapView.tap(self, tab: BrowserTab, at: Spot) {
-  point = @box_around(at, 0)
-  tab.finger_down(css("canvas"), point.x, point.y)
-  tab.finger_up()
-}
-
-pub fn lies_within(box: BoundingBox, window: BoundingBox) -> Bool {
-  box.x >= 0.0
-    and box.y >= 0.0
-    and box.x + box.width <= window.width
-    and box.y + box.height <= window.height
 }
 
 // It waits a frame, for the page to notice.

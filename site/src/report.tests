@@ -1,8 +1,8 @@
 import random
 import test_tabs { BrowserTab, becomes_true, css, wait }
 import ./page_steps {
-  boxes_overlap, color, covers_any, drag, is_on_screen, lies_within, look, night_after,
-  open_running, overlap, reach_morning, resize, view_at, wander, window_sizes,
+  boxes_overlap, color, covers_any, drag, is_on_screen, is_wholly_on_screen, lies_within, look,
+  night_after, open_running, overlap, reach_morning, resize, view_at, wander, window_sizes,
 }
 import ./rules/fixtures { at_sunrise, flawless_season }
 import ./rules/geometry { spot }
@@ -82,10 +82,7 @@ test "at 1260 by 700 the report and the bar's label are off the tracks, and the 
   expect not covers_any(tab, css(".caption", text: "Beach bar lamp"), tracks)
 
   tab.resize(360, 740)
-  for part in [".report", ".season"] {
-    box = tab.bounding_box(css(part))
-    expect box.x >= 0.0 and box.x + box.width <= 360.0
-  }
+  for part in [".report", ".season"] { expect is_wholly_on_screen(tab, css(part)) }
 
   tab.click("Details")
   expect tab.count(css(".report li")) == 0 and tab.bounding_box(css(".report")).height < 60.0
@@ -131,7 +128,7 @@ test "on a laptop, all six of night 3's labels can be read in full" with test_ta
       label = css(".label", text: title)
       expect not overlap(tab, label, css(".toolbar .glass"))
       expect not overlap(tab, label, css(".report")) and not tab.overflows_horizontally(label)
-      expect lies_within(tab.bounding_box(label), tab.bounding_box(css("canvas")))
+      expect is_wholly_on_screen(tab, label)
     }
   }
 }
@@ -148,10 +145,9 @@ test "however the map is sized, dragged and zoomed, the labels can be read" with
     var camera = view_at(tab, width, height)
     (toolbar, window) = (tab.bounding_box(css(".toolbar .glass")), tab.bounding_box(css("canvas")))
     for _ in 0..12 {
-      (titles, boxes) = (tab.texts(css(".label")), tab.bounding_boxes(css(".label")))
-      expect boxes.size == 6
-      for k, box in boxes {
-        expect not boxes[..k].any(other => boxes_overlap(box, other))
+      expect_labels_apart(tab)
+      titles = tab.texts(css(".label"))
+      for k, box in tab.bounding_boxes(css(".label")) {
         lamp =
           night.lamps.first_where(it => it.source.title == titles[k]) else panic("no such lamp")
         if is_on_screen(tab, camera, lamp.at) {
@@ -164,10 +160,11 @@ test "however the map is sized, dragged and zoomed, the labels can be read" with
   }
 }
 
+// Night 3 has six labels, if it's left alone.
 fn expect_labels_apart(tab: BrowserTab) {
-  labels = tab.texts(css(".label")).map(title => css(".label", text: title))
-  expect labels.size == 6
-  for k, label in labels {
-    for earlier in labels[..k] { expect not overlap(tab, label, earlier) }
+  boxes = tab.bounding_boxes(css(".label"))
+  expect boxes.size == 6 and Set.of(tab.texts(css(".label"))).size == 6
+  for k, box in boxes {
+    expect not boxes[..k].any(earlier => boxes_overlap(box, earlier))
   }
 }

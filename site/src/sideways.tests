@@ -1,7 +1,7 @@
 // A phone that's held sideways has little height to share between the map and the toolbar.
 import test_tabs { BrowserTab, css, wait }
 import ./page_steps {
-  MapView, boxes_overlap, lies_within, night_after, open_running, reach_morning, resize,
+  MapView, boxes_overlap, hood_reach, lies_within, night_after, open_running, reach_morning, resize,
   saved_season, slide,
 }
 import ./rules/fixtures { at_sunrise, flawless_season }
@@ -16,14 +16,11 @@ with test_tabs
 const toolbar = ".toolbar > *"
 const every_panel = ".toolbar > *, .scoreboard > *, .troubles"
 
-// A lamp's hood reaches this many centimeters, which is more than a waiting turtle's ring does.
-const radius = 62
-
 fn are_clear(tab: BrowserTab, night: Night, places: [Spot], panels: Str) -> Bool {
   (map, window) = (MapView.of(tab, night), tab.bounding_box(css("canvas")))
   covers = tab.bounding_boxes(css(panels))
   places
-    .map(at => map.box_around(at, radius))
+    .map(at => map.box_around(at, hood_reach))
     .all(box => lies_within(box, window) and not covers.any(cover => boxes_overlap(box, cover)))
 }
 

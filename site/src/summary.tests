@@ -1,7 +1,8 @@
 import json
 import test_tabs { BrowserTab, css, wait }
 import ./page_steps {
-  first_dusk, open_running, open_stopped, reach_morning, saved_season, standing,
+  first_dusk, is_wholly_on_screen, open_running, open_stopped, reach_morning, saved_season,
+  standing,
 }
 import ./rules/fixtures { at_sunrise, flawless_season }
 
@@ -81,8 +82,8 @@ test "the night waits for the answer" {
 test "on a phone, a finger can leave the summary and give up a season" {
   set_time_limit(20m)
   tab = open_stopped(saved: flawless_season(8), has_touch: true, window: (360, 640))
-  box = tab.bounding_box(css(".summary button"))
-  expect box.y + box.height <= 640.0 and not tab.overflows_horizontally(css(".summary"))
+  expect is_wholly_on_screen(tab, css(".summary button"))
+  expect not tab.overflows_horizontally(css(".summary"))
   tab.tap("New season")
   expect standing(tab) == first_dusk
 

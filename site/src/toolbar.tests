@@ -1,5 +1,7 @@
 import test_tabs { BrowserTab, css, role, wait }
-import ./page_steps { hold, open_running, open_stopped, overlap, reach_morning }
+import ./page_steps {
+  hold, is_wholly_on_screen, open_running, open_stopped, overlap, reach_morning,
+}
 import ./rules/fixtures { flawless_season }
 import ./rules/geometry { spot }
 
@@ -78,10 +80,7 @@ test "a tool is chosen by its button or its key, and comes with advice" {
 test "the toolbar and the scoreboard fit a phone" {
   set_time_limit(20m)
   tab = open_stopped(window: (360, 740))
-  for part in [".toolbar .glass", ".scoreboard dl"] {
-    box = tab.bounding_box(css(part))
-    expect box.x >= 0.0 and box.x + box.width <= 360.0
-  }
+  for part in [".toolbar .glass", ".scoreboard dl"] { expect is_wholly_on_screen(tab, css(part)) }
 }
 
 test "on a phone, the help opens at its top" {
@@ -112,9 +111,7 @@ fn expect_to_fit(tab: BrowserTab, panel: Str, its_buttons: List<Text>) {
     tab.resize(width, height)
     for part in buttons
         + [css(".rescues"), css(".season span"), css(".toolbar .glass"), css(panel)] {
-      box = tab.bounding_box(part)
-      expect box.x >= 0.0 and box.x + box.width <= F64(width)
-      expect box.y >= 0.0 and box.y + box.height <= F64(height)
+      expect is_wholly_on_screen(tab, part)
     }
 
     for part in above + below + [css(".rescues")] { expect not overlap(tab, css(panel), part) }
