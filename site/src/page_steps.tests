@@ -6,7 +6,7 @@ import test_tabs { BoundingBox, BrowserTab, TestColor, css, open_blank_tab, wait
 import extra/gestures { Motion }
 import ./camera { Camera, Covered }
 import ./rules/evening { ticks_per_second }
-import ./rules/fixtures { old_aims }
+import ./rules/fixtures { path_aims }
 import ./rules/geometry { Spot, map_depth, map_width, spot }
 import ./rules/night { Night }
 import ./rules/season { Season }
@@ -191,7 +191,7 @@ pub fn hold(tab: BrowserTab, at: Spot, time: Duration) {
 
 // Aims the hoods, and sweeps the shovel along in front of the hotel's sign.
 pub fn shade_first_night(tab: BrowserTab) {
-  for (source, toward) in old_aims {
+  for (source, toward) in path_aims {
     lamp = Night.first().lamp(source) else panic("the town has no such lamp")
     drag(tab, lamp.at, lamp.at.moved(toward, 700))
   }

@@ -26,14 +26,15 @@ pub fn at_sunrise(take night: Night) -> Night {
   night
 }
 
-pub const old_aims: List<(Source, Bearing)> = [
+// These aims keep the paths lit, and the sand dark.
+pub const path_aims: List<(Source, Bearing)> = [
   (:pier, 140), (:boardwalk, 140), (:bakery, 115), (:market, 140),
   (:garden, 115), (:terrace, 65), (:corner, 320), (:bar, 30),
 ]
 
-// The old recipe aims every hood along the paths, and builds a ridge in front of each neon sign.
+// All that a night with no trouble needs: every hood along the paths, and a ridge before each sign.
 pub fn shade_well(edit night: Night) {
-  for (source, toward) in old_aims { night.turn_hood(source, toward) }
+  for (source, toward) in path_aims { night.turn_hood(source, toward) }
   for sign in night.lamps.filter(lamp => lamp.source is :hotel | :kiosk) {
     for x in -640..=640 by 12 { night.pile(spot(sign.at.x + x, 2800)) }
   }
@@ -53,7 +54,7 @@ pub fn flawless_season(nights: Size) -> Season {
   )
 }
 
-// The dusk that the old recipe leads to.
+// The dusk of a night, if each one before it was shaded well.
 pub fn dusk_of(number: Size) -> Night {
   var night = Night.first()
   for _ in 1..number {

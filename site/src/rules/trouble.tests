@@ -10,7 +10,7 @@ import ./terrain { Terrain }
 import ./town
 import ./way_home
 
-fn after_old_recipe(number: Size) -> Night {
+fn well_shaded_morning(number: Size) -> Night {
   var night = dusk_of(number)
   shade_well(edit night)
   at_sunrise(night)
@@ -18,9 +18,9 @@ fn after_old_recipe(number: Size) -> Night {
 
 fn lantern_of(night: Night) -> Lamp { night.lamp(:lantern) else panic("there's no lantern") }
 
-test "the old recipe earns fewer than three stars on a night that has a trouble" {
+test "a quiet night's hoods and ridges earn fewer than three stars on one that has a trouble" {
   set_time_limit(2m)
-  expect Outcome.of(after_old_recipe(each(3, 4, 6, 7, 8))).stars < 3
+  expect Outcome.of(well_shaded_morning(each(3, 4, 6, 7, 8))).stars < 3
 }
 
 test "a lantern stands on the sand on nights 3 and 8 alone, in different places" {
@@ -33,7 +33,7 @@ test "a lantern stands on the sand on nights 3 and 8 alone, in different places"
 
 test "the lantern lures hatchlings as the arrows foretell, and takes the blame" {
   set_time_limit(2m)
-  morning = after_old_recipe(3)
+  morning = well_shaded_morning(3)
   expect morning.colony.blame()[0].source == :lantern
   expect Outlook.of(morning).forecasts.any(arrows => arrows[0].lure == :lantern)
 }
@@ -49,7 +49,7 @@ test "the lantern rides up on a dune, and comes down when that's raked" {
 
 test "a hatchling from which a dune hides the lantern crawls as it would with no lantern" {
   var night = dusk_of(3)
-  for (source, toward) in fixtures.old_aims { night.turn_hood(source, toward) }
+  for (source, toward) in fixtures.path_aims { night.turn_hood(source, toward) }
   turtle = Hatchling(lantern_of(night).at.moved(180, 600), 7)
   others = night.lamps.filter(lamp => lamp.source != :lantern)
   expect turtle.crawled(night.beach, night.lamps).lure == :lantern
@@ -93,14 +93,14 @@ test "on night 6 alone a lamp is dead, and people and hatchlings fare as if it w
 
   expect Outlook.of(night).dark_spots == way_home.dark_checkpoints(others, night.beach.terrain)
   expect not at_sunrise(night).colony.tracks.any(track => track.lure == :terrace)
-  expect after_old_recipe(6).people_left_in_the_dark() > 0
+  expect well_shaded_morning(6).people_left_in_the_dark() > 0
 }
 
 test "on night 7 alone, twelve strollers trample the way to the sea, and the sun waits for them" {
   set_time_limit(2m)
   expect List.filled_by(8, k => dusk_of(k + 1).walkers.size) == [12, 12, 12, 12, 12, 12, 24, 12]
 
-  (dusk, morning) = (dusk_of(7), after_old_recipe(7))
+  (dusk, morning) = (dusk_of(7), well_shaded_morning(7))
   fresh = morning.beach.footprints[dusk.beach.footprints.size..]
   for nest in dusk.colony.nests {
     expect fresh.count(print => (print.at.x - nest.at.x).abs() <= 22 and print.at.y < nest.at.y)
@@ -132,7 +132,7 @@ fn prepare(edit night: Night) {
     }
   }
 
-  for (source, toward) in fixtures.old_aims { night.turn_hood(source, toward) }
+  for (source, toward) in fixtures.path_aims { night.turn_hood(source, toward) }
   ridge(edit night, spot(3580, 2830), spot(4860, 2830))
 
   // The jammed lamp is taller than a sign, so this ridge has to be higher, and nearer to the nests.
