@@ -11,7 +11,7 @@ import ./controls
 import ./game
 import ./picture/painter { Painter }
 import ./report { Report }
-import ./rules/evening { ticks_per_second }
+import ./rules/ticks { ticks_per_second }
 import ./scoreboard { Scoreboard }
 import ./summary { Summary }
 import ./toolbar { Help, Toolbar }

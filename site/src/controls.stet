@@ -7,7 +7,6 @@ import ./picture/focus { Focus }
 import ./rules/geometry { Bearing, Spot }
 import ./rules/hatchling { Yolk }
 import ./rules/lamps { Lamp, Source }
-import ./rules/night { rake_radius }
 import ./rules/terrain { dune_radius }
 import ./rules/town
 
@@ -221,8 +220,7 @@ fn find_focus() -> Focus? {
   if @picked is some(source) { return :lamp(try game.tonight.lamp(source)) }
   if @grip is none and lamp_under_pointer() is some(lamp) { return :lamp(lamp) }
   match @tool {
-    :shovel => :brush(try @pointed_at, dune_radius)
-    :rake => :brush(try @pointed_at, rake_radius)
+    :shovel | :rake => :brush(try @pointed_at, dune_radius)
     :hand => find_lookout()
   }
 }

@@ -2,11 +2,11 @@
 import json
 import storage
 import widgets/toasts
-import ./rules/evening { ticks_per_second }
 import ./rules/geometry { Spot, bearing }
 import ./rules/lamps { Source }
 import ./rules/outlook { Outlook }
 import ./rules/season { Season }
+import ./rules/ticks { ticks_per_second }
 
 // The sun has the picture to itself for this long.
 const ticks_before_report = 3 * ticks_per_second

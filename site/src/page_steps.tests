@@ -5,11 +5,11 @@ import random { Rng }
 import test_tabs { BoundingBox, BrowserTab, TestColor, css, open_blank_tab, wait }
 import extra/gestures { Motion }
 import ./camera { Camera, Covered }
-import ./rules/evening { ticks_per_second }
 import ./rules/fixtures { path_aims }
 import ./rules/geometry { Spot, map_depth, map_width, spot }
 import ./rules/night { Night }
 import ./rules/season { Season }
+import ./rules/ticks { ticks_per_second }
 
 // Where the map lies in the window, in pixels. It's found without asking the camera, which it
 // checks.

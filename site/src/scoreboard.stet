@@ -1,9 +1,9 @@
 // The words and figures along the top of the window.
 import ./commands
 import ./game
-import ./rules/evening { ticks_per_second }
 import ./rules/night { Night }
 import ./rules/season { night_count }
+import ./rules/ticks { ticks_per_second }
 
 pub view Scoreboard() {
   live tally = game.tonight.colony.tally()

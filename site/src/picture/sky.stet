@@ -3,8 +3,8 @@
 import shading {
   Rgb, Vec2, clamp, exp, floor, mix, noise, rgb, saturate, sin, smoothstep, sqrt, vec2,
 }
-import ../rules/evening { ticks_per_second }
 import ../rules/night { Night }
+import ../rules/ticks { ticks_per_second }
 import ./relief { skyward }
 import ./shapes { coverage, rough_noise }
 

@@ -7,8 +7,8 @@ import shading {
   transparent, vec2,
 }
 import ../rules/colony { Colony, ticks_per_crawl }
-import ../rules/evening { ticks_per_second }
 import ../rules/hatchling { Status, stride }
+import ../rules/ticks { ticks_per_second }
 import ./shapes { box, coverage, meters, oval, paint, radians }
 import ./sky { horizon }
 import ./stage { Stage }

@@ -4,12 +4,11 @@ import random { Rng }
 import ./beach { Footprint }
 import ./colony { Nest }
 import ./geometry { Spot, bearing, spot }
+import ./ticks { ticks_per_second }
 import ./town { street_y }
 import ./trouble
 import ./walker { Walker }
 import ./way_home { bar_door, pier_end }
-
-pub const ticks_per_second = 30
 
 pub data Evening { footprints: List<Footprint>, nests: List<Nest>, walkers: List<Walker> }
 

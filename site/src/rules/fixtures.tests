@@ -1,12 +1,13 @@
 // Things that several modules' tests set up.
 import json
 import ./beach { Beach }
-import ./evening { eggs_on, ticks_per_second }
+import ./evening { eggs_on }
 import ./geometry { Bearing, Spot, spot }
 import ./lamps { Lamp, Source }
 import ./night { Night }
 import ./season { Season }
 import ./terrain { Terrain }
+import ./ticks { ticks_per_second }
 
 pub fn with_mound(center: Spot) -> Terrain {
   var terrain = Terrain()

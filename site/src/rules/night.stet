@@ -11,9 +11,6 @@ import ./terrain { Terrain, dune_radius }
 import ./trouble
 import ./walker { Walker }
 
-// The rake is as wide as a dune, so that it can take back all of one.
-pub const rake_radius = dune_radius
-
 pub const rescues_a_night = 10
 
 const hoods_turned_by_wind = 3
@@ -283,15 +280,15 @@ pub fn Night.pile(edit self, at: Spot) {
   stand_lantern(edit @lamps, @beach.terrain)
 }
 
-// Lowers the dunes, and smooths over any footprints.
+// Lowers the dunes and smooths over any footprints, within one ring.
 pub fn Night.rake(edit self, at: Spot) {
-  claim (old @beach.terrain).is_higher_only_within(rake_radius, at, than: @beach.terrain)
+  claim (old @beach.terrain).is_higher_only_within(dune_radius, at, than: @beach.terrain)
   claim @beach.footprints
-    == old @beach.footprints.filter(footprint => not footprint.at.is_within(rake_radius, at))
+    == old @beach.footprints.filter(footprint => not footprint.at.is_within(dune_radius, at))
 
   @beach.terrain.rake(at)
   stand_lantern(edit @lamps, @beach.terrain)
-  @beach.footprints.retain(footprint => not footprint.at.is_within(rake_radius, at))
+  @beach.footprints.retain(footprint => not footprint.at.is_within(dune_radius, at))
 }
 
 fn stand_lantern(edit town_lamps: List<Lamp>, terrain: Terrain) {

@@ -3,6 +3,7 @@ import ./fixtures { at_sunrise, lamp_at, shade_well, smooth_beach }
 import ./geometry { inland, seaward }
 import ./outcome { Outcome }
 import ./season { Season }
+import ./ticks { ticks_per_second }
 import ./town
 import ./way_home
 
@@ -21,7 +22,7 @@ test "with care, every hatchling swims and nobody needs a flashlight" {
   expect way_home.dark_checkpoints(night.lamps, night.beach.terrain).is_empty()
 
   // A hatchling that goes along a fresh trail can wear itself out, so rake behind the people too.
-  for _ in 0..90 * evening.ticks_per_second {
+  for _ in 0..90 * ticks_per_second {
     night.step()
     footprint = night.beach.footprints.last_where(print => print.at.y < 2200) else continue
     night.rake(footprint.at)
@@ -158,7 +159,7 @@ test "the rake leaves the crest of a dune that's outside its ring" {
   var night = Night.first()
   for _ in 0..60 { night.pile(crest) }
   height = night.beach.terrain.height(crest)
-  for _ in 0..60 { night.rake(crest.moved(0, rake_radius + 30)) }
+  for _ in 0..60 { night.rake(crest.moved(0, dune_radius + 30)) }
   expect night.beach.terrain.height(crest) == height
 }
 
@@ -185,7 +186,7 @@ test "each dusk can be begun again from its number and its layout" {
 // The first night, left untouched for 45 seconds.
 fn with_fourteen_waiting() -> Night {
   var night = Night.first()
-  for _ in 0..45 * evening.ticks_per_second { night.step() }
+  for _ in 0..45 * ticks_per_second { night.step() }
   expect night.colony.tally() == Tally { crawling: 44, waiting: 14 } and night.rescues_left == 10
   night
 }

@@ -11,6 +11,8 @@ const post_count = columns * rows
 // One unit of sand raises one post by a millimeter.
 pub const sand_supply = 900_000
 pub const tallest_dune = 1900
+
+// The shovel and the rake both reach this far, so that the rake can take back all of a dune.
 pub const dune_radius = 270
 
 pub type DuneHeight = Int where 0 <= it <= tallest_dune
