@@ -6,24 +6,24 @@ import ./colony { Nest }
 import ./geometry { Spot, bearing, spot }
 import ./ticks { ticks_per_second }
 import ./town { street_y }
-import ./trouble
 import ./walker { Walker }
 import ./way_home { bar_door, pier_end }
 
-pub data Evening { footprints: List<Footprint>, nests: List<Nest>, walkers: List<Walker> }
+// `rng` has drawn the rest, and goes on to draw any strollers.
+pub data Evening { footprints: List<Footprint>, nests: List<Nest>, walkers: List<Walker>, rng: Rng }
 
 // A night of the season always has the same evening.
 pub fn Evening.of(night: Size) -> Evening {
   var rng = random.new(night)
-  var evening = Evening {
+  Evening {
     footprints: footprints(edit rng),
     nests: nests(edit rng),
     walkers: walkers(edit rng),
+    rng,
   }
-
-  if trouble.on_night(night).has(:strollers) { evening.walkers.append(strollers(edit rng)) }
-  evening
 }
+
+pub fn Evening.add_strollers(edit self) { @walkers.append(strollers(edit @rng)) }
 
 pub fn eggs_on(night: Size) -> Int { Evening.of(night).nests.sum(nest => nest.eggs) }
 

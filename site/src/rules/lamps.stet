@@ -60,14 +60,11 @@ pub const kiosk_sign = neon_sign(:kiosk, spot(2660, 3280))
 pub const lantern_height = 300
 
 pub fn lantern(at: Spot, terrain: Terrain) -> Lamp {
-  Lamp {
-    source: :lantern,
-    at,
-    height: u16(terrain.height(at) + lantern_height),
-    power: 30,
-    hood: none,
-  }
+  Lamp { source: :lantern, at, height: flame_height(at, terrain), power: 30, hood: none }
 }
+
+// The `height` of a lantern that stands here.
+pub fn flame_height(at: Spot, terrain: Terrain) -> u16 { u16(terrain.height(at) + lantern_height) }
 
 // How bright the lamp looks from a spot, if nothing is in the way. At ten meters, that's about its
 // power.

@@ -127,26 +127,13 @@ pub fn Night.at_dusk(number: Size, layout: Layout) -> Night {
   claim result.colony.laid == evening.eggs_on(number)
   claim result.rescues_left == 10
 
-  Evening { footprints, nests, walkers } = take Evening.of(number)
-  var town_lamps = lamps.at_first
+  (terrain, moon) = (Terrain.with_dunes(layout.dunes), moons[(number - 1) % moons.size])
+  var town_lamps = lamps.at_first, tonight = Evening.of(number)
   for hood in layout.hoods { aim(edit town_lamps, hood.source, hood.aim) }
   if number > 1 { town_lamps.push(lamps.kiosk_sign) }
-  (terrain, moon) = (Terrain.with_dunes(layout.dunes), moons[(number - 1) % moons.size])
-  for tonights in trouble.on_night(number) {
-    match tonights {
-      :lantern(at) => town_lamps.push(lamps.lantern(at, terrain))
-      :dead(source) => for edit lamp in town_lamps {
-        if lamp.source == source { lamp.power = 0 }
-      }
-      :strollers => {}  // They come with the evening.
-      :jammed(source, facing) => for edit lamp in town_lamps {
-        if lamp.source == source and lamp.hood is not none {
-          (lamp.hood, lamp.is_jammed) = (facing, true)
-        }
-      }
-    }
-  }
+  for mishap in trouble.on_night(number) { mishap.strike(edit town_lamps, edit tonight, terrain) }
 
+  Evening { footprints, nests, walkers, .. } = take tonight
   Night {
     number,
     beach: Beach { terrain, footprints, moon },
@@ -291,8 +278,9 @@ pub fn Night.rake(edit self, at: Spot) {
   @beach.footprints.retain(footprint => not footprint.at.is_within(dune_radius, at))
 }
 
+// A lantern rides up on a dune, and comes down with it.
 fn stand_lantern(edit town_lamps: List<Lamp>, terrain: Terrain) {
   for edit lamp in town_lamps {
-    if lamp.source == :lantern { lamp.height = lamps.lantern(lamp.at, terrain).height }
+    if lamp.source == :lantern { lamp.height = lamps.flame_height(lamp.at, terrain) }
   }
 }
