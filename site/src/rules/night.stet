@@ -20,7 +20,8 @@ const moons: List<Moon> = [:full, :gibbous, :half, :crescent, :dark, :crescent, 
 pub type Rescues = Int where 0 <= it <= rescues_a_night
 pub type Refusal = after_sunrise | none_left
 
-// `sunrise` is the tick at which the sun came up, once it has.
+// `sunrise` is the tick at which the sun came up, once it has. Time passes in `step`, and the other
+// methods that edit a night are what the player can do.
 pub type Night {
   pub readonly number: Size,
   pub readonly beach: Beach,
@@ -31,16 +32,10 @@ pub type Night {
   pub readonly sunrise: Size? = none,
   pub readonly rescues_left: Rescues = rescues_a_night,
 }
-  // The morning's count is final, since no egg is left to hatch and no turtle is still crawling.
-  claim if @sunrise is not none {
-    @colony.turtles.size == @colony.laid
-      and @colony.turtles.count(turtle => turtle.status == :crawling) == 0
-  }
-  // Nobody is still out at sunrise.
-  claim if @sunrise is not none {
-    every walker in @walkers { walker.is_home() }
-  }
-  // Whatever the player does, a turtle that's counted as swimming stays that way.
+  claim every method { @number == old @number }
+
+  // --- Turtles
+  // No turtle is lost, and one that's counted as swimming stays that way.
   claim every method {
     @colony.laid == old @colony.laid
       and @colony.turtles.size >= old @colony.turtles.size
@@ -48,6 +43,15 @@ pub type Night {
         turtle.status != :swimming or @colony.turtles[k] == turtle
       }
   }
+  // No turtle ever gains yolk, even by being rescued.
+  claim every method {
+    every k, turtle in old @colony.turtles { @colony.turtles[k].yolk <= turtle.yolk }
+  }
+  // The player only moves a turtle by rescuing it, and even that touches no track.
+  claim every method except [step, rescue] { @colony == old @colony }
+  claim every method except [step] { @colony.tracks == old @colony.tracks }
+
+  // --- Rescues
   // Nothing but a rescue ends a turtle's wait, or changes how many rescues are left.
   claim every method except [rescue] {
     @rescues_left == old @rescues_left and every k, turtle in old @colony.turtles {
@@ -58,22 +62,8 @@ pub type Night {
   claim every method except [step] {
     @colony.tally().waiting - @rescues_left == old (@colony.tally().waiting - @rescues_left)
   }
-  // No turtle ever gains yolk, even by being rescued.
-  claim every method {
-    every k, turtle in old @colony.turtles { @colony.turtles[k].yolk <= turtle.yolk }
-  }
-  claim every method { @number == old @number }
-  // Nobody vanishes, or settles for another door.
-  claim every method {
-    @walkers.size == old @walkers.size
-      and every k, walker in old @walkers { @walkers[k].door() == walker.door() }
-  }
-  // A lantern has no hood, and stands on the sand, however that's piled or raked.
-  claim every lamp in @lamps {
-    if lamp.source == :lantern {
-      lamp.hood is none and lamp.height == @beach.terrain.height(lamp.at) + lamps.lantern_height
-    }
-  }
+
+  // --- Lamps
   // Nothing moves a lamp, lights a dead one, or frees or turns a jammed hood.
   claim every method {
     @lamps.size == old @lamps.size and every k, lamp in old @lamps {
@@ -84,20 +74,41 @@ pub type Night {
       }
     }
   }
+  // A lantern has no hood, and stands on the sand, however that's piled or raked.
+  claim every lamp in @lamps {
+    if lamp.source == :lantern {
+      lamp.hood is none and lamp.height == @beach.terrain.height(lamp.at) + lamps.lantern_height
+    }
+  }
+
+  // --- People
+  // Nobody vanishes, or settles for another door.
+  claim every method {
+    @walkers.size == old @walkers.size
+      and every k, walker in old @walkers { @walkers[k].door() == walker.door() }
+  }
+  // The player can't move a person.
+  claim every method except [step] { @walkers == old @walkers }
   // Only the rake takes a footprint away.
   claim every method except [rake] {
     every footprint in old @beach.footprints { @beach.footprints.has(footprint) }
   }
-  // Once the sun is up it stays up, and the turtles and their tracks are left as they were.
+
+  // --- Sunrise
+  // The sun waits until no egg is left to hatch, no turtle is crawling and everyone is home.
+  claim if @sunrise is not none {
+    @colony.turtles.size == @colony.laid
+      and @colony.turtles.count(turtle => turtle.status == :crawling) == 0
+  }
+  claim if @sunrise is not none {
+    every walker in @walkers { walker.is_home() }
+  }
+  // The player can't hurry it.
+  claim every method except [step] { @sunrise == old @sunrise }
+  // Once it's up it stays up, and the turtles and their tracks are left as they were.
   claim every method {
     if old @sunrise is not none { @sunrise == old @sunrise and @colony == old @colony }
   }
-  // The player can't move a person, touch a track or hurry the sun, and only moves a turtle by
-  // rescuing it.
-  claim every method except [step] {
-    @colony.tracks == old @colony.tracks and @walkers == old @walkers and @sunrise == old @sunrise
-  }
-  claim every method except [step, rescue] { @colony == old @colony }
 
 pub fn Night.first() -> Night {
   var terrain = Terrain()
