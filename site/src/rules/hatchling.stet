@@ -16,17 +16,6 @@ const steepest_climb = 220
 // On average, it takes this many tries to get out of a footprint.
 const tries_to_escape = 6
 
-// A rescued turtle is let go at most this many centimeters up the beach. It's drawn finishing a
-// stride, and even that begins within a meter of the water.
-const furthest_release = 85
-
-// From this many centimeters up a dark beach, one stride is sure to end in the sea without rising.
-// Any nearer, the sand is so flat that it may rise by a millimeter.
-const last_stride = 8
-
-// However it wobbles, a hatchling gets this much nearer to the sea with each stride.
-const least_headway = 6
-
 pub type Yolk = Int where 0 <= it <= most_yolk
 type Veer = Int where -30 <= it <= 30
 pub type Status = crawling | swimming | waiting
@@ -180,20 +169,42 @@ pub fn Hatchling.rescued(self) -> Hatchling {
   claim if @yolk > 2 and not town.is_sea(@at) { result.status == :crawling }
 
   shore = town.shore_at(@at.x)
-  spare_yolk = @yolk - yolk_cost(if @at.y - shore < last_stride { 1 } else { 0 })
-  up_the_beach = if spare_yolk < 0 {
-    -last_stride
-  } else {
-    min(last_stride + spare_yolk / yolk_cost(1) * least_headway, furthest_release)
-  }
+  release = shore + release_distance(@yolk, @at.y - shore)
 
-  at = spot(@at.x, min(@at.y, shore + up_the_beach))
+  // One that's already nearer than that isn't carried inland.
+  at = spot(@at.x, min(@at.y, release))
   Hatchling {
     ..self,
     at,
     heading: seaward,
     status: if town.is_sea(at) { :swimming } else { :crawling },
   }
+}
+
+// How many centimeters up the beach a turtle can be let go, and be sure to reach the sea on its own
+// yolk if nothing is in its way. `stranded_at` is how far up the beach it is now.
+fn release_distance(yolk: Yolk, stranded_at: Int) -> Int {
+  // By the water the sand is so flat that even a seaward stride may rise, though only by this much.
+  worst_rise_in_mm = 1
+  (worst_cost, downhill_cost) = (yolk_cost(worst_rise_in_mm), yolk_cost(0))
+
+  // From just this far up, one stride is sure to end in the sea without rising. A turtle that's
+  // stranded nearer sets out from where it is, so its one stride may rise.
+  last_stride = 8
+  last_stride_cost = if stranded_at < last_stride { worst_cost } else { downhill_cost }
+
+  // One that can't pay even for that is put just into the water.
+  into_the_water = 8
+  if yolk < last_stride_cost { return -into_the_water }
+
+  // The rest of its yolk pays for the strides before that. However it wobbles, each of them takes
+  // it this much nearer to the sea.
+  least_headway = 6
+  earlier_strides = (yolk - last_stride_cost) / worst_cost
+
+  // It's drawn finishing a stride, and from here even that begins within a meter of the water.
+  furthest_release = 85
+  min(last_stride + earlier_strides * least_headway, furthest_release)
 }
 
 // The lamp that it followed for longest.
