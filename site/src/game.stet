@@ -1,12 +1,10 @@
-// The season, and the night that's being played.
-import json
-import storage
+// The night that's being played, and the season that it belongs to.
 import widgets/toasts
 import ./rules/geometry { Spot, bearing }
 import ./rules/lamps { Source }
 import ./rules/outlook { Outlook }
-import ./rules/season { Season }
 import ./rules/ticks { ticks_per_second }
+import ./saving
 
 // The sun has the picture to itself for this long.
 const ticks_before_report = 3 * ticks_per_second
@@ -17,18 +15,9 @@ pub table Pace | steps_per_tick: Int {
   fast         | 4
 }
 
-const save_key = "season"
+live kept = saving.kept_season(on.change: return_to_dusk())
+pub live season = @kept.season
 
-// A slot that has failed to save hears no other tab, so the stored text is watched instead.
-live save = storage.slot(save_key, Season.first(), shows_notice: false)
-live other_tabs = storage.watch(save_key, on.outside_change: _ = join_other_tab())
-
-// What this tab last knew to be stored, and whether it has since failed to save over that.
-var known_text = Storage.get(:local, save_key)
-var is_unsaved = false
-
-// The season that tonight belongs to.
-pub var season = @save.value
 pub var tonight = @season.dusk()
 pub var pace = Pace.normal
 pub var forecast = Outlook.of(@tonight)
@@ -73,7 +62,8 @@ pub fn go_on() {
   if not @shows_report { return }
   var next = copy @season
   next.enter(@tonight)
-  if move_to(next) and not next.is_finished() {
+  taken = @kept.move_on(next)
+  if taken == :ours and not next.is_finished() {
     toasts.show("The day's wind has swung some hoods round, and worn down the dunes.")
   }
 }
@@ -81,60 +71,7 @@ pub fn go_on() {
 pub fn start_over() {
   var next = copy @season
   next.start_over()
-  _ = move_to(next)
-}
-
-// Returns false if another tab has moved the season on first, even if this one hadn't heard yet.
-fn move_to(next: Season) -> Bool {
-  if join_other_tab() { return false }
-  @save.set(next)
-  @is_unsaved = @save.has_failed
-  if @is_unsaved {
-    toasts.show(
-      "This browser can't save the season. You can play on, but don't reload.",
-      kind: :warning,
-      duration: 10s,
-    )
-  } else {
-    @known_text = Storage.get(:local, save_key)
-  }
-
-  @season = next
-  return_to_dusk()
-  true
-}
-
-// Returns whether there was another tab's save to join.
-fn join_other_tab() -> Bool {
-  text = Storage.get(:local, save_key)
-  if replace(edit @known_text, text) == text { return false }
-
-  // Clearing the storage is a way to make room, so it mustn't drop the nights that need that.
-  if text is none and @is_unsaved { return false }
-
-  found = if text is some(saved) { json.try_decode<Season>(saved) } else { Season.first() }
-  if found == @season and not @is_unsaved { return false }
-  (@season, @is_unsaved) = (found else Season.first(), false)
-  return_to_dusk()
-  if found is none {
-    tell_of_unreadable_save()
-  } else {
-    toasts.show("Another tab has moved the season on, so this one has joined it.")
-  }
-
-  true
-}
-
-task check_first_save {
-  if @save.is_unreadable { tell_of_unreadable_save() }
-}
-
-fn tell_of_unreadable_save() {
-  toasts.show(
-    "The saved season couldn't be read, so this is a new one.",
-    kind: :warning,
-    duration: 0s,
-  )
+  _ = @kept.move_on(next)
 }
 
 pub fn point_hood(source: Source, at: Spot) {
