@@ -8,6 +8,7 @@ import widgets/tooltips
 import ./captions { FocusCaption, KeyCursor, NextNest }
 import ./commands
 import ./controls
+import ./framing
 import ./game
 import ./picture/painter { Painter }
 import ./report { Report }
@@ -55,8 +56,7 @@ task play {
 
     game.update_outlook()
     graphics.resize_to_display(canvas, most_pixels: 3_000_000)
-    controls.fit_map(F64(canvas.client_width), F64(canvas.client_height))
-    controls.find_toolbar()
+    framing.keep_up(F64(canvas.client_width), F64(canvas.client_height))
     is_still = game.pace == :paused or commands.is_in_dialog
     part_tick = if is_still { 0.0 } else { unspent_ms / tick_ms }
     painter.draw(
@@ -66,7 +66,7 @@ task play {
       game.forecast,
       controls.in_focus,
       F32(part_tick),
-      controls.viewport.in_meters(),
+      framing.camera.in_meters(),
     )
   }
 }

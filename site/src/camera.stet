@@ -17,13 +17,15 @@ const promenade_lamps_end = promenade.bottom + 110
 // How much of the window's top and bottom is under the scoreboard, and the hint and the toolbar.
 pub data Covered { above: F64 = 0.0, below: F64 = 0.0 }
 
-// The window is measured in CSS pixels, and the placement's scale is pixels per centimeter. `slack`
-// is how far the map's edges may come into the window.
+// The window is measured in CSS pixels, and the placement's scale is pixels per centimeter. The
+// slack is how far the map's top and bottom edges can be dragged into the window.
 pub type Camera {
   pub readonly width: F64,
   height: F64,
   placement: Placement,
-  slack: Covered = Covered {},
+  pub readonly is_cramped: Bool = false,
+  top_slack: F64 = 0.0,
+  bottom_slack: F64 = 0.0,
 }
 
 // Shows as much as will fit, around the middle of the map. A sideways phone is cramped if that
@@ -32,14 +34,21 @@ pub fn Camera.new(width: F64, height: F64, covered: Covered = Covered {}) -> Cam
   scale = scale_to_cover(width, height)
   (x, y) = ((width - F64(map_width) * scale) / 2.0, (height - F64(map_depth) * scale) / 2.0)
   lifted = height - covered.below - F64(promenade_lamps_end) * scale
-  if height < min(width, smallest_tablet) and lifted < y {
-    return Camera { width, height, placement: Placement { x, y: lifted, scale }, slack: covered }
+  is_cramped = height < min(width, smallest_tablet) and lifted < y
+  if not is_cramped {
+    return Camera { width, height, placement: Placement { x, y, scale } }
   }
 
-  Camera { width, height, placement: Placement { x, y, scale } }
+  // The slack is enough to drag out anything that's covered.
+  Camera {
+    width,
+    height,
+    placement: Placement { x, y: lifted, scale },
+    is_cramped,
+    top_slack: covered.above,
+    bottom_slack: covered.below,
+  }
 }
-
-pub fn Camera.is_cramped(self) -> Bool { @slack != Covered {} }
 
 fn scale_to_cover(width: F64, height: F64) -> F64 {
   max(max(width, 1.0) / F64(map_width), height / F64(map_depth))
@@ -57,8 +66,8 @@ pub fn Camera.follow(edit self, motion: Motion) {
   least = @least_scale()
   @placement.follow(motion, min_scale: least, max_scale: least * most_zoom)
   @placement.x = min(max(@placement.x, @width - F64(map_width) * @placement.scale), 0.0)
-  highest = @height - @slack.below - F64(map_depth) * @placement.scale
-  @placement.y = min(max(@placement.y, highest), @slack.above)
+  highest = @height - @bottom_slack - F64(map_depth) * @placement.scale
+  @placement.y = min(max(@placement.y, highest), @top_slack)
 }
 
 // Pans no further than it takes to bring a spot well inside the window.

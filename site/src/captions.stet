@@ -1,5 +1,6 @@
 // Words that are pinned to places on the map.
 import ./controls
+import ./framing
 import ./game
 import ./picture/focus { Focus }
 import ./rules/geometry { Spot, seaward }
@@ -19,11 +20,11 @@ pub view KeyCursor() {
 
 // Only the browser knows how wide the words are, so style.css is what keeps them on the screen.
 view Caption(above: Spot, clearance: Int, children: view()) {
-  (x, y) = controls.viewport.in_window(above.moved(seaward, clearance))
+  (x, y) = framing.camera.in_window(above.moved(seaward, clearance))
 
   <p
     class="caption"
-    class.on-screen={controls.viewport.shows(above, clearance)}
+    class.on-screen={framing.camera.shows(above, clearance)}
     style.--x="{x}px"
     style.--y="{y}px"
   >
@@ -36,10 +37,10 @@ const widest_tag = 72.0
 
 // A small tag that stays on something, to make it easy to find. `clearance` is in centimeters.
 pub view Pin(beside: Spot, clearance: Int, children: view()) {
-  (east, y) = controls.viewport.in_window(beside.moved(0, clearance))
-  (west, _) = controls.viewport.in_window(beside.moved(180, clearance))
-  is_on_screen = controls.viewport.shows(beside, clearance)
-  room_to_east = controls.viewport.width - east
+  (east, y) = framing.camera.in_window(beside.moved(0, clearance))
+  (west, _) = framing.camera.in_window(beside.moved(180, clearance))
+  is_on_screen = framing.camera.shows(beside, clearance)
+  room_to_east = framing.camera.width - east
   is_west = is_on_screen and room_to_east < min(widest_tag, west)
 
   <p

@@ -1,7 +1,6 @@
 // What the pointer does on the map, whether it's moved by a mouse, a finger or the keys.
-import page { Rect }
 import extra/gestures { Pointers }
-import ./camera { Camera, Covered }
+import ./framing
 import ./game
 import ./picture/focus { Focus }
 import ./rules/geometry { Bearing, Spot }
@@ -28,16 +27,9 @@ const notch = 30
 const key_step = 50
 
 pub var tool = Tool.hand
-pub var viewport = Camera(1.0, 1.0)
-
-// Where the toolbar's buttons are in the window, while they're drawn.
-pub var toolbar: Rect? = none
 
 // The lamp that the arrow keys turn.
 pub var picked: Source? = none
-
-// The attempt that the map was last fitted to the window for.
-var fitted_attempt: Size = 0
 
 var pointers = Pointers()
 var grip: Grip? = none
@@ -47,7 +39,7 @@ var is_steered_by_keys = false
 // The hatchling whose panorama is shown for as long as it crawls.
 var followed: Tag? = none
 
-live pointed_at: Spot? = @cursor.map(((x, y)) => @viewport.spot_under(x, y))
+live pointed_at: Spot? = @cursor.map(((x, y)) => framing.camera.spot_under(x, y))
 
 // The browser draws no pointer for the keys, so the page has to.
 pub live key_cursor = if @is_steered_by_keys { @cursor } else { none }
@@ -61,13 +53,13 @@ pub fn pick_next_lamp() {
   position = hooded.find_where(source => source == @picked) else -1
   @picked = hooded[(position + 1) % hooded.size]
   (@cursor, @followed) = (none, none)
-  @viewport.show(spot_for_keys())
+  framing.show(spot_for_keys())
 }
 
 pub fn steer(toward: Bearing) {
   to = spot_for_keys().moved(toward, key_step)
-  @viewport.show(to)
-  (@cursor, @picked, @is_steered_by_keys) = (@viewport.in_window(to), none, true)
+  framing.show(to)
+  (@cursor, @picked, @is_steered_by_keys) = (framing.camera.in_window(to), none, true)
 }
 
 // A key that's held goes on digging, but it mustn't spend the night's rescues.
@@ -81,32 +73,12 @@ pub fn tap_by_key(is_held: Bool) {
   }
 }
 
-pub fn zoom_by_key(scale: F64) { @viewport.zoom_about(spot_for_keys(), scale) }
+pub fn zoom_by_key(scale: F64) { framing.zoom_about(spot_for_keys(), scale) }
 
 // The keys go on from the lamp that's picked or from the pointer, and otherwise from the middle.
 fn spot_for_keys() -> Spot {
   if @picked is some(source) and game.tonight.lamp(source) is some(lamp) { return lamp.at }
-  @pointed_at else @viewport.middle()
-}
-
-// The labels are placed again whenever it's written, so that isn't done on every frame.
-pub fn find_toolbar() {
-  box = page.rect(".toolbar .glass")
-  if box != @toolbar { @toolbar = box }
-}
-
-// The map stays where it's put from night to night, unless the window is so cramped that the
-// promenade may have been left behind the toolbar.
-pub fn fit_map(width: F64, height: F64) {
-  is_resized = not @viewport.fits(width, height)
-  if not is_resized and @fitted_attempt == game.attempt { return }
-  @fitted_attempt = game.attempt
-  opening = Camera(width, height, covered: Covered {
-    above: page.rect(".scoreboard")?.height else 0.0,
-    below: height - (page.rect(".toolbar")?.y else height),
-  })
-
-  if is_resized or opening.is_cramped() { @viewport = opening }
+  @pointed_at else framing.camera.middle()
 }
 
 // A hood can be turned with any tool in hand, and a second finger or button always moves the map.
@@ -132,8 +104,8 @@ pub fn move(event: PointerEvent) {
   (@cursor, @picked, @is_steered_by_keys) = ((event.x, event.y), none, false)
   motion = @pointers.move(event) else return
   match @grip {
-    some(:hood(source)) => game.point_hood(source, @viewport.spot_under(event.x, event.y))
-    some(:map) => @viewport.follow(motion)
+    some(:hood(source)) => game.point_hood(source, framing.camera.spot_under(event.x, event.y))
+    some(:map) => framing.follow(motion)
     else => {}
   }
 }
@@ -163,7 +135,7 @@ pub fn leave() { @cursor = none }
 
 pub fn zoom(event: PointerEvent) {
   event.prevent_default()
-  @viewport.follow(gestures.wheel(event, always_zooms: true))
+  framing.follow(gestures.wheel(event, always_zooms: true))
 }
 
 // The shovel and the rake go on working for as long as they're held down.
@@ -186,7 +158,7 @@ fn move_sand() {
 
 fn lamp_under_pointer() -> Lamp? {
   at = try @pointed_at
-  game.tonight.lamps.first_where(lamp => lamp.at.is_within(@viewport.reach(), at))
+  game.tonight.lamps.first_where(lamp => lamp.at.is_within(framing.camera.reach(), at))
 }
 
 fn hood_under_pointer() -> Source? {
@@ -212,7 +184,7 @@ fn tap_turtle(may_rescue: Bool) {
 }
 
 fn turtle_under_pointer() -> Size? {
-  game.tonight.colony.nearest_ashore(try @pointed_at, @viewport.reach())
+  game.tonight.colony.nearest_ashore(try @pointed_at, framing.camera.reach())
 }
 
 fn find_focus() -> Focus? {

@@ -1,5 +1,7 @@
-import test_tabs { BoundingBox, BrowserTab, wait }
+import json
+import test_tabs { BoundingBox, css, wait }
 import ./page_steps { next_nest_tag, open_running }
+import ./rules/fixtures { flawless_season }
 
 with test_tabs
 
@@ -24,4 +26,14 @@ test "on a sideways phone, a new dusk undoes the zoom" {
   set_time_limit(20m)
   (at_first, zoomed, at_next_dusk) = zoom_and_try_again(667, 375)
   expect zoomed != at_first and at_next_dusk == at_first
+}
+
+test "behind the season's summary the map stays zoomed, however cramped the window is" {
+  set_time_limit(20m)
+  tab = open_running(saved: flawless_season(7), window: (1000, 360))
+  for key in ["l", "z", "z"] { tab.press(key) }
+  zoomed = tab.bounding_box(css(".caption"))
+  tab.store(:local, "season", json.encode(flawless_season(8)))
+  wait(200ms)
+  expect tab.is_visible("The season is over") and tab.bounding_box(css(".caption")) == zoomed
 }

@@ -2,8 +2,8 @@
 import icons { Icon }
 import page { Rect }
 import ./camera { Camera }
-import ./controls
 import ./crowding { Crowding }
+import ./framing
 import ./game
 import ./labels { Request, label_height, label_width, place_labels }
 import ./picture/tracks { ink, seaward_ink }
@@ -59,11 +59,11 @@ view Labels(causes: [Blame]) {
     .filter(cause => cause.stranded > 0)
     .filter_map(cause => game.tonight.lamp(try cause.source))
   var crowding = Crowding.of(game.tonight.colony.tracks)
-  live placed = labels_for(@blamed, controls.viewport, controls.toolbar, @crowding)
+  live placed = labels_for(@blamed, framing.camera, framing.toolbar_buttons, @crowding)
 
   for label in @placed key label.source {
     (x, y) =
-      controls.viewport.point_in_window((label.box.left + label.box.right) / 2, label.box.bottom)
+      framing.camera.point_in_window((label.box.left + label.box.right) / 2, label.box.bottom)
     <p
       class="caption label"
       style.left="{x}px"
