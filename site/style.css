@@ -20,7 +20,7 @@ canvas.over-lamp { cursor: grab; }
 }
 
 /* These lie over the map, and let the pointer through to it. */
-.scoreboard, .toolbar, .caption, .pin, .troubles, .key-cursor { position: fixed; color: #eef3ff; pointer-events: none; user-select: none; }
+.scoreboard, .toolbar, .caption, .label, .pin, .troubles, .key-cursor { position: fixed; color: #eef3ff; pointer-events: none; user-select: none; }
 
 .scoreboard {
   inset: 0 0 auto;
@@ -56,14 +56,9 @@ canvas.over-lamp { cursor: grab; }
 .toolbar [aria-pressed="true"] { background: #ffdc94; color: #1c1630; }
 .sand { width: 5rem; color: #ffdc94; text-align: center; font-variant-numeric: tabular-nums; }
 
-.toolbar p, .caption {
-  margin: 0;
-  padding: 0.1rem 0.7rem;
-  border-radius: 1rem;
-  background: rgb(9 16 38 / 80%);
-  font-size: 0.85rem;
-  text-align: center;
-}
+/* Words on a dark pill. */
+.toolbar p, .caption, .label { margin: 0; border-radius: 1rem; background: rgb(9 16 38 / 80%); text-align: center; }
+.toolbar p, .caption { padding: 0.1rem 0.7rem; font-size: 0.85rem; }
 
 /* --x and --y are the point that it's pinned to, and --dx and --dy lead from there to its corner. */
 .caption, .pin { left: var(--x); top: var(--y); translate: var(--dx) var(--dy); }
@@ -75,12 +70,13 @@ canvas.over-lamp { cursor: grab; }
 }
 
 .caption { --dx: -50%; --dy: calc(-100% - 4px); width: max-content; max-width: calc(100vw - 4px); }
-/* labels.stet gives its size in pixels, so its type is in pixels too. */
-.caption.label { padding: 0; font-size: 13.5px; white-space: nowrap; }
-.label .swatch { width: 10px; height: 10px; margin-right: 6px; }
 .pin { --dx: 0px; --dy: -50%; margin: 0; padding: 0 0.45rem; border-radius: 1rem; background: #ffdc94; color: #1c1630; font-size: 0.7rem; font-weight: 600; white-space: nowrap; }
 .pin.west { --dx: -100%; }
 .key-cursor { width: 10px; height: 10px; translate: -50% -50%; border: 2px solid; border-radius: 50%; outline: 1px solid #0b1430; }
+
+/* labels.stet gives its size and the middle of its bottom edge in pixels, so its type is in pixels too. */
+.label { translate: -50% -100%; font-size: 13.5px; white-space: nowrap; }
+.label .swatch { width: 10px; height: 10px; margin-right: 6px; }
 
 /* These lie over the sky and the open sea, where there are no tracks. */
 .report, .troubles {

@@ -37,7 +37,7 @@ test "the sand has a panorama by night, and none in the morning" {
   expect tab.texts(css(".caption")) == ["A hatchling here would head for the boardwalk lamp"]
   reach_morning(tab)
   point_at(tab, here)
-  expect not tab.texts(css(".caption")).any(words => words.starts_with("A hatchling here"))
+  expect tab.count(css(".caption")) == 0
 }
 
 test "a hatchling that's tapped is followed, and its yolk is shown as it's spent" {

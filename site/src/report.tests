@@ -31,7 +31,7 @@ test "the morning counts the turtles and names the lamps, and then the next nigh
   expect tab.count(css(".report .swatch")) == Set.of(colony.tracks.map(track => track.lure)).size
   expect tab.texts(css(".stars")) == ["☆☆☆"]
     and tab.is_visible("Everyone walked home by lamplight.")
-  expect tab.texts(css(".caption")).has("Terrace lamp")
+  expect tab.texts(css(".label")).has("Terrace lamp")
 
   tab.click("Next night")
   expect tab.has_text(css(".toast"), "wind has swung some hoods")
@@ -65,7 +65,7 @@ test "the report waits for the sun, and has no button to press by accident until
   tab.click("Fast forward")
   expect becomes_true(40s, () => tab.has_text(css(".scoreboard p"), "Sunrise"))
   wait(2s)
-  expect tab.count(css(".report")) == 0 and tab.texts(css(".caption")).has("Terrace lamp")
+  expect tab.count(css(".report")) == 0 and tab.texts(css(".label")).has("Terrace lamp")
   wait(1500ms)
   expect tab.is_visible("Next night")
 }
@@ -79,7 +79,7 @@ test "at 1260 by 700 the report and the bar's label are off the tracks, and the 
   tab.resize(1260, 700)
   wait(1s)
   expect not covers_any(tab, css(".report"), tracks)
-  expect not covers_any(tab, css(".caption", text: "Beach bar lamp"), tracks)
+  expect not covers_any(tab, css(".label", text: "Beach bar lamp"), tracks)
 
   tab.resize(360, 740)
   for part in [".report", ".season"] { expect is_wholly_on_screen(tab, css(part)) }
