@@ -1,6 +1,7 @@
 // Where the morning's labels stand, so that each can be read and few cover tracks.
 import ./camera { Camera }
 import ./crowding { Crowding }
+import ./picture/lampposts { hood_radius }
 import ./rules/geometry { Rectangle, Spot, map_depth, map_width }
 import ./rules/lamps { Source }
 import ./rules/town
@@ -13,9 +14,6 @@ pub fn label_width(source: Source) -> Int { 28 + 8 * source.title.size }
 // The pixels that are left clear above and below a label, and on each side.
 pub const label_margin = 4
 
-// A lamp is drawn about this many centimeters from its middle.
-const lamp_radius = 62
-
 // What a label asks for: a box of this many centimeters, near its lamp and inside `room`.
 pub data Request { lamp: Spot, width: Size, height: Size, room: Rectangle }
 
@@ -27,7 +25,7 @@ pub fn Request.of(source: Source, lamp: Spot, camera: Camera) -> Request {
     lamp,
     width: in_centimeters(label_width(source) + 2 * label_margin, camera.scale()),
     height: in_centimeters(label_height + 2 * label_margin, camera.scale()),
-    room: if camera.shows(lamp, lamp_radius) { camera.in_view() } else { whole_map },
+    room: if camera.shows(lamp, hood_radius) { camera.in_view() } else { whole_map },
   }
 }
 
@@ -51,25 +49,14 @@ pub fn place_labels(
 
   claim every box in result { are_apart(toolbar, box) }
 
-  lamps = requests.map(request => square_around(request.lamp, lamp_radius))
+  lamps = requests.map(request => square_around(request.lamp, hood_radius))
   var taken: List<Rectangle> = [toolbar]
   for request in requests { taken.push(free_box(request, taken, lamps, crowding)) }
   taken[1..]
 }
 
-// Where a label would like to stand, in centimeters from its lamp, with the best first.
-const town_side = 330
-
-const offsets: List<(Int, Int)> = [
-  (0, town_side), (0, -90), (450, -90), (-450, -90), (450, town_side), (-450, town_side), (0, -400),
-  (0, 600), (600, town_side), (-600, town_side),
-]
-
-// A label goes no further than this from its lamp to get off the tracks.
-const nearby = 450
-
-// A street lamp's label is on its town side, if that's free. Otherwise a label goes wherever nearby
-// it covers the fewest lamps, and then the fewest tracks.
+// A label keeps to its light's town side where it can, and otherwise takes the best place that's
+// free.
 fn free_box(
   request: Request,
   taken: [Rectangle],
@@ -79,26 +66,60 @@ fn free_box(
   claim result.right - result.left == request.width and result.bottom - result.top == request.height
   claim every other in taken { are_apart(other, result) }
 
-  usual = request.box_in_room(request.lamp.x, request.lamp.y + town_side)
-  if usual.bottom == request.lamp.y + town_side
-      and usual.bottom > town.promenade.top
-      and taken.all(other => are_apart(other, usual)) {
-    return usual
-  }
+  if request.town_side_box() is some(box) and is_free(box, taken) { return box }
+  request.best_free_box(taken, lamps, crowding) else request.stacked_above(taken)
+}
 
-  boxes = request.places(taken).map(((x, y)) => request.box_in_room(x, y))
-  free = boxes.filter(box => taken.all(other => are_apart(other, box)))
-  best = free.min_by(
+// Centimeters from a lamp to the middle of its label's bottom edge.
+const to_town_side = 330
+const to_sea_side = -90
+const to_far_town_side = 600
+const to_far_sea_side = -400
+const aside = 450
+const far_aside = 600
+
+// Where a label would like to stand, east and south of its lamp, with the best first.
+const favorite_offsets: List<(Int, Int)> = [
+  (0, to_town_side), (0, to_sea_side),
+  (aside, to_sea_side), (-aside, to_sea_side),
+  (aside, to_town_side), (-aside, to_town_side),
+  (0, to_far_sea_side), (0, to_far_town_side),
+  (far_aside, to_town_side), (-far_aside, to_town_side),
+]
+
+// A label goes no further than this from its lamp to get off the tracks.
+const nearby = 450
+
+// The lights that line the promenade have the town behind them, where there are few tracks. Such a
+// light's label may slide along to stay in its room, but not up or down.
+fn Request.town_side_box(self) -> Rectangle? {
+  if not town.is_along_promenade(@lamp) { return none }
+  box = @box_in_room(@lamp.x, @lamp.y + to_town_side)
+  if box.bottom == @lamp.y + to_town_side { box } else { none }
+}
+
+// Wherever nearby it covers the fewest lamps, and then the fewest tracks. If nowhere nearby is
+// free, it's the nearest place that is.
+fn Request.best_free_box(
+  self,
+  taken: [Rectangle],
+  lamps: [Rectangle],
+  crowding: Crowding,
+) -> Rectangle? {
+  boxes = @places(taken).map(((x, y)) => @box_in_room(x, y))
+  free = boxes.filter(box => is_free(box, taken))
+  free.min_by(
     box => (
-      max(box.distance(request.lamp), nearby),
+      max(box.distance(@lamp), nearby),
       lamps.count(lamp => not are_apart(lamp, box)),
       crowding.under(box),
     )
   )
-  if best is some(box) { return box }
+}
 
-  // In a tiny window every place may be taken, but there's always room above those in its column.
-  column = request.box_above(request.lamp.x, request.lamp.y)
+// In a tiny window every place may be taken, but there's always room above those in its column.
+fn Request.stacked_above(self, taken: [Rectangle]) -> Rectangle {
+  column = @box_above(@lamp.x, @lamp.y)
   var bottom = column.bottom
   for done, other in taken {
     invariant every earlier in taken[..done] {
@@ -108,7 +129,7 @@ fn free_box(
     if other.left < column.right and column.left < other.right { bottom = min(bottom, other.top) }
   }
 
-  request.box_above(request.lamp.x, bottom)
+  @box_above(@lamp.x, bottom)
 }
 
 fn Request.box_above(self, x: Int, y: Int) -> Rectangle {
@@ -125,20 +146,22 @@ fn Request.box_in_room(self, x: Int, y: Int) -> Rectangle {
 // Where the middle of its bottom edge could go: the places that it would like, and then those that
 // are flush with what's in its way, nearest first.
 fn Request.places(self, taken: [Rectangle]) -> List<(Int, Int)> {
-  var xs: List<Int> = [@lamp.x], ys: List<Int> = [@lamp.y + town_side, @lamp.y - 90]
+  var xs: List<Int> = [@lamp.x], ys: List<Int> = [@lamp.y + to_town_side, @lamp.y + to_sea_side]
   for other in taken {
     xs.extend([other.left - @width + @width / 2, other.right + @width / 2])
     ys.extend([other.top, other.bottom + @height])
   }
 
   flush = xs.flat_map(x => ys.map(y => (x, y)))
-  offsets.map(((east, south)) => (@lamp.x + east, @lamp.y + south))
+  favorite_offsets.map(((east, south)) => (@lamp.x + east, @lamp.y + south))
     + flush.sorted_by(((x, y)) => (x - @lamp.x).abs() + (y - @height / 2 - @lamp.y).abs())
 }
 
 fn square_around(at: Spot, radius: Int) -> Rectangle {
   Rectangle { left: at.x - radius, top: at.y - radius, right: at.x + radius, bottom: at.y + radius }
 }
+
+fn is_free(box: Rectangle, taken: [Rectangle]) -> Bool { taken.all(other => are_apart(other, box)) }
 
 fn are_apart(one: Rectangle, other: Rectangle) -> Bool {
   // They have no area in common.

@@ -8,7 +8,10 @@ import ./shapes { box, coverage, paint }
 import ./stage { Stage }
 import ./tracks
 
-const hood_radius: F32 = 0.62
+// A hood is drawn this many centimeters from its bulb, and the morning's labels leave it that room.
+pub const hood_radius = 62
+
+const hood_meters: F32 = F32(hood_radius) / 100
 const halo_radius: F32 = 4
 
 // By day, a bulb has the color of the tracks that lead to it.
@@ -44,10 +47,10 @@ pub fn draw(edit pass: RenderPass, lamps: [Lamp], stage: Stage) {
 // A hood that's jammed is red with rust.
 fn hooded_bulb(at: Vec2, post: Post, stage: Stage) -> Rgba {
   (beam, radius) = (post.beam, at.length())
-  rim = smoothstep(hood_radius - 0.16, hood_radius - 0.1, radius)
+  rim = smoothstep(hood_meters - 0.16, hood_meters - 0.1, radius)
   enamel = if post.is_jammed { rgb(1.1, 0.04, 0.02) } else { rgb(0.015, 0.06, 0.06) }
   metal = enamel.mix(rgb(0.8, 0.52, 0.2), rim)
-  shell = coverage(radius - hood_radius, stage.blur) * (1 - beam.opening(beam.at + at))
+  shell = coverage(radius - hood_meters, stage.blur) * (1 - beam.opening(beam.at + at))
   filament = if post.is_dead { rgb(0.03, 0.03, 0.04) } else { beam.color * 5 + 1.2 }
   bulb = filament.mix(post.ink * 1.5, stage.sky.sunrise)
   paint(paint(transparent, metal, shell), bulb, coverage(radius - 0.26, stage.blur))

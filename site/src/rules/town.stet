@@ -51,6 +51,9 @@ pub fn is_sea(at: Spot) -> Bool { at.y < shore_at(at.x) }
 // The middle of the promenade, where people walk.
 pub const street_y = 3120
 
+// It's on the promenade, or within a meter of it.
+pub fn is_along_promenade(at: Spot) -> Bool { promenade.distance(at) <= 100 }
+
 // How far a spot is from the nearest water, path or street. It's 0 unless the spot is on open sand.
 pub fn open_sand_around(at: Spot) -> Size {
   var nearest = min(at.y - shore_at(at.x), promenade.top - at.y)
