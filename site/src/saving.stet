@@ -9,7 +9,7 @@ import ./rules/season { Season }
 
 const save_key = "season"
 
-// What this tab last saw in the storage. It `is_behind` from when a save fails until this tab
+// What this tab last saw in the storage. `is_behind` is true from when a save fails until this tab
 // saves or joins another.
 data Seen { text: Text?, is_behind: Bool = false }
 
