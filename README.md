@@ -4,7 +4,7 @@ In this game you shade a seaside town's lamps so that turtle hatchlings can find
 
 ## Play a first night
 
-The game is written in Stet, and needs a browser that has WebGPU. Run `stet run` in this folder, and open http://127.0.0.1:8080.
+You need Stet, and a browser that has WebGPU. Run `stet run` here, and open http://127.0.0.1:8080.
 
 1. Press T to restart the night, and within five seconds press P to pause.
 2. Point at the lamps along the bottom of the beach to see their names. Click the market, garden, terrace and corner lamps six times each, which turns their hoods half way round.
@@ -26,7 +26,7 @@ Left alone, only 65 would have made it. To do better, try again with the other l
 
 **What's marked as proved below holds for every input.** That's mostly how hatchlings see, crawl and are counted, rescues, blame and the season's score. What's proved of one crawl holds all night, because a turtle that isn't rescued only ever changes by crawling, on that night's beach, under its lamps and flashlights.
 
-**Everything else is only tested.** That includes what the mouse, a finger and the keys do, what happens in the browser's storage, and all that's drawn or written on the page. The tests look for each kind of thing in a picture that's drawn in software.
+**Everything else is only tested.** That includes the controls, the browser's storage, and all that's drawn or written on the page. The tests look for each kind of thing in a picture that's drawn in software.
 
 The proofs take the code's bearings, distances, shoreline and bare heights on trust, and don't rule out a crash or a hang. Any index or sum that isn't proved safe is checked at run time.
 
@@ -52,12 +52,12 @@ A crawl is one look around and one stride. On a dark beach, hatchlings do reach 
 - **Proved:** Each crawl spends whole units of yolk. A move costs two on the flat or downhill, more if it rises, and never less for being steeper. Yolk is never gained, even in a rescue, or overdrawn, and no hatchling goes on crawling without spending some.
 - **Proved:** A stride costs as much when it slips. Only a footprint's rim, or a rise of over 22 cm, stops one that's paid for. That five tries in six slip at the rim is only tested.
 - **Proved:** A crawl from the sand makes a swimmer exactly when it ends in the sea, and a swimmer stays one for the rest of the night, whatever you do.
-- A hatchling waits for rescue when it can't pay for its next stride, or has strayed well onto the promenade. It's proved that none waits unless it can't pay or has reached the promenade.
+- A hatchling waits for rescue when it can't pay for its next stride, or has strayed well onto the promenade. It's proved that one that can pay never waits short of the promenade.
 
 ### Light
 
 - **Proved:** A hatchling is never influenced by a hidden lamp, so adding or removing such a lamp changes nothing about its crawl. A lamp is hidden if its hood is in the way, or if the land rises above the line to its bulb anywhere along it, to the centimeter. The hood's angle is only tested.
-- A hidden lamp still lights the paths, and so may keep a flashlight off.
+- That's only about the light that reaches it. A hidden lamp still lights the paths, and so may keep a flashlight off.
 - Hoods, dunes and buildings block light, and neon signs have no hoods. Plants, people, other turtles and footprints block nothing. A hatchling in a footprint sees as it would from the sand around it, though its eye is 2 cm below the rim.
 - **Proved:** A turtle is lured just when lamps turn its choice of heading by more than 30 degrees. It's then following the lamp in view that pulls hardest that way, which needn't be the brightest.
 - Lamplight is drawn with softer edges and a quicker fade than the rules have, to keep the beams distinct. Sand 19 m from a lamp looks dark, yet on a moonless night the lamp lures hatchlings there. The panorama shows the true pull.
@@ -92,7 +92,7 @@ A crawl is one look around and one stride. On a dark beach, hatchlings do reach 
 
 A season has eight nights. Each day the wind swings a few hoods round and wears down the dunes, and the moon moves on a phase. Less moon means a dimmer sea.
 
-- "Try again", by night or in the morning, returns to that night's dusk exactly as it began, and ends any pause or fast forward. It doesn't ask first, and the abandoned attempt counts for nothing. It's proved that a night begins with no turtle or track.
+- "Try again", by night or in the morning, returns to that night's dusk exactly as it began, and ends any pause or fast forward. It doesn't ask first, and the attempt counts for nothing. It's proved that a night begins with no turtle or track.
 - The morning lasts until you go on. "Next night" enters its result in the season, and carries on its hoods and dunes.
 - **Proved:** Only a morning of the current night is entered, and any other attempt changes nothing, so each night counts once. An entry stands until a new season, and its swimming and waiting turtles add up to its night's eggs. The night's number of eggs is checked on every call.
 - The score is the turtles saved and the stars earned on the nights entered. Going on from the eighth morning shows a summary, with the record.
@@ -111,7 +111,7 @@ Five nights bring a trouble, which is announced from dusk to sunrise and lasts t
 | 7 | Twelve more people stroll between the nests and the sea, leave deep footprints, and walk home. |
 | 8 | A lantern stands further west, and the corner lamp's hood is jammed. |
 
-- **Proved:** Nothing turns a jammed hood or lights a dead lamp. A dead lamp has no brightness anywhere, for people or hatchlings, and is never a lure. A lantern has no hood, and is always 30 cm above the sand where it stands, so it rides up on a dune.
+- **Proved:** Nothing turns a jammed hood or lights a dead lamp. A dead lamp has no brightness anywhere, for people or hatchlings, and is never a lure. A lantern has no hood, and is always 30 cm above the sand, even on a dune.
 - A jammed hood is free again the next night, and points where it was stuck unless the wind swings it. A dead lamp's hood can still be turned. A lantern lights the paths as any lamp does.
 - One season can earn all 24 stars. But the same eight aims, with a ridge before each sign, earn fewer than three on each night that has a trouble.
 
@@ -121,8 +121,8 @@ Five nights bring a trouble, which is announced from dusk to sunrise and lasts t
 - **Proved:** A saved season reads back the same, and a save whose entries don't add up to their nights' eggs is unreadable.
 - An unreadable save starts a new season, and the record is lost with it. The page says so on each visit until something new is saved.
 - Every save that fails gives a warning, and the game plays on. Unless another tab saves first, the next save that succeeds includes those nights.
-- When another tab saves, this one joins it at once and says so. That drops this tab's attempt and any nights that it couldn't save, and closes an open "New season" question, which then discards nothing. So if two tabs play the same night, the first to go on counts.
-- Browsers have no lock on this storage, so if two tabs go on within a few milliseconds, the later may be the one that counts. A save that leaves the stored season as it was goes unnoticed.
+- When another tab saves, this one joins it at once and says so. That drops this tab's attempt and any nights that it couldn't save, and closes any "New season" question, discarding nothing. So if two tabs play the same night, the first to go on counts.
+- Browsers don't lock this storage, so if two tabs go on within a few milliseconds, the later may count instead. A save that leaves the stored season as it was goes unnoticed.
 - Clearing the site's storage during play begins a new season, unless the last save failed. Then it only makes room.
 
 ### What stays in sight
@@ -134,14 +134,14 @@ These hold in any window that's at least 360 by 640 or 640 by 360.
 - In the morning, each lamp that stranded a turtle has a label. That's wholly on the screen if its lamp is, however the map is dragged or zoomed.
 - **Proved:** The places chosen for the labels never overlap each other or the toolbar's place. Measuring the toolbar, and fitting each label in its place, are only tested.
 - The lamp that stranded more has first choice of place. The label of a light along the promenade keeps to its town side if that's free. Any other takes a nearby place that covers few tracks, and none if it finds the room.
-- The report can cover a label until it's folded away, and so can the caption of a lamp that's pointed at, until the pointer moves on. With the browser's text enlarged, the report can cover the scoreboard.
+- The report can cover a label until it's folded away, and so can a lamp's caption until the pointer moves on. With the browser's text enlarged, the report can cover the scoreboard.
 
 ## The code
 
     stet test     # takes some minutes, since the page's tests draw in software
     stet prove
 
-- **site/src/rules** has the world, whose state is all whole numbers. Start with night.stet, and then read hatchling.stet and season.stet. trouble.stet places the troubles and brings them on, and its tests have a play that earns every star. Claims stand beside the code that they're about, but the longer proofs about light and sight are in its proofs/ folder.
+- **site/src/rules** has the world, whose state is all whole numbers. Start with night.stet, and then read hatchling.stet and season.stet. trouble.stet places the troubles and brings them on, and its tests have a play that earns every star. Claims stand beside their code, but the longer proofs about light and sight are in rules/proofs.
 - **site/src/picture** has the shaders, which painter.stet puts in order. There are no images.
 - **The rest of site/src** is the page, which starts in app.stet.
   - game.stet holds the night that's being played, and saving.stet keeps the season in the browser.
